@@ -1,0 +1,62 @@
+// One version of a state machine, checked and indexed.
+
+// A row of a transition table.
+pub data Transition {
+  from: Text,
+  event: Text,
+  to: Text,
+  // What's performed when the transition is taken, in order.
+  actions: List<Text> = [],
+  // If this is set, a timer runs in `from`, and fires the event this long after it started.
+  after: Duration? = none,
+}
+
+pub type Definition {
+  pub readonly version: Text,
+  pub readonly initial: Text,
+  // The rows by their `from`, and then by their event.
+  rows: Map<Text, Map<Text, Transition>>,
+}
+
+pub type DefinitionError =
+  | duplicate_transition(state: Text, event: Text)
+  | negative_delay(state: Text, event: Text)
+  | unknown_initial_state(Text)
+
+pub DefinitionError is Shown {
+  fn text(self) -> Text {
+    match self {
+      :duplicate_transition(state, event) => "{state} has two transitions for {event}"
+      :negative_delay(state, event) => "the timer for {event} in {state} has a negative delay"
+      :unknown_initial_state(state) => "no transition leaves the initial state, {state}"
+    }
+  }
+}
+
+pub fn Definition.new(version: Str, initial: Str, transitions: [Transition]) -> Definition
+    fails DefinitionError {
+  var rows = Map<Text, Map<Text, Transition>>()
+  for row in transitions {
+    if row.after is some(delay) and delay < 0s {
+      fail DefinitionError.negative_delay(row.from, row.event)
+    }
+
+    edit exits = rows.get_or_insert(row.from, Map())
+    if exits.has(row.event) {
+      fail DefinitionError.duplicate_transition(row.from, row.event)
+    }
+
+    exits[row.event] = row
+  }
+
+  if not rows.is_empty() and not rows.has(initial) {
+    fail DefinitionError.unknown_initial_state(initial)
+  }
+
+  Definition { version, initial, rows }
+}
+
+// Returns none if the event isn't legal in that state.
+pub fn Definition.transition(self, state: Str, event: Str) -> read Transition? {
+  (try @rows.get(state)).get(event)
+}
