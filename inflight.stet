@@ -5,7 +5,12 @@
 pub module
 
 import ./src/definition
+import ./src/upgrade as upgrades
 
 pub type Transition = definition.Transition
 pub type Definition = definition.Definition
 pub type DefinitionError = definition.DefinitionError
+
+pub type Changes = upgrades.Changes
+pub type Upgrade = upgrades.Upgrade
+pub type UpgradeError = upgrades.UpgradeError

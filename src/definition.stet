@@ -60,3 +60,21 @@ pub fn Definition.new(version: Str, initial: Str, transitions: [Transition]) -> 
 pub fn Definition.transition(self, state: Str, event: Str) -> read Transition? {
   (try @rows.get(state)).get(event)
 }
+
+internal fn Definition.states(self) -> Set<Text> {
+  var states = @names(row => [row.from, row.to])
+  states.add(@initial)
+  states
+}
+
+internal fn Definition.events(self) -> Set<Text> { @names(row => [row.event]) }
+internal fn Definition.actions(self) -> Set<Text> { @names(row => row.actions) }
+
+fn Definition.names(self, names_in: fn(Transition) -> List<Text>) -> Set<Text> {
+  var names = Set<Text>()
+  for _, exits in @rows {
+    for _, row in exits { names.extend(names_in(row)) }
+  }
+
+  names
+}

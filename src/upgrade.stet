@@ -1,0 +1,67 @@
+// Two versions of a state machine, and how the old one's names translate to the new one's.
+
+import ./definition { Definition }
+
+// What the two tables can't say for themselves. Maps go from an old name to a new one, and lists
+// hold old names. A name that isn't mentioned stays as it is.
+pub data Changes {
+  // A timer is named by the event that it fires, so this renames timers too.
+  renamed_events: Map<Text, Text> = Map(),
+  // These are left out of a translated history.
+  ignored_events: List<Text> = [],
+}
+
+pub type Upgrade {
+  pub readonly source: Definition,
+  pub readonly target: Definition,
+  renamed_events: Map<Text, Text>,
+  ignored_events: Set<Text>,
+}
+
+pub type UpgradeError =
+  | same_version(Text)
+  | unknown_name(version: Text, name: Text)
+  | renamed_and_ignored(event: Text)
+
+pub UpgradeError is Shown {
+  fn text(self) -> Text {
+    match self {
+      :same_version(version) => "both definitions have the version {version}"
+      :unknown_name(version, name) => "the changes mention {name}, which {version} doesn't have"
+      :renamed_and_ignored(event) => "{event} is both renamed and ignored"
+    }
+  }
+}
+
+pub fn Upgrade.new(
+  take source: Definition,
+  take target: Definition,
+  changes: Changes = Changes {},
+) -> Upgrade fails UpgradeError {
+  // An instance's version is all that keeps it from being translated twice.
+  if source.version == target.version { fail :same_version(source.version) }
+
+  old_events = changes.renamed_events.keys() + changes.ignored_events
+  check_names(old_events, source.events(), source.version)
+  check_names(changes.renamed_events.values(), target.events(), target.version)
+  for event in changes.ignored_events {
+    if changes.renamed_events.has(event) { fail :renamed_and_ignored(event) }
+  }
+
+  Upgrade {
+    source,
+    target,
+    renamed_events: changes.renamed_events,
+    ignored_events: Set.of(changes.ignored_events),
+  }
+}
+
+// A misspelled name would otherwise have no effect, and nobody would be told.
+fn check_names(names: [Text], known: Set<Text>, version: Str) {
+  for name in names {
+    if not known.has(name) { fail UpgradeError.unknown_name(version, name) }
+  }
+}
+
+internal fn Upgrade.ignores(self, event: Str) -> Bool { @ignored_events.has(event) }
+internal fn Upgrade.event_name(self, event: Str) -> Str { @renamed_events.get(event) else event }

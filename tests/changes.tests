@@ -1,0 +1,25 @@
+import inflight { Changes, Upgrade }
+import ./helpers { machine, renames }
+
+fn upgrade_with(changes: Changes) -> Upgrade {
+  source = machine("v1", ["placed pay paid charge", "placed note placed"])
+  Upgrade(source, machine("v2", ["placed settle settled capture"]), changes)
+}
+
+test "the two versions have to differ" {
+  same = machine("v1", ["placed pay paid"])
+  expect Upgrade(same, same) fails :same_version("v1")
+}
+
+test "an event that its definition doesn't have is refused" {
+  misspelled = Changes { renamed_events: renames("pya=settle") }
+  to_an_old_name = Changes { renamed_events: renames("pay=note") }
+  expect upgrade_with(misspelled) fails :unknown_name("v1", "pya")
+  expect upgrade_with(to_an_old_name) fails :unknown_name("v2", "note")
+  expect upgrade_with(Changes { ignored_events: ["settle"] }) fails :unknown_name("v1", "settle")
+}
+
+test "an event can't be both renamed and ignored" {
+  changes = Changes { renamed_events: renames("pay=settle"), ignored_events: ["pay"] }
+  expect upgrade_with(changes) fails :renamed_and_ignored("pay")
+}
