@@ -5,6 +5,8 @@
 pub module
 
 import ./src/definition
+import ./src/instance as instances
+import ./src/outcome as outcomes
 import ./src/upgrade as upgrades
 
 pub type Transition = definition.Transition
@@ -14,3 +16,24 @@ pub type DefinitionError = definition.DefinitionError
 pub type Changes = upgrades.Changes
 pub type Upgrade = upgrades.Upgrade
 pub type UpgradeError = upgrades.UpgradeError
+
+pub type Instance = instances.Instance
+pub type PastEvent = instances.PastEvent
+pub type Fault = instances.Fault
+
+pub type Outcome = outcomes.Outcome
+pub type Migration = outcomes.Migration
+pub type Deferral = outcomes.Deferral
+pub type Reason = outcomes.Reason
+
+// Says what `migrate` would do, and changes nothing.
+pub fn plan(upgrade: Upgrade, instance: Instance) -> Outcome { outcomes.decide(upgrade, instance) }
+
+// Moves an instance onto the new definition if it can, and otherwise leaves it as it is.
+pub fn migrate(upgrade: Upgrade, edit instance: Instance) -> Outcome {
+  claim instance == if result is :migrated(migration) { migration.instance } else { old instance }
+
+  outcome = plan(upgrade, instance)
+  if outcome is :migrated(migration) { instance = migration.instance }
+  outcome
+}

@@ -58,6 +58,8 @@ pub fn Definition.new(version: Str, initial: Str, transitions: [Transition]) -> 
 
 // Returns none if the event isn't legal in that state.
 pub fn Definition.transition(self, state: Str, event: Str) -> read Transition? {
+  from self
+
   (try @rows.get(state)).get(event)
 }
 

@@ -65,3 +65,11 @@ fn check_names(names: [Text], known: Set<Text>, version: Str) {
 
 internal fn Upgrade.ignores(self, event: Str) -> Bool { @ignored_events.has(event) }
 internal fn Upgrade.event_name(self, event: Str) -> Str { @renamed_events.get(event) else event }
+
+// Returns where an old event takes the new definition, or none if it's illegal there.
+internal fn Upgrade.state_after(self, state: Str, event: Str) -> Str? {
+  from self, state
+
+  if @ignores(event) { return state }
+  (try @target.transition(state, @event_name(event))).to
+}

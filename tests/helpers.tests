@@ -1,5 +1,5 @@
 // Short ways to write tables and instances.
-import inflight { Definition, Transition }
+import inflight { Deferral, Definition, Instance, Migration, Transition, Upgrade }
 
 pub fn names(text: Str) -> List<Text> { text.words().map(word => "{word}") }
 
@@ -21,4 +21,32 @@ pub fn row(text: Str, after: Duration? = none) -> Transition {
 pub fn machine(version: Str, lines: [Str]) -> Definition {
   rows = lines.map(line => row(line))
   Definition(version, rows[0].from, rows)
+}
+
+// Returns an instance that has run these events under the old definition.
+pub fn run(upgrade: Upgrade, events: Str) -> Instance {
+  source = upgrade.source
+  var instance = Instance { version: source.version, state: source.initial, history: [] }
+  for event in names(events) { advance(source, edit instance, event) }
+  instance
+}
+
+pub fn advance(definition: Definition, edit instance: Instance, event: Str) {
+  taken = definition.transition(instance.state, event) else panic("the test's event is illegal")
+  instance.state = taken.to
+  instance.history.push(event)
+}
+
+pub fn migration_of(upgrade: Upgrade, instance: Instance) -> Migration {
+  var moved = copy instance
+  :migrated(migration) = inflight.migrate(upgrade, edit moved) else panic("it didn't migrate")
+  expect moved == migration.instance
+  migration
+}
+
+pub fn deferral_of(upgrade: Upgrade, instance: Instance) -> Deferral {
+  var left = copy instance
+  :deferred(deferral) = inflight.migrate(upgrade, edit left) else panic("it wasn't deferred")
+  expect left == instance
+  deferral
 }

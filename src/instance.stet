@@ -1,0 +1,50 @@
+// A running instance, as its owner stores it.
+
+import ./definition { Definition }
+
+pub data Instance {
+  // The version of the definition that it runs under.
+  version: Text,
+  state: Text,
+  // Its events, oldest first.
+  history: List<Text>,
+}
+
+// An event of the history that was passed in, under its old name. Positions count from 0.
+pub data PastEvent { position: Size, name: Text }
+
+// A way in which an instance contradicts the old definition.
+pub type Fault =
+  | other_version(Text)
+  | illegal_history(PastEvent)
+  | wrong_state(history_ends_in: Text)
+
+pub Fault is Shown {
+  fn text(self) -> Text {
+    match self {
+      :other_version(version) => "it runs under another version, {version}"
+      :illegal_history(event) => "its own definition refuses {event.name} at {event.position}"
+      :wrong_state(state) => "its history ends in another state, {state}"
+    }
+  }
+}
+
+internal fn Instance.event_at(self, position: Size) -> PastEvent {
+  PastEvent { position, name: @history[position] }
+}
+
+// Returns the state before each event, and then the present one.
+internal fn Instance.states_under(self, definition: Definition) -> List<Str> fails Fault {
+  if @version != definition.version { fail :other_version(@version) }
+
+  var states: List<Str> = [definition.initial]
+  for position, event in @history {
+    row = definition.transition(states[position], event)
+      else fail :illegal_history(@event_at(position))
+
+    states.push(row.to)
+  }
+
+  if states[@history.size] != @state { fail :wrong_state(states[@history.size]) }
+  states
+}

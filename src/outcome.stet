@@ -1,0 +1,47 @@
+// Decides what becomes of one instance.
+
+import ./instance { Fault, Instance, PastEvent }
+import ./replay { Replay }
+import ./upgrade { Upgrade }
+
+pub type Outcome =
+  | migrated(Migration)
+  | deferred(Deferral)
+  // It already runs under the new definition, so there's nothing to do.
+  | already_current
+  // Its record can't be trusted, so nothing is concluded from it.
+  | invalid(Fault)
+
+pub data Migration {
+  // The instance as it is under the new definition.
+  instance: Instance,
+}
+
+pub data Deferral { reason: Reason, blocking_event: PastEvent }
+
+pub type Reason =
+  // The replay reached this state of the new definition, which has no transition for the event.
+  | illegal_in(state: Text)
+
+pub fn decide(upgrade: Upgrade, instance: Instance) -> Outcome {
+  if instance.version == upgrade.target.version { return :already_current }
+  _ = instance.states_under(upgrade.source) catch fault { return :invalid(fault) }
+
+  replay = Replay(upgrade, instance.history)
+  if replay.is_blocked {
+    blocking_event = instance.event_at(replay.steps[replay.steps.size - 1].position)
+    return :deferred(Deferral { reason: :illegal_in(replay.state), blocking_event })
+  }
+
+  :migrated(migration(upgrade, instance, replay))
+}
+
+fn migration(upgrade: Upgrade, instance: Instance, replay: Replay) -> Migration {
+  moved = Instance {
+    version: upgrade.target.version,
+    state: replay.state,
+    history: replay.translated(upgrade, instance.history),
+  }
+
+  Migration { instance: moved }
+}
