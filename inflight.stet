@@ -4,6 +4,7 @@
 
 pub module
 
+import ./src/actions
 import ./src/definition
 import ./src/instance as instances
 import ./src/outcome as outcomes
@@ -23,6 +24,8 @@ pub type Fault = instances.Fault
 
 pub type Outcome = outcomes.Outcome
 pub type Migration = outcomes.Migration
+pub type CatchUp = actions.CatchUp
+pub type Mismatch = actions.Mismatch
 pub type Deferral = outcomes.Deferral
 pub type Reason = outcomes.Reason
 

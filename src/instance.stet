@@ -8,6 +8,8 @@ pub data Instance {
   state: Text,
   // Its events, oldest first.
   history: List<Text>,
+  // An entry for each time that an action was performed, or was queued to be.
+  performed: List<Text>,
 }
 
 // An event of the history that was passed in, under its old name. Positions count from 0.

@@ -1,5 +1,6 @@
 // Decides what becomes of one instance.
 
+import ./actions { CatchUp, Mismatch }
 import ./instance { Fault, Instance, PastEvent }
 import ./replay { Replay }
 import ./upgrade { Upgrade }
@@ -13,8 +14,12 @@ pub type Outcome =
   | invalid(Fault)
 
 pub data Migration {
-  // The instance as it is under the new definition.
+  // The instance as it is under the new definition. Its `performed` already has the catch-up
+  // actions, so save it and queue them in one transaction.
   instance: Instance,
+  // What to perform now, in order.
+  catch_up: List<CatchUp>,
+  mismatches: List<Mismatch>,
 }
 
 pub data Deferral { reason: Reason, blocking_event: PastEvent }
@@ -37,11 +42,13 @@ pub fn decide(upgrade: Upgrade, instance: Instance) -> Outcome {
 }
 
 fn migration(upgrade: Upgrade, instance: Instance, replay: Replay) -> Migration {
+  catch_up = actions.catch_up(upgrade, instance, replay)
   moved = Instance {
     version: upgrade.target.version,
     state: replay.state,
     history: replay.translated(upgrade, instance.history),
+    performed: upgrade.action_names(instance.performed) + catch_up.map(each => each.action),
   }
 
-  Migration { instance: moved }
+  Migration { instance: moved, catch_up, mismatches: actions.mismatches(upgrade, instance, replay) }
 }

@@ -9,6 +9,8 @@ pub data Changes {
   renamed_events: Map<Text, Text> = Map(),
   // These are left out of a translated history.
   ignored_events: List<Text> = [],
+  // A renamed action that isn't listed here looks like a new one, and would be issued.
+  renamed_actions: Map<Text, Text> = Map(),
 }
 
 pub type Upgrade {
@@ -16,6 +18,7 @@ pub type Upgrade {
   pub readonly target: Definition,
   renamed_events: Map<Text, Text>,
   ignored_events: Set<Text>,
+  renamed_actions: Map<Text, Text>,
 }
 
 pub type UpgradeError =
@@ -44,6 +47,8 @@ pub fn Upgrade.new(
   old_events = changes.renamed_events.keys() + changes.ignored_events
   check_names(old_events, source.events(), source.version)
   check_names(changes.renamed_events.values(), target.events(), target.version)
+  check_names(changes.renamed_actions.keys(), source.actions(), source.version)
+  check_names(changes.renamed_actions.values(), target.actions(), target.version)
   for event in changes.ignored_events {
     if changes.renamed_events.has(event) { fail :renamed_and_ignored(event) }
   }
@@ -53,6 +58,7 @@ pub fn Upgrade.new(
     target,
     renamed_events: changes.renamed_events,
     ignored_events: Set.of(changes.ignored_events),
+    renamed_actions: changes.renamed_actions,
   }
 }
 
@@ -66,10 +72,23 @@ fn check_names(names: [Text], known: Set<Text>, version: Str) {
 internal fn Upgrade.ignores(self, event: Str) -> Bool { @ignored_events.has(event) }
 internal fn Upgrade.event_name(self, event: Str) -> Str { @renamed_events.get(event) else event }
 
+internal fn Upgrade.action_names(self, actions: [Text]) -> List<Text> {
+  actions.map(action => @renamed_actions.get(action) else action)
+}
+
 // Returns where an old event takes the new definition, or none if it's illegal there.
 internal fn Upgrade.state_after(self, state: Str, event: Str) -> Str? {
   from self, state
 
   if @ignores(event) { return state }
   (try @target.transition(state, @event_name(event))).to
+}
+
+// Returns what the new definition performs on an old event, which has to be legal in this state.
+internal fn Upgrade.new_actions(self, state: Str, event: Str) -> [Text] {
+  from self
+
+  if @ignores(event) { return [] }
+  row = @target.transition(state, @event_name(event)) else panic("the event should be legal")
+  row.actions
 }

@@ -23,3 +23,10 @@ test "an event can't be both renamed and ignored" {
   changes = Changes { renamed_events: renames("pay=settle"), ignored_events: ["pay"] }
   expect upgrade_with(changes) fails :renamed_and_ignored("pay")
 }
+
+test "an action that its definition doesn't have is refused" {
+  misspelled = Changes { renamed_actions: renames("chrage=capture") }
+  to_an_event = Changes { renamed_actions: renames("charge=settle") }
+  expect upgrade_with(misspelled) fails :unknown_name("v1", "chrage")
+  expect upgrade_with(to_an_event) fails :unknown_name("v2", "settle")
+}

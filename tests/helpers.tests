@@ -26,7 +26,13 @@ pub fn machine(version: Str, lines: [Str]) -> Definition {
 // Returns an instance that has run these events under the old definition.
 pub fn run(upgrade: Upgrade, events: Str) -> Instance {
   source = upgrade.source
-  var instance = Instance { version: source.version, state: source.initial, history: [] }
+  var instance = Instance {
+    version: source.version,
+    state: source.initial,
+    history: [],
+    performed: [],
+  }
+
   for event in names(events) { advance(source, edit instance, event) }
   instance
 }
@@ -35,6 +41,7 @@ pub fn advance(definition: Definition, edit instance: Instance, event: Str) {
   taken = definition.transition(instance.state, event) else panic("the test's event is illegal")
   instance.state = taken.to
   instance.history.push(event)
+  instance.performed.extend(taken.actions)
 }
 
 pub fn migration_of(upgrade: Upgrade, instance: Instance) -> Migration {
