@@ -80,3 +80,17 @@ fn Definition.names(self, names_in: fn(Transition) -> List<Text>) -> Set<Text> {
 
   names
 }
+
+// Returns none unless a timer fires this event in this state.
+internal fn Definition.delay(self, state: Str, event: Str) -> Duration? {
+  (try @transition(state, event)).after
+}
+
+internal fn Definition.events_in(self, state: Str) -> List<Text> {
+  exits = @rows.get(state) else return []
+  exits.keys()
+}
+
+internal fn Definition.timed_events(self, state: Str) -> List<Text> {
+  @events_in(state).filter(event => @delay(state, event) is not none)
+}

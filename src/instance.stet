@@ -10,7 +10,11 @@ pub data Instance {
   history: List<Text>,
   // An entry for each time that an action was performed, or was queued to be.
   performed: List<Text>,
+  timers: List<Timer>,
 }
+
+// A running timer, named by the event that it will fire. Its delay is in the definition.
+pub data Timer { event: Text, started_at: Moment }
 
 // An event of the history that was passed in, under its old name. Positions count from 0.
 pub data PastEvent { position: Size, name: Text }
@@ -20,6 +24,8 @@ pub type Fault =
   | other_version(Text)
   | illegal_history(PastEvent)
   | wrong_state(history_ends_in: Text)
+  | unknown_timer(event: Text)
+  | duplicate_timer(event: Text)
 
 pub Fault is Shown {
   fn text(self) -> Text {
@@ -27,6 +33,8 @@ pub Fault is Shown {
       :other_version(version) => "it runs under another version, {version}"
       :illegal_history(event) => "its own definition refuses {event.name} at {event.position}"
       :wrong_state(state) => "its history ends in another state, {state}"
+      :unknown_timer(event) => "its state has no timer for {event}"
+      :duplicate_timer(event) => "it has two timers for {event}"
     }
   }
 }
@@ -49,4 +57,13 @@ internal fn Instance.states_under(self, definition: Definition) -> List<Str> fai
 
   if states[@history.size] != @state { fail :wrong_state(states[@history.size]) }
   states
+}
+
+// A timer that the old definition doesn't know may matter to its owner, so it isn't just canceled.
+internal fn Instance.check_timers(self, definition: Definition) fails Fault {
+  var seen = Set<Text>()
+  for timer in @timers {
+    if definition.delay(@state, timer.event) is none { fail :unknown_timer(timer.event) }
+    if not seen.add(timer.event) { fail :duplicate_timer(timer.event) }
+  }
 }

@@ -3,6 +3,7 @@
 import ./actions { CatchUp, Mismatch }
 import ./instance { Fault, Instance, PastEvent }
 import ./replay { Replay }
+import ./timers { TimerChange }
 import ./upgrade { Upgrade }
 
 pub type Outcome =
@@ -19,6 +20,8 @@ pub data Migration {
   instance: Instance,
   // What to perform now, in order.
   catch_up: List<CatchUp>,
+  // What to tell the scheduler, in order.
+  timer_changes: List<TimerChange>,
   mismatches: List<Mismatch>,
 }
 
@@ -28,9 +31,10 @@ pub type Reason =
   // The replay reached this state of the new definition, which has no transition for the event.
   | illegal_in(state: Text)
 
-pub fn decide(upgrade: Upgrade, instance: Instance) -> Outcome {
+pub fn decide(upgrade: Upgrade, instance: Instance, now: Moment) -> Outcome {
   if instance.version == upgrade.target.version { return :already_current }
   _ = instance.states_under(upgrade.source) catch fault { return :invalid(fault) }
+  instance.check_timers(upgrade.source) catch fault { return :invalid(fault) }
 
   replay = Replay(upgrade, instance.history)
   if replay.is_blocked {
@@ -38,17 +42,23 @@ pub fn decide(upgrade: Upgrade, instance: Instance) -> Outcome {
     return :deferred(Deferral { reason: :illegal_in(replay.state), blocking_event })
   }
 
-  :migrated(migration(upgrade, instance, replay))
+  :migrated(migration(upgrade, instance, replay, now))
 }
 
-fn migration(upgrade: Upgrade, instance: Instance, replay: Replay) -> Migration {
+fn migration(upgrade: Upgrade, instance: Instance, replay: Replay, now: Moment) -> Migration {
   catch_up = actions.catch_up(upgrade, instance, replay)
   moved = Instance {
     version: upgrade.target.version,
     state: replay.state,
     history: replay.translated(upgrade, instance.history),
     performed: upgrade.action_names(instance.performed) + catch_up.map(each => each.action),
+    timers: timers.translated(upgrade, instance.timers, replay.state, now),
   }
 
-  Migration { instance: moved, catch_up, mismatches: actions.mismatches(upgrade, instance, replay) }
+  Migration {
+    instance: moved,
+    catch_up,
+    timer_changes: timers.changes(upgrade, instance, moved),
+    mismatches: actions.mismatches(upgrade, instance, replay),
+  }
 }

@@ -1,6 +1,8 @@
 // Short ways to write tables and instances.
 import inflight { Deferral, Definition, Instance, Migration, Transition, Upgrade }
 
+pub const now = Moment.from_seconds(1_800_000_000)
+
 pub fn names(text: Str) -> List<Text> { text.words().map(word => "{word}") }
 
 // Reads pairs such as "pay=settle ship=send".
@@ -31,6 +33,7 @@ pub fn run(upgrade: Upgrade, events: Str) -> Instance {
     state: source.initial,
     history: [],
     performed: [],
+    timers: [],
   }
 
   for event in names(events) { advance(source, edit instance, event) }
@@ -46,14 +49,14 @@ pub fn advance(definition: Definition, edit instance: Instance, event: Str) {
 
 pub fn migration_of(upgrade: Upgrade, instance: Instance) -> Migration {
   var moved = copy instance
-  :migrated(migration) = inflight.migrate(upgrade, edit moved) else panic("it didn't migrate")
+  :migrated(migration) = inflight.migrate(upgrade, edit moved, now) else panic("it didn't migrate")
   expect moved == migration.instance
   migration
 }
 
 pub fn deferral_of(upgrade: Upgrade, instance: Instance) -> Deferral {
   var left = copy instance
-  :deferred(deferral) = inflight.migrate(upgrade, edit left) else panic("it wasn't deferred")
+  :deferred(deferral) = inflight.migrate(upgrade, edit left, now) else panic("it wasn't deferred")
   expect left == instance
   deferral
 }

@@ -1,5 +1,5 @@
 import inflight { Changes, Instance, PastEvent, Upgrade, plan }
-import ./helpers { deferral_of, machine, migration_of, renames, run }
+import ./helpers { deferral_of, machine, migration_of, now, renames, run }
 
 // The new version renames a step, drops two events and has orders packed before they're shipped.
 fn orders() -> Upgrade {
@@ -38,15 +38,15 @@ test "two names can be swapped, and a second run doesn't swap them back" {
   upgrade = Upgrade(source, target, Changes { renamed_events: renames("up=down down=up") })
   moved = migration_of(upgrade, run(upgrade, "up down")).instance
   expect moved.history == ["down", "up"]
-  expect plan(upgrade, moved) == :already_current
+  expect plan(upgrade, moved, now) == :already_current
 }
 
 test "an instance that contradicts the old definition is invalid" {
   paid = run(orders(), "pay")
-  expect plan(orders(), Instance { ..paid, version: "v0" }) == :invalid(:other_version("v0"))
-  expect plan(orders(), Instance { ..paid, state: "done" }) == :invalid(:wrong_state("paid"))
+  expect plan(orders(), Instance { ..paid, version: "v0" }, now) == :invalid(:other_version("v0"))
+  expect plan(orders(), Instance { ..paid, state: "done" }, now) == :invalid(:wrong_state("paid"))
 
   noted_late = Instance { ..paid, history: ["pay", "note"] }
   note = PastEvent { position: 1, name: "note" }
-  expect plan(orders(), noted_late) == :invalid(:illegal_history(note))
+  expect plan(orders(), noted_late, now) == :invalid(:illegal_history(note))
 }
