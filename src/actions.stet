@@ -43,6 +43,22 @@ pub fn mismatches(upgrade: Upgrade, instance: Instance, replay: Replay) -> List<
     .filter(each => each.performed != each.required)
 }
 
+// Returns how many more times each action was performed than the replay accounts for, which is
+// negative if it was performed fewer times.
+pub fn surplus(upgrade: Upgrade, instance: Instance, replay: Replay) -> Map<Text, Int> {
+  var balance = Counts(upgrade.action_names(instance.performed)).by_action
+  for action in required_actions(upgrade, instance, replay) {
+    balance.get_or_insert(action, 0) -= 1
+  }
+
+  balance.filter((_, count) => count != 0)
+}
+
+// Returns the part of a surplus that the new definition could perform again from this state.
+pub fn early(upgrade: Upgrade, balance: Map<Text, Int>, state: Str) -> Map<Text, Int> {
+  balance.filter((action, count) => count > 0 and upgrade.target_outlook.may_perform(state, action))
+}
+
 fn required_actions(upgrade: Upgrade, instance: Instance, replay: Replay) -> List<Text> {
   replay.steps.flat_map(step => upgrade.new_actions(step.from, instance.history[step.position]))
 }

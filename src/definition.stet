@@ -63,22 +63,18 @@ pub fn Definition.transition(self, state: Str, event: Str) -> read Transition? {
   (try @rows.get(state)).get(event)
 }
 
-internal fn Definition.states(self) -> Set<Text> {
-  var states = @names(row => [row.from, row.to])
-  states.add(@initial)
-  states
+internal fn Definition.transitions(self) -> List<Transition> {
+  @rows.values().flat_map(exits => exits.values())
 }
 
-internal fn Definition.events(self) -> Set<Text> { @names(row => [row.event]) }
-internal fn Definition.actions(self) -> Set<Text> { @names(row => row.actions) }
+internal fn Definition.states(self) -> Set<Text> {
+  Set.of([@initial] + @transitions().flat_map(row => [row.from, row.to]))
+}
 
-fn Definition.names(self, names_in: fn(Transition) -> List<Text>) -> Set<Text> {
-  var names = Set<Text>()
-  for _, exits in @rows {
-    for _, row in exits { names.extend(names_in(row)) }
-  }
+internal fn Definition.events(self) -> Set<Text> { Set.of(@transitions().map(row => row.event)) }
 
-  names
+internal fn Definition.actions(self) -> Set<Text> {
+  Set.of(@transitions().flat_map(row => row.actions))
 }
 
 // Returns none unless a timer fires this event in this state.

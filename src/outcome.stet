@@ -25,15 +25,22 @@ pub data Migration {
   mismatches: List<Mismatch>,
 }
 
-pub data Deferral { reason: Reason, blocking_event: PastEvent }
+pub data Deferral {
+  reason: Reason,
+  // The illegal event, or the last one that called for the action which would be repeated. It's
+  // none if no event did, as when the action was performed by hand.
+  blocking_event: PastEvent?,
+}
 
 pub type Reason =
   // The replay reached this state of the new definition, which has no transition for the event.
   | illegal_in(state: Text)
+  // This action, by its new name, has been performed, and the new definition still has it ahead.
+  | would_repeat(action: Text)
 
 pub fn decide(upgrade: Upgrade, instance: Instance, now: Moment) -> Outcome {
   if instance.version == upgrade.target.version { return :already_current }
-  _ = instance.states_under(upgrade.source) catch fault { return :invalid(fault) }
+  old_states = instance.states_under(upgrade.source) catch fault { return :invalid(fault) }
   instance.check_timers(upgrade.source) catch fault { return :invalid(fault) }
 
   replay = Replay(upgrade, instance.history)
@@ -42,7 +49,24 @@ pub fn decide(upgrade: Upgrade, instance: Instance, now: Moment) -> Outcome {
     return :deferred(Deferral { reason: :illegal_in(replay.state), blocking_event })
   }
 
+  early = actions.early(upgrade, actions.surplus(upgrade, instance, replay), replay.state)
+  if not early.is_empty() {
+    action = early.key_at(0)
+    blocking_event = last_cause(upgrade, instance, old_states, action)
+    return :deferred(Deferral { reason: :would_repeat(action), blocking_event })
+  }
+
   :migrated(migration(upgrade, instance, replay, now))
+}
+
+fn last_cause(upgrade: Upgrade, instance: Instance, old_states: [Str], action: Str) -> PastEvent? {
+  for position, event in reverse instance.history {
+    if upgrade.old_actions(old_states[position], event).has(action) {
+      return instance.event_at(position)
+    }
+  }
+
+  none
 }
 
 fn migration(upgrade: Upgrade, instance: Instance, replay: Replay, now: Moment) -> Migration {

@@ -1,6 +1,7 @@
 // Two versions of a state machine, and how the old one's names translate to the new one's.
 
 import ./definition { Definition }
+import ./outlook { Outlook }
 
 // What the two tables can't say for themselves. Maps go from an old name to a new one, and lists
 // hold old names. A name that isn't mentioned stays as it is.
@@ -16,6 +17,7 @@ pub data Changes {
 pub type Upgrade {
   pub readonly source: Definition,
   pub readonly target: Definition,
+  internal readonly target_outlook: Outlook,
   renamed_events: Map<Text, Text>,
   ignored_events: Set<Text>,
   renamed_actions: Map<Text, Text>,
@@ -53,9 +55,11 @@ pub fn Upgrade.new(
     if changes.renamed_events.has(event) { fail :renamed_and_ignored(event) }
   }
 
+  target_outlook = Outlook(target)
   Upgrade {
     source,
     target,
+    target_outlook,
     renamed_events: changes.renamed_events,
     ignored_events: Set.of(changes.ignored_events),
     renamed_actions: changes.renamed_actions,
@@ -82,6 +86,12 @@ internal fn Upgrade.state_after(self, state: Str, event: Str) -> Str? {
 
   if @ignores(event) { return state }
   (try @target.transition(state, @event_name(event))).to
+}
+
+// Returns the new names of what the old definition performs on an event that's legal in its state.
+internal fn Upgrade.old_actions(self, state: Str, event: Str) -> List<Text> {
+  row = @source.transition(state, event) else panic("the event should be legal")
+  @action_names(row.actions)
 }
 
 // Returns what the new definition performs on an old event, which has to be legal in this state.
