@@ -22,6 +22,10 @@ fn Counts.new(actions: [Text]) -> Counts {
 
 fn Counts.of(self, action: Str) -> Int { @by_action.get(action) else 0 }
 
+fn Counts.subtract(edit self, actions: [Text]) {
+  for action in actions { @by_action.get_or_insert(action, 0) -= 1 }
+}
+
 pub fn catch_up(upgrade: Upgrade, instance: Instance, replay: Replay) -> List<CatchUp> {
   performed = Set.of(upgrade.action_names(instance.performed))
   var missed = List<CatchUp>()
@@ -43,15 +47,49 @@ pub fn mismatches(upgrade: Upgrade, instance: Instance, replay: Replay) -> List<
     .filter(each => each.performed != each.required)
 }
 
-// Returns how many more times each action was performed than the replay accounts for, which is
-// negative if it was performed fewer times.
-pub fn surplus(upgrade: Upgrade, instance: Instance, replay: Replay) -> Map<Text, Int> {
-  var balance = Counts(upgrade.action_names(instance.performed)).by_action
-  for action in required_actions(upgrade, instance, replay) {
-    balance.get_or_insert(action, 0) -= 1
+// Returns the performed actions that belong to dropped detours, including earlier upgrades' ones.
+// If an action was performed less often than the old definition called for, it's taken to be the
+// detour that went without, since the other guess could let a real charge be repeated.
+pub fn spent_on_detours(
+  upgrade: Upgrade,
+  instance: Instance,
+  old_states: [Str],
+  replay: Replay,
+) -> List<Text> {
+  var spent = upgrade.action_names(instance.spent_on_detours)
+  dropped = replay.dropped(instance.history.size)
+  if dropped.is_empty() { return spent }
+
+  var spare = Counts(upgrade.action_names(instance.performed))
+  spare.subtract(spent)
+  for step in replay.steps {
+    spare.subtract(upgrade.old_actions(old_states[step.position], instance.history[step.position]))
   }
 
-  balance.filter((_, count) => count != 0)
+  for position in dropped {
+    for action in upgrade.old_actions(old_states[position], instance.history[position]) {
+      if spare.of(action) > 0 {
+        spare.subtract([action])
+        spent.push(action)
+      }
+    }
+  }
+
+  spent
+}
+
+// Returns how many more times each action was performed than the replay and the detours account
+// for, which is negative if it was performed fewer times.
+pub fn surplus(
+  upgrade: Upgrade,
+  instance: Instance,
+  old_states: [Str],
+  replay: Replay,
+) -> Map<Text, Int> {
+  var balance = Counts(upgrade.action_names(instance.performed))
+  balance.subtract(required_actions(upgrade, instance, replay))
+  balance.subtract(spent_on_detours(upgrade, instance, old_states, replay))
+  balance.by_action.filter((_, count) => count != 0)
 }
 
 // Returns the part of a surplus that the new definition could perform again from this state.

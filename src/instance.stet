@@ -11,6 +11,9 @@ pub data Instance {
   // An entry for each time that an action was performed, or was queued to be.
   performed: List<Text>,
   timers: List<Timer>,
+  // The entries of `performed` that belong to detours which a migration dropped. Store this for the
+  // next upgrade, which would otherwise think that they were performed early.
+  spent_on_detours: List<Text> = [],
 }
 
 // A running timer, named by the event that it will fire. Its delay is in the definition.

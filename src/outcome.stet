@@ -23,6 +23,8 @@ pub data Migration {
   // What to tell the scheduler, in order.
   timer_changes: List<TimerChange>,
   mismatches: List<Mismatch>,
+  // The events of the detours that were left out of its history.
+  dropped: List<PastEvent>,
 }
 
 pub data Deferral {
@@ -43,20 +45,21 @@ pub fn decide(upgrade: Upgrade, instance: Instance, now: Moment) -> Outcome {
   old_states = instance.states_under(upgrade.source) catch fault { return :invalid(fault) }
   instance.check_timers(upgrade.source) catch fault { return :invalid(fault) }
 
-  replay = Replay(upgrade, instance.history)
+  replay = Replay(upgrade, instance.history, old_states)
   if replay.is_blocked {
     blocking_event = instance.event_at(replay.steps[replay.steps.size - 1].position)
     return :deferred(Deferral { reason: :illegal_in(replay.state), blocking_event })
   }
 
-  early = actions.early(upgrade, actions.surplus(upgrade, instance, replay), replay.state)
+  early =
+    actions.early(upgrade, actions.surplus(upgrade, instance, old_states, replay), replay.state)
   if not early.is_empty() {
     action = early.key_at(0)
     blocking_event = last_cause(upgrade, instance, old_states, action)
     return :deferred(Deferral { reason: :would_repeat(action), blocking_event })
   }
 
-  :migrated(migration(upgrade, instance, replay, now))
+  :migrated(migration(upgrade, instance, old_states, replay, now))
 }
 
 fn last_cause(upgrade: Upgrade, instance: Instance, old_states: [Str], action: Str) -> PastEvent? {
@@ -69,7 +72,13 @@ fn last_cause(upgrade: Upgrade, instance: Instance, old_states: [Str], action: S
   none
 }
 
-fn migration(upgrade: Upgrade, instance: Instance, replay: Replay, now: Moment) -> Migration {
+fn migration(
+  upgrade: Upgrade,
+  instance: Instance,
+  old_states: [Str],
+  replay: Replay,
+  now: Moment,
+) -> Migration {
   catch_up = actions.catch_up(upgrade, instance, replay)
   moved = Instance {
     version: upgrade.target.version,
@@ -77,6 +86,7 @@ fn migration(upgrade: Upgrade, instance: Instance, replay: Replay, now: Moment) 
     history: replay.translated(upgrade, instance.history),
     performed: upgrade.action_names(instance.performed) + catch_up.map(each => each.action),
     timers: timers.translated(upgrade, instance.timers, replay.state, now),
+    spent_on_detours: actions.spent_on_detours(upgrade, instance, old_states, replay),
   }
 
   Migration {
@@ -84,5 +94,6 @@ fn migration(upgrade: Upgrade, instance: Instance, replay: Replay, now: Moment) 
     catch_up,
     timer_changes: timers.changes(upgrade, instance, moved),
     mismatches: actions.mismatches(upgrade, instance, replay),
+    dropped: replay.dropped(instance.history.size).map(position => instance.event_at(position)),
   }
 }

@@ -5,19 +5,55 @@ import ./upgrade { Upgrade }
 // An event of the old history, and the state of the new definition in which it arrived.
 pub data Step { position: Size, from: Str }
 
-// If it's blocked, the last step is the event that's illegal in `state`.
+// There's a step for each event, ignored or not, apart from those of dropped detours. If it's
+// blocked, the steps end with the event that's illegal in `state`.
 pub data Replay { steps: List<Step>, state: Str, is_blocked: Bool }
 
-pub fn Replay.new(upgrade: Upgrade, history: [Text]) -> Replay {
+// `old_states` has the old definition's state before each event, and then its present one.
+pub fn Replay.new(upgrade: Upgrade, history: [Text], old_states: [Str]) -> Replay {
+  require old_states.size == history.size + 1
+
   var steps = List<Step>(), state: Str = upgrade.target.initial, is_blocked = false
+
+  // How many steps leave each safe point. Without it, searches that find nothing would make a long
+  // history take quadratic time.
+  var visits = Map<Text, Int>()
   for position, event in history {
     if not is_blocked {
       steps.push(Step { position, from: state })
+      if upgrade.is_safe_point(old_states[position]) { visits.increment(old_states[position]) }
       if upgrade.state_after(state, event) is some(next) { state = next } else { is_blocked = true }
+    }
+
+    reached = old_states[position + 1]
+    if is_blocked and visits.get(reached) is some(count) and count > 0 {
+      start = steps.find_last_where(step => old_states[step.position] == reached) else {
+        panic("each visit has a step")
+      }
+
+      for step in steps[start..] {
+        if edit visits.get(old_states[step.position]) is some(left) { left -= 1 }
+      }
+
+      state = steps[start].from
+      steps.truncate(start)
+      is_blocked = false
     }
   }
 
   Replay { steps, state, is_blocked }
+}
+
+// Returns the positions that have no step, in a history of this size.
+pub fn Replay.dropped(self, size: Size) -> List<Size> {
+  var positions = List<Size>(), next: Size = 0
+  for step in @steps {
+    for position in next..step.position { positions.push(position) }
+    next = step.position + 1
+  }
+
+  for position in next..size { positions.push(position) }
+  positions
 }
 
 pub fn Replay.translated(self, upgrade: Upgrade, history: [Text]) -> List<Text> {

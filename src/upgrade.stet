@@ -12,6 +12,9 @@ pub data Changes {
   ignored_events: List<Text> = [],
   // A renamed action that isn't listed here looks like a new one, and would be issued.
   renamed_actions: Map<Text, Text> = Map(),
+  // States where coming back undoes all that has happened since the instance was last there. Such a
+  // detour is left out of a translated history if it has an illegal event.
+  safe_points: List<Text> = [],
 }
 
 pub type Upgrade {
@@ -21,6 +24,7 @@ pub type Upgrade {
   renamed_events: Map<Text, Text>,
   ignored_events: Set<Text>,
   renamed_actions: Map<Text, Text>,
+  safe_points: Set<Text>,
 }
 
 pub type UpgradeError =
@@ -51,6 +55,7 @@ pub fn Upgrade.new(
   check_names(changes.renamed_events.values(), target.events(), target.version)
   check_names(changes.renamed_actions.keys(), source.actions(), source.version)
   check_names(changes.renamed_actions.values(), target.actions(), target.version)
+  check_names(changes.safe_points, source.states(), source.version)
   for event in changes.ignored_events {
     if changes.renamed_events.has(event) { fail :renamed_and_ignored(event) }
   }
@@ -63,6 +68,7 @@ pub fn Upgrade.new(
     renamed_events: changes.renamed_events,
     ignored_events: Set.of(changes.ignored_events),
     renamed_actions: changes.renamed_actions,
+    safe_points: Set.of(changes.safe_points),
   }
 }
 
@@ -73,6 +79,7 @@ fn check_names(names: [Text], known: Set<Text>, version: Str) {
   }
 }
 
+internal fn Upgrade.is_safe_point(self, state: Str) -> Bool { @safe_points.has(state) }
 internal fn Upgrade.ignores(self, event: Str) -> Bool { @ignored_events.has(event) }
 internal fn Upgrade.event_name(self, event: Str) -> Str { @renamed_events.get(event) else event }
 

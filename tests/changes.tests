@@ -30,3 +30,7 @@ test "an action that its definition doesn't have is refused" {
   expect upgrade_with(misspelled) fails :unknown_name("v1", "chrage")
   expect upgrade_with(to_an_event) fails :unknown_name("v2", "settle")
 }
+
+test "a safe point has to be a state of the old definition" {
+  expect upgrade_with(Changes { safe_points: ["settled"] }) fails :unknown_name("v1", "settled")
+}
