@@ -1,6 +1,6 @@
 // Compares the actions that the new definition would have required with those already performed.
 
-import ./instance { Instance, PastEvent }
+import ./instance { PastEvent }
 import ./replay { Replay }
 import ./upgrade { Upgrade }
 
@@ -26,13 +26,13 @@ fn Counts.subtract(edit self, actions: [Text]) {
   for action in actions { @by_action.get_or_insert(action, 0) -= 1 }
 }
 
-pub fn catch_up(upgrade: Upgrade, instance: Instance, replay: Replay) -> List<CatchUp> {
-  performed = Set.of(upgrade.action_names(instance.performed))
+pub fn catch_up(replay: Replay) -> List<CatchUp> {
+  performed = Set.of(replay.performed())
   var missed = List<CatchUp>()
   for step in replay.steps {
-    for action in upgrade.new_actions(step.from, instance.history[step.position]) {
+    for action in replay.new_actions(step) {
       if not performed.has(action) {
-        missed.push(CatchUp { action, cause: instance.event_at(step.position) })
+        missed.push(CatchUp { action, cause: replay.instance.event_at(step.position) })
       }
     }
   }
@@ -40,9 +40,9 @@ pub fn catch_up(upgrade: Upgrade, instance: Instance, replay: Replay) -> List<Ca
   missed
 }
 
-pub fn mismatches(upgrade: Upgrade, instance: Instance, replay: Replay) -> List<Mismatch> {
-  required = Counts(required_actions(upgrade, instance, replay))
-  Counts(upgrade.action_names(instance.performed)).by_action
+pub fn mismatches(replay: Replay) -> List<Mismatch> {
+  required = Counts(required_actions(replay))
+  Counts(replay.performed()).by_action
     .map((action, performed) => Mismatch { action, performed, required: required.of(action) })
     .filter(each => each.performed != each.required)
 }
@@ -50,24 +50,16 @@ pub fn mismatches(upgrade: Upgrade, instance: Instance, replay: Replay) -> List<
 // Returns the performed actions that belong to dropped detours, including earlier upgrades' ones.
 // If an action was performed less often than the old definition called for, it's taken to be the
 // detour that went without, since the other guess could let a real charge be repeated.
-pub fn spent_on_detours(
-  upgrade: Upgrade,
-  instance: Instance,
-  old_states: [Str],
-  replay: Replay,
-) -> List<Text> {
-  var spent = upgrade.action_names(instance.spent_on_detours)
-  dropped = replay.dropped(instance.history.size)
+pub fn spent_on_detours(replay: Replay) -> List<Text> {
+  var spent = replay.upgrade.action_names(replay.instance.spent_on_detours)
+  dropped = replay.dropped()
   if dropped.is_empty() { return spent }
 
-  var spare = Counts(upgrade.action_names(instance.performed))
+  var spare = Counts(replay.performed())
   spare.subtract(spent)
-  for step in replay.steps {
-    spare.subtract(upgrade.old_actions(old_states[step.position], instance.history[step.position]))
-  }
-
+  for step in replay.steps { spare.subtract(replay.old_actions(step.position)) }
   for position in dropped {
-    for action in upgrade.old_actions(old_states[position], instance.history[position]) {
+    for action in replay.old_actions(position) {
       if spare.of(action) > 0 {
         spare.subtract([action])
         spent.push(action)
@@ -80,15 +72,10 @@ pub fn spent_on_detours(
 
 // Returns how many more times each action was performed than the replay and the detours account
 // for, which is negative if it was performed fewer times.
-pub fn surplus(
-  upgrade: Upgrade,
-  instance: Instance,
-  old_states: [Str],
-  replay: Replay,
-) -> Map<Text, Int> {
-  var balance = Counts(upgrade.action_names(instance.performed))
-  balance.subtract(required_actions(upgrade, instance, replay))
-  balance.subtract(spent_on_detours(upgrade, instance, old_states, replay))
+pub fn surplus(replay: Replay) -> Map<Text, Int> {
+  var balance = Counts(replay.performed())
+  balance.subtract(required_actions(replay))
+  balance.subtract(spent_on_detours(replay))
   balance.by_action.filter((_, count) => count != 0)
 }
 
@@ -97,6 +84,12 @@ pub fn early(upgrade: Upgrade, balance: Map<Text, Int>, state: Str) -> Map<Text,
   balance.filter((action, count) => count > 0 and upgrade.target_outlook.may_perform(state, action))
 }
 
-fn required_actions(upgrade: Upgrade, instance: Instance, replay: Replay) -> List<Text> {
-  replay.steps.flat_map(step => upgrade.new_actions(step.from, instance.history[step.position]))
+// Finds the last event on which the old definition called for an action.
+pub fn last_cause(replay: Replay, action: Str) -> PastEvent? {
+  step = try replay.steps.last_where(each => replay.old_actions(each.position).has(action))
+  replay.instance.event_at(step.position)
+}
+
+fn required_actions(replay: Replay) -> List<Text> {
+  replay.steps.flat_map(step => replay.new_actions(step))
 }

@@ -42,58 +42,42 @@ pub type Reason =
 
 pub fn decide(upgrade: Upgrade, instance: Instance, now: Moment) -> Outcome {
   if instance.version == upgrade.target.version { return :already_current }
-  old_states = instance.states_under(upgrade.source) catch fault { return :invalid(fault) }
+  replay = Replay(upgrade, instance) catch fault { return :invalid(fault) }
   instance.check_timers(upgrade.source) catch fault { return :invalid(fault) }
 
-  replay = Replay(upgrade, instance.history, old_states)
   if replay.is_blocked {
     blocking_event = instance.event_at(replay.steps[replay.steps.size - 1].position)
     return :deferred(Deferral { reason: :illegal_in(replay.state), blocking_event })
   }
 
-  early =
-    actions.early(upgrade, actions.surplus(upgrade, instance, old_states, replay), replay.state)
+  early = actions.early(upgrade, actions.surplus(replay), replay.state)
   if not early.is_empty() {
     action = early.key_at(0)
-    blocking_event = last_cause(upgrade, instance, old_states, action)
+    blocking_event = actions.last_cause(replay, action)
     return :deferred(Deferral { reason: :would_repeat(action), blocking_event })
   }
 
-  :migrated(migration(upgrade, instance, old_states, replay, now))
+  :migrated(migration(replay, now))
 }
 
-fn last_cause(upgrade: Upgrade, instance: Instance, old_states: [Str], action: Str) -> PastEvent? {
-  for position, event in reverse instance.history {
-    if upgrade.old_actions(old_states[position], event).has(action) {
-      return instance.event_at(position)
-    }
-  }
-
-  none
-}
-
-fn migration(
-  upgrade: Upgrade,
-  instance: Instance,
-  old_states: [Str],
-  replay: Replay,
-  now: Moment,
-) -> Migration {
-  catch_up = actions.catch_up(upgrade, instance, replay)
+fn migration(replay: Replay, now: Moment) -> Migration {
+  Replay { upgrade, instance, state, .. } = replay
+  catch_up = actions.catch_up(replay)
   moved = Instance {
     version: upgrade.target.version,
-    state: replay.state,
-    history: replay.translated(upgrade, instance.history),
-    performed: upgrade.action_names(instance.performed) + catch_up.map(each => each.action),
-    timers: timers.translated(upgrade, instance.timers, replay.state, now),
-    spent_on_detours: actions.spent_on_detours(upgrade, instance, old_states, replay),
+    state,
+    history: replay.translated_history(),
+    performed: replay.performed() + catch_up.map(each => each.action),
+    timers: timers.translated(upgrade, instance.timers, state, now),
+    spent_on_detours: actions.spent_on_detours(replay),
   }
 
+  timer_changes = timers.changes(upgrade, instance, moved)
   Migration {
     instance: moved,
     catch_up,
-    timer_changes: timers.changes(upgrade, instance, moved),
-    mismatches: actions.mismatches(upgrade, instance, replay),
-    dropped: replay.dropped(instance.history.size).map(position => instance.event_at(position)),
+    timer_changes,
+    mismatches: actions.mismatches(replay),
+    dropped: replay.dropped().map(position => instance.event_at(position)),
   }
 }

@@ -1,5 +1,6 @@
 // Replays an old history under the new definition.
 
+import ./instance { Fault, Instance }
 import ./upgrade { Upgrade }
 
 // An event of the old history, and the state of the new definition in which it arrived.
@@ -7,18 +8,24 @@ pub data Step { position: Size, from: Str }
 
 // There's a step for each event, ignored or not, apart from those of dropped detours. If it's
 // blocked, the steps end with the event that's illegal in `state`.
-pub data Replay { steps: List<Step>, state: Str, is_blocked: Bool }
+pub type Replay {
+  pub readonly upgrade: read Upgrade,
+  pub readonly instance: read Instance,
+  // The old definition's state before each event, and then its present one.
+  pub readonly old_states: List<Str>,
+  pub readonly steps: List<Step>,
+  pub readonly state: Str,
+  pub readonly is_blocked: Bool,
+}
 
-// `old_states` has the old definition's state before each event, and then its present one.
-pub fn Replay.new(upgrade: Upgrade, history: [Text], old_states: [Str]) -> Replay {
-  require old_states.size == history.size + 1
-
+pub fn Replay.new(upgrade: Upgrade, instance: Instance) -> Replay fails Fault {
+  old_states = instance.states_under(upgrade.source)
   var steps = List<Step>(), state: Str = upgrade.target.initial, is_blocked = false
 
   // How many steps leave each safe point. Without it, searches that find nothing would make a long
   // history take quadratic time.
   var visits = Map<Text, Int>()
-  for position, event in history {
+  for position, event in instance.history {
     if not is_blocked {
       steps.push(Step { position, from: state })
       if upgrade.is_safe_point(old_states[position]) { visits.increment(old_states[position]) }
@@ -41,27 +48,38 @@ pub fn Replay.new(upgrade: Upgrade, history: [Text], old_states: [Str]) -> Repla
     }
   }
 
-  Replay { steps, state, is_blocked }
+  Replay { upgrade, instance, old_states, steps, state, is_blocked }
 }
 
-// Returns the positions that have no step, in a history of this size.
-pub fn Replay.dropped(self, size: Size) -> List<Size> {
+// Returns the positions that have no step.
+pub fn Replay.dropped(self) -> List<Size> {
   var positions = List<Size>(), next: Size = 0
   for step in @steps {
     for position in next..step.position { positions.push(position) }
     next = step.position + 1
   }
 
-  for position in next..size { positions.push(position) }
+  for position in next..@instance.history.size { positions.push(position) }
   positions
 }
 
-pub fn Replay.translated(self, upgrade: Upgrade, history: [Text]) -> List<Text> {
+pub fn Replay.translated_history(self) -> List<Text> {
   var events = List<Text>()
   for step in @steps {
-    event = history[step.position]
-    if not upgrade.ignores(event) { events.push(upgrade.event_name(event)) }
+    event = @instance.history[step.position]
+    if not @upgrade.ignores(event) { events.push(@upgrade.event_name(event)) }
   }
 
   events
+}
+
+// These three return actions by their new names.
+pub fn Replay.performed(self) -> List<Text> { @upgrade.action_names(@instance.performed) }
+
+pub fn Replay.old_actions(self, position: Size) -> List<Text> {
+  @upgrade.old_actions(@old_states[position], @instance.history[position])
+}
+
+pub fn Replay.new_actions(self, step: Step) -> [Text] {
+  @upgrade.new_actions(step.from, @instance.history[step.position])
 }
