@@ -63,6 +63,12 @@ pub fn Definition.transition(self, state: Str, event: Str) -> read Transition? {
   (try @rows.get(state)).get(event)
 }
 
+internal fn Definition.legal_transition(self, state: Str, event: Str) -> read Transition {
+  from self
+
+  @transition(state, event) else panic("the event should have been found legal")
+}
+
 internal fn Definition.transitions(self) -> List<Transition> {
   @rows.values().flat_map(exits => exits.values())
 }

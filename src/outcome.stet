@@ -3,6 +3,7 @@
 import ./actions { CatchUp, Mismatch }
 import ./instance { Fault, Instance, PastEvent }
 import ./replay { Replay }
+import ./retry
 import ./timers { TimerChange }
 import ./upgrade { Upgrade }
 
@@ -32,6 +33,8 @@ pub data Deferral {
   // The illegal event, or the last one that called for the action which would be repeated. It's
   // none if no event did, as when the action was performed by hand.
   blocking_event: PastEvent?,
+  // States of the old definition, nearest first, where some run of events would let it migrate.
+  retry_at: List<Text>,
 }
 
 pub type Reason =
@@ -47,17 +50,20 @@ pub fn decide(upgrade: Upgrade, instance: Instance, now: Moment) -> Outcome {
 
   if replay.is_blocked {
     blocking_event = instance.event_at(replay.steps[replay.steps.size - 1].position)
-    return :deferred(Deferral { reason: :illegal_in(replay.state), blocking_event })
+    return deferred(replay, :illegal_in(replay.state), blocking_event)
   }
 
   early = actions.early(upgrade, actions.surplus(replay), replay.state)
   if not early.is_empty() {
     action = early.key_at(0)
-    blocking_event = actions.last_cause(replay, action)
-    return :deferred(Deferral { reason: :would_repeat(action), blocking_event })
+    return deferred(replay, :would_repeat(action), actions.last_cause(replay, action))
   }
 
   :migrated(migration(replay, now))
+}
+
+fn deferred(replay: Replay, take reason: Reason, take blocking_event: PastEvent?) -> Outcome {
+  :deferred(Deferral { reason, blocking_event, retry_at: retry.states(replay) })
 }
 
 fn migration(replay: Replay, now: Moment) -> Migration {

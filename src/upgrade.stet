@@ -97,8 +97,7 @@ internal fn Upgrade.state_after(self, state: Str, event: Str) -> Str? {
 
 // Returns the new names of what the old definition performs on an event that's legal in its state.
 internal fn Upgrade.old_actions(self, state: Str, event: Str) -> List<Text> {
-  row = @source.transition(state, event) else panic("the event should be legal")
-  @action_names(row.actions)
+  @action_names(@source.legal_transition(state, event).actions)
 }
 
 // Returns what the new definition performs on an old event, which has to be legal in this state.
@@ -106,6 +105,5 @@ internal fn Upgrade.new_actions(self, state: Str, event: Str) -> [Text] {
   from self
 
   if @ignores(event) { return [] }
-  row = @target.transition(state, @event_name(event)) else panic("the event should be legal")
-  row.actions
+  @target.legal_transition(state, @event_name(event)).actions
 }

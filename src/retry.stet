@@ -1,0 +1,133 @@
+// Looks ahead through the old definition for the states where a deferred instance could migrate.
+//
+// That depends on the route as well as the state, and there may be endlessly many routes. So the
+// search follows the first route to each pair of an old and a new state, and later ones only if
+// they arrive with less performed early. All that it finds is real, but it can miss a state.
+
+import ./actions
+import ./replay { Replay }
+
+// The new state is none while the history is illegal.
+data Place { old_state: Text, new_state: Text? }
+
+data Route {
+  place: Place,
+  surplus: Map<Text, Int>,
+  // The route that this one extends, and the event that it adds. The first route has neither.
+  last_move: (Size, Text)?,
+}
+
+// The least that any route to a place had performed early, of each action and in total.
+data Best { by_action: Map<Text, Int>, total: Int }
+
+data Search {
+  routes: List<Route> = [],
+  best: Map<Place, Best> = Map(),
+  // Each old state where the instance could migrate, with the route that shows it.
+  found: Map<Text, Size> = Map(),
+}
+
+// Returns them nearest first.
+pub fn states(replay: Replay) -> List<Text> { Search(replay).found.keys() }
+
+fn Search.new(replay: Replay) -> Search {
+  var search = Search {}, next = 0
+  search.offer(replay, route_ending_as(replay, none))
+  while next < search.routes.size {
+    for event in replay.upgrade.source.events_in(search.routes[next].place.old_state) {
+      search.offer(replay, search.extended(replay, next, event))
+    }
+
+    next += 1
+  }
+
+  search
+}
+
+fn route_ending_as(replay: Replay, take last_move: (Size, Text)?) -> Route {
+  old_state = replay.instance.state
+  if replay.is_blocked { return blocked_route(old_state, last_move) }
+  place = Place { old_state, new_state: replay.state }
+  Route { place, surplus: actions.surplus(replay), last_move }
+}
+
+fn blocked_route(old_state: Str, take last_move: (Size, Text)?) -> Route {
+  Route { place: Place { old_state, new_state: none }, surplus: Map(), last_move }
+}
+
+// Keeps a route if it's worth following.
+fn Search.offer(edit self, replay: Replay, take route: Route) {
+  early = match route.place.new_state {
+    some(state) => actions.early(replay.upgrade, route.surplus, state)
+    none => Map<Text, Int>()
+  }
+
+  if edit @best.get(route.place) is some(best) {
+    if not best.improve(early) { return }
+  } else {
+    @best[route.place] = Best { by_action: early, total: early.values().sum() }
+  }
+
+  can_migrate = route.place.new_state is not none and early.is_empty()
+  if can_migrate and not @found.has(route.place.old_state) {
+    @found[route.place.old_state] = @routes.size
+  }
+
+  @routes.push(route)
+}
+
+// Returns whether anything was lowered. Nothing goes below zero, which is why the search ends.
+fn Best.improve(edit self, early: Map<Text, Int>) -> Bool {
+  total = early.values().sum()
+  var is_better = total < @total
+  @total = min(@total, total)
+  for action, edit least in @by_action {
+    count = early.get(action) else 0
+    if count < least {
+      least = count
+      is_better = true
+    }
+  }
+
+  is_better
+}
+
+// Returns the route that adds an event of the old definition to the one at `index`.
+fn Search.extended(self, replay: Replay, index: Size, event: Str) -> Route {
+  upgrade = replay.upgrade
+  Route { place, surplus, .. } = @routes[index]
+  row = upgrade.source.legal_transition(place.old_state, event)
+  last_move: (Size, Text) = (index, event)
+  if place.new_state is some(state) and upgrade.state_after(state, event) is some(new_state) {
+    var balance = copy surplus
+    for action in upgrade.action_names(row.actions) { balance.increment(action) }
+    for action in upgrade.new_actions(state, event) { balance.get_or_insert(action, 0) -= 1 }
+    balance.retain((_, count) => count != 0)
+    return Route { place: Place { old_state: row.to, new_state }, surplus: balance, last_move }
+  }
+
+  if not upgrade.is_safe_point(row.to) { return blocked_route(row.to, last_move) }
+
+  // Whether this ends a detour depends on the whole history, so that's replayed.
+  var future = copy replay.instance
+  for each in @events_of(index) + [event] {
+    taken = upgrade.source.legal_transition(future.state, each)
+    future.state = taken.to
+    future.history.push(each)
+    future.performed.extend(taken.actions)
+  }
+
+  replayed = Replay(upgrade, future) catch _ { panic("a route follows the old definition") }
+  route_ending_as(replayed, last_move)
+}
+
+fn Search.events_of(self, index: Size) -> List<Text> {
+  var events = List<Text>(), at = index
+  while @routes[at].last_move is some((previous, event)) {
+    events.push(event)
+    at = previous
+  }
+
+  events.reverse()
+  events
+}

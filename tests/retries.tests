@@ -1,0 +1,56 @@
+import inflight { Changes, Upgrade }
+import ./helpers { deferral_of, machine, migration_of, run }
+import ./safe_points { applications }
+
+fn retry_states(upgrade: Upgrade, events: Str) -> List<Text> {
+  deferral_of(upgrade, run(upgrade, events)).retry_at
+}
+
+test "an illegal history can be retried from a safe point on, nearest first" {
+  upgrade = applications("draft submitted")
+  expect retry_states(upgrade, "submit review") == ["draft", "submitted"]
+  expect retry_states(upgrade, "submit pause") == ["submitted", "draft"]
+}
+
+test "an illegal history with no way back to a safe point has no retry states" {
+  expect retry_states(applications(""), "submit review").is_empty()
+  expect retry_states(applications("draft"), "submit review approve").is_empty()
+}
+
+test "a safe point that was first reached after the illegal event doesn't help" {
+  expect retry_states(applications("reviewing"), "submit review").is_empty()
+}
+
+test "an early action can be retried once it's due, or can no longer be" {
+  rest = ["placed pack packed", "placed cancel canceled"]
+  source = machine("v1", ["cart place placed charge", "packed ship shipped"] + rest)
+  target = machine("v2", ["cart place placed", "packed ship shipped charge"] + rest)
+  expect retry_states(Upgrade(source, target), "place") == ["canceled", "shipped"]
+}
+
+test "a loop is followed for as long as it uses up early actions" {
+  source = machine("v1", ["new buy active charge charge charge", "active ride active"])
+  upgrade = Upgrade(source, machine("v2", ["new buy active", "active ride active charge"]))
+  expect retry_states(upgrade, "buy") == ["active"]
+  _ = migration_of(upgrade, run(upgrade, "buy ride ride ride"))
+}
+
+test "a state is found although the first route to it would be deferred" {
+  source = machine("v1", [
+    "new open cart greet",
+    "cart invoice paid bill",
+    "cart card paid charge",
+    "paid ship shipped",
+    "shipped close closed",
+  ])
+
+  target = machine("v2", [
+    "new open cart",
+    "cart invoice paid greet",
+    "cart card paid greet",
+    "paid ship shipped charge",
+    "shipped close closed bill",
+  ])
+
+  expect retry_states(Upgrade(source, target), "open") == ["shipped", "closed"]
+}
