@@ -6,7 +6,7 @@ import ./helpers { advance, now, renames, run }
 
 const states: List<Text> = ["a", "b", "c", "d"]
 const events: List<Text> = ["x", "y", "z"]
-const actions: List<Text> = ["p", "q", "r"]
+pub const actions: List<Text> = ["p", "q", "r"]
 
 pub data World { old_rows: List<Transition>, new_rows: List<Transition>, changes: Changes }
 
