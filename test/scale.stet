@@ -1,0 +1,84 @@
+// Runs large inputs through a built program, and prints how long each took.
+import inflight { Changes, Definition, Instance, Transition, Upgrade, plan }
+
+fn row(from: Str, event: Str, to: Str, actions: [Text] = []) -> Transition {
+  Transition { from, event, to, actions }
+}
+
+// A line of steps. In its second half, the new version performs each action one step later.
+fn pipeline(size: Int) -> Upgrade {
+  old_rows = List.filled_by(size, n => row("s{n}", "e{n}", "s{n + 1}", ["a{n}"]))
+  var new_rows = copy old_rows
+  for n in reverse size / 2..size - 1 {
+    moved = replace(edit new_rows[n].actions, [])
+    new_rows[n + 1].actions.append(moved)
+  }
+
+  Upgrade(Definition("v1", "s0", old_rows), Definition("v2", "s0", new_rows))
+}
+
+fn at_step(step: Int) -> Instance {
+  history = List.filled_by(step, n => "e{n}")
+  performed = List.filled_by(step, n => "a{n}")
+  Instance { version: "v1", state: "s{step}", history, performed, timers: [] }
+}
+
+fn many_instances() -> Bool {
+  upgrade = pipeline(20)
+  instances = List.filled_by(20, step => at_step(step))
+  var migrated = 0
+  for n in 0..100_000 {
+    if plan(upgrade, instances[n % 20], Moment.epoch()) is :migrated(_) { migrated += 1 }
+  }
+
+  migrated == 55_000
+}
+
+fn large_table() -> Bool {
+  plan(pipeline(5000), at_step(2501), Moment.epoch()) is :deferred(deferral)
+    and deferral.retry_at == ["s5000"]
+}
+
+// Each detour passes a safe point that doesn't end it.
+fn long_history() -> Bool {
+  pay = row("open", "pay", "open", ["charge"])
+  old_rows = [pay, row("open", "hold", "held"), row("held", "release", "open")]
+  changes = Changes { safe_points: ["open", "held"] }
+  upgrade = Upgrade(Definition("v1", "open", old_rows), Definition("v2", "open", [pay]), changes)
+  var instance = Instance { version: "v1", state: "open", history: [], performed: [], timers: [] }
+  for _ in 0..333_334 {
+    instance.history.extend(["pay", "hold", "release"])
+    instance.performed.push("charge")
+  }
+
+  plan(upgrade, instance, Moment.epoch()) is :migrated(migration)
+    and migration.instance.history.size == 333_334
+}
+
+// There are 2^100 routes, and each performs a different set of actions early.
+fn many_routes() -> Bool {
+  var old_rows = List<Transition>()
+  for n in 0..100 {
+    old_rows.push(row("s{n}", "e{n}", "s{n + 1}", ["a{n}"]))
+    old_rows.push(row("s{n}", "f{n}", "s{n + 1}", ["b{n}"]))
+  }
+
+  var new_rows = old_rows.map(each => Transition { ..each, actions: [] })
+  new_rows.push(row("s100", "finish", "done", old_rows.flat_map(each => each.actions)))
+  old_rows.push(row("s100", "finish", "done"))
+  upgrade = Upgrade(Definition("v1", "s0", old_rows), Definition("v2", "s0", new_rows))
+  plan(upgrade, at_step(1), Moment.epoch()) is :deferred(deferral) and deferral.retry_at == ["done"]
+}
+
+fn timed<E>(title: Str, is_right: fn() -> Bool fails E) fails E {
+  start = Clock.monotonic()
+  if not is_right() { panic("the outcome is wrong") }
+  Console.print("{title}: {Clock.monotonic() - start}")
+}
+
+fn main() {
+  timed("100,000 instances", () => many_instances())
+  timed("5,000 transitions", () => large_table())
+  timed("a million events", () => long_history())
+  timed("2^100 routes", () => many_routes())
+}
