@@ -16,6 +16,8 @@ pub fn Outlook.new(definition: Definition) -> Outlook {
   }
 
   backward = Graph.of_lists(predecessors)
+
+  // allow(slow-guard): checking the starts costs less than searching from them.
   flags = performed_in.map((action, starts) => (copy action, backward.reached(starts)))
   Outlook { states, lies_ahead: Map.of_pairs(flags) }
 }

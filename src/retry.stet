@@ -23,6 +23,9 @@ data Best { by_action: Map<Text, Int>, total: Int }
 data Search {
   routes: List<Route> = [],
   best: Map<Place, Best> = Map(),
+  // The old states that the history or any route was in while it was legal. A detour can only end
+  // in one of these.
+  visited: Set<Text>,
   // Each old state where the instance could migrate, with the route that shows it.
   found: Map<Text, Size> = Map(),
 }
@@ -31,7 +34,8 @@ data Search {
 pub fn states(replay: Replay) -> List<Text> { Search(replay).found.keys() }
 
 fn Search.new(replay: Replay) -> Search {
-  var search = Search {}, next = 0
+  visited = Set<Text>.of(replay.steps.map(step => replay.old_states[step.position]))
+  var search = Search { visited }, next = 0
   search.offer(replay, route_ending_as(replay, none))
   while next < search.routes.size {
     for event in replay.upgrade.source.events_in(search.routes[next].place.old_state) {
@@ -68,9 +72,10 @@ fn Search.offer(edit self, replay: Replay, take route: Route) {
     @best[route.place] = Best { by_action: early, total: early.values().sum() }
   }
 
-  can_migrate = route.place.new_state is not none and early.is_empty()
-  if can_migrate and not @found.has(route.place.old_state) {
-    @found[route.place.old_state] = @routes.size
+  Place { old_state, new_state } = route.place
+  if new_state is not none {
+    @visited.add(old_state)
+    if early.is_empty() and not @found.has(old_state) { @found[old_state] = @routes.size }
   }
 
   @routes.push(route)
@@ -106,9 +111,10 @@ fn Search.extended(self, replay: Replay, index: Size, event: Str) -> Route {
     return Route { place: Place { old_state: row.to, new_state }, surplus: balance, last_move }
   }
 
-  if not upgrade.is_safe_point(row.to) { return blocked_route(row.to, last_move) }
+  may_end_detour = upgrade.is_safe_point(row.to) and @visited.has(row.to)
+  if not may_end_detour { return blocked_route(row.to, last_move) }
 
-  // Whether this ends a detour depends on the whole history, so that's replayed.
+  // Whether it does depends on the whole history, so that's replayed.
   var future = copy replay.instance
   for each in @events_of(index) + [event] {
     taken = upgrade.source.legal_transition(future.state, each)

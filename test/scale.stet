@@ -39,6 +39,13 @@ fn large_table() -> Bool {
     and deferral.retry_at == ["s5000"]
 }
 
+// The first event is illegal, and none of the safe points ahead leads back before it.
+fn many_safe_points() -> Bool {
+  changes = Changes { safe_points: List.filled_by(5000, n => "s{n}") }
+  upgrade = Upgrade(pipeline(5000).source, Definition("v2", "s0", []), changes)
+  plan(upgrade, at_step(1), Moment.epoch()) is :deferred(deferral) and deferral.retry_at.is_empty()
+}
+
 // Each detour passes a safe point that doesn't end it.
 fn long_history() -> Bool {
   pay = row("open", "pay", "open", ["charge"])
@@ -79,6 +86,7 @@ fn timed<E>(title: Str, is_right: fn() -> Bool fails E) fails E {
 fn main() {
   timed("100,000 instances", () => many_instances())
   timed("5,000 transitions", () => large_table())
+  timed("5,000 safe points", () => many_safe_points())
   timed("a million events", () => long_history())
   timed("2^100 routes", () => many_routes())
 }
