@@ -27,6 +27,17 @@ fn Counts.subtract(edit self, actions: [Text]) {
 }
 
 pub fn catch_up(replay: Replay) -> List<CatchUp> {
+  claim every each in result { not replay.performed().has(each.action) }
+
+  // Nothing that was required is left both unperformed and unissued.
+  claim every step in replay.steps {
+    every action in replay.new_actions(step) {
+      replay.performed().has(action) or any each in result {
+        each.action == action and each.cause.position == step.position
+      }
+    }
+  }
+
   performed = Set.of(replay.performed())
   var missed = List<CatchUp>()
   for step in replay.steps {

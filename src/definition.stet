@@ -35,6 +35,19 @@ pub DefinitionError is Shown {
 
 pub fn Definition.new(version: Str, initial: Str, transitions: [Transition]) -> Definition
     fails DefinitionError {
+  // It has the rows that it was given, and no others.
+  claim if succeeds {
+    every row in transitions { result.transition(row.from, row.event) == row }
+  }
+
+  claim if succeeds {
+    every state: Text, event: Text {
+      if result.transition(state, event) is some(row) {
+        transitions.has(row) and row.from == state and row.event == event
+      }
+    }
+  }
+
   var rows = Map<Text, Map<Text, Transition>>()
   for row in transitions {
     if row.after is some(delay) and delay < 0s {

@@ -44,6 +44,23 @@ pub type Reason =
   | would_repeat(action: Text)
 
 pub fn decide(upgrade: Upgrade, instance: Instance, now: Moment) -> Outcome {
+  // No performed action is issued again. Each one stays on record, as does each that's issued now.
+  claim if result is :migrated(done) {
+    every action in instance.performed {
+      done.instance.performed.has(upgrade.action_name(action))
+        and every each in done.catch_up { each.action != upgrade.action_name(action) }
+    }
+  }
+
+  claim if result is :migrated(done) {
+    every each in done.catch_up { done.instance.performed.has(each.action) }
+  }
+
+  claim if result is :migrated(done) {
+    timers.keep_their_starts(upgrade, instance.timers, done.instance.timers, now)
+      and timers.are_those_of(upgrade, done.instance.state, done.instance.timers)
+  }
+
   if instance.version == upgrade.target.version { return :already_current }
   replay = Replay(upgrade, instance) catch fault { return :invalid(fault) }
   instance.check_timers(upgrade.source) catch fault { return :invalid(fault) }

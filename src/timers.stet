@@ -20,6 +20,9 @@ pub data Deadline {
 
 // Returns the timers that run in a state of the new definition.
 pub fn translated(upgrade: Upgrade, running: [Timer], state: Str, now: Moment) -> List<Timer> {
+  claim keep_their_starts(upgrade, running, result, now)
+  claim are_those_of(upgrade, state, result)
+
   upgrade.target.timed_events(state).map(event => {
     Timer { event, started_at: survivor(upgrade, running, event)?.started_at else now }
   })
@@ -50,4 +53,32 @@ pub fn changes(upgrade: Upgrade, before: Instance, moved: Instance) -> List<Time
 
   canceled = before.timers.filter(timer => not kept_names.has(timer.event))
   canceled.map(timer => TimerChange.cancel(timer.event)) + schedules
+}
+
+// A timer that continues any old ones has the start of the oldest, and any other starts now.
+pub spec fn keep_their_starts(
+  upgrade: Upgrade,
+  before: [Timer],
+  after: [Timer],
+  now: Moment,
+) -> Bool {
+  every timer in after {
+    (every each in before {
+      if upgrade.event_name(each.event) == timer.event { timer.started_at <= each.started_at }
+    })
+      and if any each in before { upgrade.event_name(each.event) == timer.event } {
+        any each in before {
+          upgrade.event_name(each.event) == timer.event and timer.started_at == each.started_at
+        }
+      } else {
+        timer.started_at == now
+      }
+  }
+}
+
+// Whether these are just the timers that a state of the new definition runs.
+pub spec fn are_those_of(upgrade: Upgrade, state: Str, timers: [Timer]) -> Bool {
+  every event: Text {
+    timers.any(timer => timer.event == event) == (upgrade.target.delay(state, event) is not none)
+  }
 }

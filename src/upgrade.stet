@@ -47,6 +47,21 @@ pub fn Upgrade.new(
   take target: Definition,
   changes: Changes = Changes {},
 ) -> Upgrade fails UpgradeError {
+  // The other claims are written in terms of these methods, so this ties them to what was passed
+  // in.
+  claim if succeeds {
+    identical(result.source, old source) and identical(result.target, old target)
+  }
+
+  claim if succeeds {
+    every name: Text {
+      result.event_name(name) == (changes.renamed_events.get(name) else name)
+        and result.action_name(name) == (changes.renamed_actions.get(name) else name)
+        and result.ignores(name) == changes.ignored_events.has(name)
+        and result.is_safe_point(name) == changes.safe_points.has(name)
+    }
+  }
+
   // An instance's version is all that keeps it from being translated twice.
   if source.version == target.version { fail :same_version(source.version) }
 
@@ -83,8 +98,12 @@ internal fn Upgrade.is_safe_point(self, state: Str) -> Bool { @safe_points.has(s
 internal fn Upgrade.ignores(self, event: Str) -> Bool { @ignored_events.has(event) }
 internal fn Upgrade.event_name(self, event: Str) -> Str { @renamed_events.get(event) else event }
 
+internal fn Upgrade.action_name(self, action: Str) -> Str {
+  @renamed_actions.get(action) else action
+}
+
 internal fn Upgrade.action_names(self, actions: [Text]) -> List<Text> {
-  actions.map(action => @renamed_actions.get(action) else action)
+  actions.map(action => @action_name(action))
 }
 
 // Returns where an old event takes the new definition, or none if it's illegal there.
