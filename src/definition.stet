@@ -109,3 +109,10 @@ internal fn Definition.events_in(self, state: Str) -> List<Text> {
 internal fn Definition.timed_events(self, state: Str) -> List<Text> {
   @events_in(state).filter(event => @delay(state, event) is not none)
 }
+
+// Where a history ends, or none if it's illegal.
+pub spec fn Definition.state_after(self, history: [Text]) -> Text? {
+  event = history.last() else return @initial
+  state = try @state_after(history[..history.size - 1])
+  (try @transition(state, event)).to
+}

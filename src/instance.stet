@@ -48,6 +48,11 @@ internal fn Instance.event_at(self, position: Size) -> PastEvent {
 
 // Returns the state before each event, and then the present one.
 internal fn Instance.states_under(self, definition: Definition) -> List<Str> fails Fault {
+  claim if succeeds { result.size == @history.size + 1 }
+  claim if succeeds {
+    every at, state in result { definition.state_after(@history[..at]) == state }
+  }
+
   if @version != definition.version { fail :other_version(@version) }
 
   var states: List<Str> = [definition.initial]

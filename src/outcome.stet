@@ -44,6 +44,10 @@ pub type Reason =
   | would_repeat(action: Text)
 
 pub fn decide(upgrade: Upgrade, instance: Instance, now: Moment) -> Outcome {
+  claim if result is :migrated(done) {
+    upgrade.target.state_after(done.instance.history) == done.instance.state
+  }
+
   // No performed action is issued again. Each one stays on record, as does each that's issued now.
   claim if result is :migrated(done) {
     every action in instance.performed {

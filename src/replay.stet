@@ -17,8 +17,50 @@ pub type Replay {
   pub readonly state: Str,
   pub readonly is_blocked: Bool,
 }
+  claim @old_states.size == @instance.history.size + 1
+  claim every at, state in @old_states {
+    @upgrade.source.state_after(@instance.history[..at]) == state
+  }
+  claim every step in @steps { step.position < @instance.history.size }
+  claim every at, step in @steps {
+    follows(@upgrade, @instance.history, @old_states, @steps, at, step.position, step.from)
+  }
+  claim @is_blocked
+    or follows(
+      @upgrade, @instance.history, @old_states, @steps, @steps.size, @instance.history.size, @state,
+    )
+
+// Whether the first `count` steps lead on to this position and state. Any events in between have to
+// be a detour from a safe point and back.
+spec fn follows(
+  upgrade: Upgrade,
+  history: [Text],
+  old_states: [Str],
+  steps: [Step],
+  count: Int,
+  position: Int,
+  state: Str,
+) -> Bool {
+  previous = steps.get(count - 1)
+    else return state == upgrade.target.initial and may_skip(upgrade, old_states, 0, position)
+
+  history.get(previous.position) is some(event)
+    and upgrade.state_after(previous.from, event) == state
+    and may_skip(upgrade, old_states, previous.position + 1, position)
+}
+
+spec fn may_skip(upgrade: Upgrade, old_states: [Str], start: Int, end: Int) -> Bool {
+  start == end
+    or (0 <= start < end < old_states.size
+      and old_states[start] == old_states[end]
+      and upgrade.is_safe_point(old_states[end]))
+}
 
 pub fn Replay.new(upgrade: Upgrade, instance: Instance) -> Replay fails Fault {
+  claim if succeeds {
+    identical(result.upgrade, upgrade) and result.instance == instance
+  }
+
   old_states = instance.states_under(upgrade.source)
   var steps = List<Step>(), state: Str = upgrade.target.initial, is_blocked = false
 
@@ -26,6 +68,15 @@ pub fn Replay.new(upgrade: Upgrade, instance: Instance) -> Replay fails Fault {
   // history take quadratic time.
   var visits = Map<Text, Int>()
   for position, event in instance.history {
+    invariant every name, _ in visits { upgrade.is_safe_point(name) }
+    invariant every step in steps { step.position < position }
+    invariant every at, step in steps {
+      follows(upgrade, instance.history, old_states, steps, at, step.position, step.from)
+    }
+
+    invariant is_blocked
+      or follows(upgrade, instance.history, old_states, steps, steps.size, position, state)
+
     if not is_blocked {
       steps.push(Step { position, from: state })
       if upgrade.is_safe_point(old_states[position]) { visits.increment(old_states[position]) }
@@ -64,8 +115,13 @@ pub fn Replay.dropped(self) -> List<Size> {
 }
 
 pub fn Replay.translated_history(self) -> List<Text> {
+  claim @is_blocked or @upgrade.target.state_after(result) == @state
+
   var events = List<Text>()
-  for step in @steps {
+  for at, step in @steps {
+    invariant @is_blocked
+      or @upgrade.target.state_after(events) == (@steps.get(at)?.from else @state)
+
     event = @instance.history[step.position]
     if not @upgrade.ignores(event) { events.push(@upgrade.event_name(event)) }
   }
