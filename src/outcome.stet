@@ -48,6 +48,17 @@ pub fn decide(upgrade: Upgrade, instance: Instance, now: Moment) -> Outcome {
     upgrade.target.state_after(done.instance.history) == done.instance.state
   }
 
+  // Nothing but ignored events is left out, unless there's a safe point and a need for it.
+  claim if result is :migrated(done)
+      and (upgrade.allows(instance.history) or upgrade.has_no_safe_points()) {
+    done.instance.history == upgrade.translated(instance.history)
+  }
+
+  // A legal history is never refused as an illegal one.
+  claim if result is :deferred(deferral) and deferral.reason is :illegal_in(_) {
+    not upgrade.allows(instance.history)
+  }
+
   // No performed action is issued again. Each one stays on record, as does each that's issued now.
   claim if result is :migrated(done) {
     every action in instance.performed {

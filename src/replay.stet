@@ -56,10 +56,22 @@ spec fn may_skip(upgrade: Upgrade, old_states: [Str], start: Int, end: Int) -> B
       and upgrade.is_safe_point(old_states[end]))
 }
 
+pub spec fn Replay.is_whole(self) -> Bool { has_no_gaps(@steps, @instance.history.size) }
+
+spec fn has_no_gaps(steps: [Step], size: Int) -> Bool {
+  steps.size == size and every at, step in steps { step.position == at }
+}
+
 pub fn Replay.new(upgrade: Upgrade, instance: Instance) -> Replay fails Fault {
   claim if succeeds {
     identical(result.upgrade, upgrade) and result.instance == instance
   }
+
+  claim if succeeds and upgrade.allows(instance.history) {
+    not result.is_blocked and result.is_whole()
+  }
+
+  claim if succeeds and upgrade.has_no_safe_points() { result.is_blocked or result.is_whole() }
 
   old_states = instance.states_under(upgrade.source)
   var steps = List<Step>(), state: Str = upgrade.target.initial, is_blocked = false
@@ -68,6 +80,13 @@ pub fn Replay.new(upgrade: Upgrade, instance: Instance) -> Replay fails Fault {
   // history take quadratic time.
   var visits = Map<Text, Int>()
   for position, event in instance.history {
+    invariant if upgrade.allows(instance.history[..position]) {
+      not is_blocked
+        and has_no_gaps(steps, position)
+        and upgrade.target.state_after(upgrade.translated(instance.history[..position])) == state
+    }
+
+    invariant if upgrade.has_no_safe_points() { is_blocked or has_no_gaps(steps, position) }
     invariant every name, _ in visits { upgrade.is_safe_point(name) }
     invariant every step in steps { step.position < position }
     invariant every at, step in steps {
@@ -116,9 +135,11 @@ pub fn Replay.dropped(self) -> List<Size> {
 
 pub fn Replay.translated_history(self) -> List<Text> {
   claim @is_blocked or @upgrade.target.state_after(result) == @state
+  claim if @is_whole() { result == @upgrade.translated(@instance.history) }
 
   var events = List<Text>()
   for at, step in @steps {
+    invariant if @is_whole() { events == @upgrade.translated(@instance.history[..at]) }
     invariant @is_blocked
       or @upgrade.target.state_after(events) == (@steps.get(at)?.from else @state)
 

@@ -126,3 +126,18 @@ internal fn Upgrade.new_actions(self, state: Str, event: Str) -> [Text] {
   if @ignores(event) { return [] }
   @target.legal_transition(state, @event_name(event)).actions
 }
+
+// A whole history's translation, with no detour dropped.
+pub spec fn Upgrade.translated(self, history: [Text]) -> [Text] {
+  event = history.last() else return []
+  earlier = @translated(history[..history.size - 1])
+  if @ignores(event) { earlier } else { earlier + [@event_name(event)] }
+}
+
+pub spec fn Upgrade.allows(self, history: [Text]) -> Bool {
+  @target.state_after(@translated(history)) is not none
+}
+
+pub spec fn Upgrade.has_no_safe_points(self) -> Bool {
+  every state: Text { not @is_safe_point(state) }
+}
