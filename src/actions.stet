@@ -8,7 +8,7 @@ import ./upgrade { Upgrade }
 pub data CatchUp { action: Text, cause: PastEvent }
 
 // An action that was performed, but not as many times as the new definition would have required.
-// It's neither issued again nor undone.
+// It's neither issued again nor undone. The times that were spent on dropped detours don't count.
 pub data Mismatch { action: Text, performed: Int, required: Int }
 
 // How many times each action occurs in a list.
@@ -53,7 +53,7 @@ pub fn catch_up(replay: Replay) -> List<CatchUp> {
 
 pub fn mismatches(replay: Replay) -> List<Mismatch> {
   required = Counts(required_actions(replay))
-  Counts(replay.performed()).by_action
+  standing(replay).by_action
     .map((action, performed) => Mismatch { action, performed, required: required.of(action) })
     .filter(each => each.performed != each.required)
 }
@@ -81,12 +81,18 @@ pub fn spent_on_detours(replay: Replay) -> List<Text> {
   spent
 }
 
+// Counts what was performed, other than on dropped detours.
+fn standing(replay: Replay) -> Counts {
+  var counts = Counts(replay.performed())
+  counts.subtract(spent_on_detours(replay))
+  counts
+}
+
 // Returns how many more times each action was performed than the replay and the detours account
 // for, which is negative if it was performed fewer times.
 pub fn surplus(replay: Replay) -> Map<Text, Int> {
-  var balance = Counts(replay.performed())
+  var balance = standing(replay)
   balance.subtract(required_actions(replay))
-  balance.subtract(spent_on_detours(replay))
   balance.by_action.filter((_, count) => count != 0)
 }
 

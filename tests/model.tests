@@ -73,14 +73,18 @@ fn lies_ahead(rows: [Transition], state: Str, action: Str, moves: Int = 4) -> Bo
   })
 }
 
-fn is_early(world: World, instance: Instance, action: Str) -> Bool {
-  kept = without_detours(world, past(instance))
-  run = new_run(world, kept)
+// How often an action was performed, other than on dropped detours.
+fn standing(world: World, instance: Instance, action: Str) -> Int {
   performed = count_as(world, instance.performed, action)
-  on_kept = old_count(world, kept, action)
+  on_kept = old_count(world, without_detours(world, past(instance)), action)
   on_detours = old_count(world, past(instance), action) - on_kept
-  standing = max(performed - on_detours, min(performed, on_kept))
-  standing > run.count(action) and lies_ahead(world.new_rows, run.state, action)
+  max(performed - on_detours, min(performed, on_kept))
+}
+
+fn is_early(world: World, instance: Instance, action: Str) -> Bool {
+  run = new_run(world, without_detours(world, past(instance)))
+  standing(world, instance, action) > run.count(action)
+    and lies_ahead(world.new_rows, run.state, action)
 }
 
 fn can_migrate(world: World, instance: Instance) -> Bool {
@@ -97,9 +101,10 @@ fn check_actions(world: World, instance: Instance, run: Run, migration: Migratio
   for action in worlds.actions {
     performed = count_as(world, instance.performed, action)
     required = run.count(action)
-    is_reported = migration.mismatches.has(Mismatch { action, performed, required })
+    counted = standing(world, instance, action)
+    is_reported = migration.mismatches.has(Mismatch { action, performed: counted, required })
     recorded = migration.instance.performed.count(each => each == action)
-    expect is_reported == (performed > 0 and performed != required)
+    expect is_reported == (performed > 0 and counted != required)
     expect recorded == if performed > 0 { performed } else { required }
   }
 }

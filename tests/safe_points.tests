@@ -1,4 +1,4 @@
-import inflight { Changes, Instance, PastEvent, Upgrade }
+import inflight { Changes, Instance, Mismatch, PastEvent, Upgrade }
 import ./helpers { deferral_of, machine, migration_of, names, run }
 
 // The new version verifies an application before its review, and can't pause one.
@@ -68,4 +68,13 @@ test "a charge that failed on a detour doesn't excuse the one that went through"
   upgrade = Upgrade(source, target, Changes { safe_points: ["cart"] })
   charged_once = Instance { ..run(upgrade, "place decline place"), performed: ["charge"] }
   expect deferral_of(upgrade, charged_once).reason == :would_repeat("charge")
+}
+
+test "a charge that a detour refunded isn't issued again, but is reported as owed" {
+  source = machine("v1", ["cart place placed", "placed pay paid charge", "paid refund cart"])
+  target = machine("v2", ["cart place placed charge"])
+  upgrade = Upgrade(source, target, Changes { safe_points: ["cart"] })
+  migration = migration_of(upgrade, run(upgrade, "place pay refund place"))
+  expect migration.catch_up.is_empty()
+  expect migration.mismatches == [Mismatch { action: "charge", performed: 0, required: 1 }]
 }
