@@ -63,16 +63,13 @@ pub spec fn keep_their_starts(
   now: Moment,
 ) -> Bool {
   every timer in after {
-    (every each in before {
-      if upgrade.event_name(each.event) == timer.event { timer.started_at <= each.started_at }
-    })
-      and if any each in before { upgrade.event_name(each.event) == timer.event } {
-        any each in before {
-          upgrade.event_name(each.event) == timer.event and timer.started_at == each.started_at
-        }
-      } else {
-        timer.started_at == now
-      }
+    continued = before.filter(each => upgrade.event_name(each.event) == timer.event)
+    if continued.is_empty() {
+      timer.started_at == now
+    } else {
+      continued.any(each => each.started_at == timer.started_at)
+        and continued.all(each => each.started_at >= timer.started_at)
+    }
   }
 }
 
