@@ -41,21 +41,11 @@ fn report(outcome: Outcome) {
         Console.print("  perform {missed.action}, which was due on {missed.cause.name}")
       }
 
-      for change in migration.timer_changes {
-        match change {
-          :cancel(event) => Console.print("  cancel the timer for {event}")
-          :schedule(deadline) => Console.print("  fire {deadline.event} at {deadline.due_at}")
-        }
-      }
-
+      for change in migration.timer_changes { Console.print("  {change}") }
       for mismatch in migration.mismatches { Console.print("  have someone review {mismatch}") }
     }
     :deferred(deferral) => {
-      match deferral.reason {
-        :illegal_in(state) => Console.print("  deferred, as its replay gets stuck in {state}")
-        :would_repeat(action) => Console.print("  deferred, as {action} would be repeated")
-      }
-
+      Console.print("  deferred, as {deferral.reason}")
       if deferral.blocking_event is some(event) { Console.print("  blocked by {event.name}") }
       Console.print("  retry at {deferral.retry_at}")
     }

@@ -11,6 +11,10 @@ pub data CatchUp { action: Text, cause: PastEvent }
 // It's neither issued again nor undone. The times that were spent on dropped detours don't count.
 pub data Mismatch { action: Text, performed: Int, required: Int }
 
+pub Mismatch is Shown {
+  fn text(self) -> Text { "{@action}: {@performed} performed, {@required} required" }
+}
+
 // How many times each action occurs in a list.
 type Counts { by_action: Map<Text, Int> }
 

@@ -43,6 +43,15 @@ pub type Reason =
   // This action, by its new name, has been performed, and the new definition still has it ahead.
   | would_repeat(action: Text)
 
+pub Reason is Shown {
+  fn text(self) -> Text {
+    match self {
+      :illegal_in(state) => "its replay gets stuck in {state}"
+      :would_repeat(action) => "{action} would be repeated"
+    }
+  }
+}
+
 pub fn decide(upgrade: Upgrade, instance: Instance, now: Moment) -> Outcome {
   claim if result is :migrated(done) {
     upgrade.target.state_after(done.instance.history) == done.instance.state

@@ -18,6 +18,15 @@ pub data Deadline {
   continues: Text?,
 }
 
+pub TimerChange is Shown {
+  fn text(self) -> Text {
+    match self {
+      :cancel(event) => "cancel the timer for {event}"
+      :schedule(deadline) => "fire {deadline.event} at {deadline.due_at}"
+    }
+  }
+}
+
 // Returns the timers that run in a state of the new definition.
 pub fn translated(upgrade: Upgrade, running: [Timer], state: Str, now: Moment) -> List<Timer> {
   claim keep_their_starts(upgrade, running, result, now)

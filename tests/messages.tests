@@ -1,0 +1,16 @@
+import inflight { DefinitionError, Fault, Mismatch, PastEvent, TimerChange, UpgradeError }
+
+test "a result can be printed" {
+  mismatch = Mismatch { action: "charge", performed: 1, required: 2 }
+  expect "{mismatch}" == "charge: 1 performed, 2 required"
+  expect "{TimerChange.cancel("expire")}" == "cancel the timer for expire"
+}
+
+test "a refusal names what's wrong" {
+  duplicate = DefinitionError.duplicate_transition("placed", "pay")
+  unknown = UpgradeError.unknown_name("v1", "pya")
+  illegal = Fault.illegal_history(PastEvent { position: 3, name: "ship" })
+  expect "{duplicate}" == "placed has two transitions for pay"
+  expect "{unknown}" == "the changes mention pya, which v1 doesn't have"
+  expect "{illegal}" == "its own definition refuses ship at 3"
+}
