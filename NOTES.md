@@ -13,3 +13,16 @@
 4. A surviving timer keeps its original start, and a migrated instance has just the timers of its new state.
 5. An instance that can't migrate is left entirely unchanged.
 6. Each retry state is real: the instance can get there under the old definition, and then migrate.
+
+## Other rules
+- An action that was never performed, and was required several times, is issued once for each.
+- An action is early if it was performed more often than the replay requires, and any run from the new state could perform it. So a name that many transitions share, such as `notify`, defers instances when one of those transitions loses it.
+- An action of a dropped detour isn't early, so the new definition may perform it on a later event, as the old one could have. If the record has fewer than the old table called for, the detour is taken to have gone without.
+- A detour ends at the first return to a safe point that was visited before the illegal event, and begins at the last such visit.
+- A rename is applied once, and isn't chained, so two names can be swapped or merged.
+- Ignoring an event doesn't affect its timer, which survives if the new state has a timer for that event.
+- A renamed timer is canceled, and scheduled under its new name with its original start.
+- A timer that the new state calls for is started even if the old state had it and the instance had lost it.
+- A table is refused if two rows share a state and an event, a delay is negative, or it has rows and none leaves the initial state.
+- Changes are refused if they mention a name that its definition lacks, or both rename and ignore an event.
+- An instance is invalid if it has a third version, a history that its own table refuses or that ends in another state, or a timer that's listed twice or isn't its state's.
