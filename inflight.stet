@@ -35,12 +35,45 @@ pub type Reason = outcomes.Reason
 
 // Says what `migrate` would do, and changes nothing.
 pub fn plan(upgrade: Upgrade, instance: Instance, now: Moment) -> Outcome {
+  claim if result is :migrated(done) {
+    upgrade.target.state_after(done.instance.history) == done.instance.state
+  }
+
+  // Nothing but ignored events is left out, unless there's a safe point and a need for it.
+  claim if result is :migrated(done)
+      and (upgrade.allows(instance.history) or upgrade.has_no_safe_points()) {
+    done.instance.history == upgrade.translated(instance.history)
+  }
+
+  // A legal history is never refused as an illegal one.
+  claim if result is :deferred(deferral) and deferral.reason is :illegal_in(_) {
+    not upgrade.allows(instance.history)
+  }
+
+  // No performed action is issued again. Each one stays on record, as does each that's issued now.
+  claim if result is :migrated(done) {
+    every action in upgrade.renamed(instance.performed) {
+      done.instance.performed.has(action) and every each in done.catch_up { each.action != action }
+    }
+  }
+
+  claim if result is :migrated(done) {
+    every each in done.catch_up { done.instance.performed.has(each.action) }
+  }
+
+  claim if result is :migrated(done) {
+    timers.keep_their_starts(upgrade, instance.timers, done.instance.timers, now)
+      and timers.are_those_of(upgrade, done.instance.state, done.instance.timers)
+  }
+
   outcomes.decide(upgrade, instance, now)
 }
 
 // Moves an instance onto the new definition if it can, and otherwise leaves it as it is. Timers
 // that are new to it start at `now`.
 pub fn migrate(upgrade: Upgrade, edit instance: Instance, now: Moment) -> Outcome {
+  // So every claim of `plan` holds here too.
+  claim result == plan(upgrade, old instance, now)
   claim instance == if result is :migrated(migration) { migration.instance } else { old instance }
 
   outcome = plan(upgrade, instance, now)

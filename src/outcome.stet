@@ -52,39 +52,8 @@ pub Reason is Shown {
   }
 }
 
+// Its rules are claimed of `plan`, which is what users call.
 pub fn decide(upgrade: Upgrade, instance: Instance, now: Moment) -> Outcome {
-  claim if result is :migrated(done) {
-    upgrade.target.state_after(done.instance.history) == done.instance.state
-  }
-
-  // Nothing but ignored events is left out, unless there's a safe point and a need for it.
-  claim if result is :migrated(done)
-      and (upgrade.allows(instance.history) or upgrade.has_no_safe_points()) {
-    done.instance.history == upgrade.translated(instance.history)
-  }
-
-  // A legal history is never refused as an illegal one.
-  claim if result is :deferred(deferral) and deferral.reason is :illegal_in(_) {
-    not upgrade.allows(instance.history)
-  }
-
-  // No performed action is issued again. Each one stays on record, as does each that's issued now.
-  claim if result is :migrated(done) {
-    every action in instance.performed {
-      done.instance.performed.has(upgrade.action_name(action))
-        and every each in done.catch_up { each.action != upgrade.action_name(action) }
-    }
-  }
-
-  claim if result is :migrated(done) {
-    every each in done.catch_up { done.instance.performed.has(each.action) }
-  }
-
-  claim if result is :migrated(done) {
-    timers.keep_their_starts(upgrade, instance.timers, done.instance.timers, now)
-      and timers.are_those_of(upgrade, done.instance.state, done.instance.timers)
-  }
-
   if instance.version == upgrade.target.version { return :already_current }
   replay = Replay(upgrade, instance) catch fault { return :invalid(fault) }
   instance.check_timers(upgrade.source) catch fault { return :invalid(fault) }

@@ -134,6 +134,10 @@ pub spec fn Upgrade.translated(self, history: [Text]) -> [Text] {
   if @ignores(event) { earlier } else { earlier + [@event_name(event)] }
 }
 
+pub spec fn Upgrade.renamed(self, actions: [Text]) -> [Text] {
+  actions.map(action => @action_name(action))
+}
+
 pub spec fn Upgrade.allows(self, history: [Text]) -> Bool {
   @target.state_after(@translated(history)) is not none
 }
