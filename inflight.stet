@@ -35,6 +35,14 @@ pub type Reason = outcomes.Reason
 
 // Says what `migrate` would do, and changes nothing.
 pub fn plan(upgrade: Upgrade, instance: Instance, now: Moment) -> Outcome {
+  // A migrated instance gets the new version, so a second run leaves it alone.
+  claim (result is :already_current) == (instance.version == upgrade.target.version)
+  claim if result is :migrated(done) { done.instance.version == upgrade.target.version }
+
+  // Any other instance is invalid if it contradicts the old definition, and only then.
+  claim result is :already_current
+    or (result is :invalid(_)) == not instance.is_valid_under(upgrade.source)
+
   claim if result is :migrated(done) {
     upgrade.target.state_after(done.instance.history) == done.instance.state
   }

@@ -35,6 +35,8 @@ pub DefinitionError is Shown {
 
 pub fn Definition.new(version: Str, initial: Str, transitions: [Transition]) -> Definition
     fails DefinitionError {
+  claim if succeeds { result.version == version and result.initial == initial }
+
   // It has the rows that it was given, and no others.
   claim if succeeds {
     every row in transitions { result.transition(row.from, row.event) == row }
@@ -115,4 +117,10 @@ pub spec fn Definition.state_after(self, history: [Text]) -> Text? {
   event = history.last() else return @initial
   state = try @state_after(history[..history.size - 1])
   (try @transition(state, event)).to
+}
+
+// An illegal history stays illegal, whatever comes after it.
+pub proof fn starts_legally(definition: Definition, history: [Text], size: Int) {
+  require 0 <= size <= history.size, definition.state_after(history) is not none
+  claim definition.state_after(history[..size]) is not none
 }

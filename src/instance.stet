@@ -1,6 +1,6 @@
 // A running instance, as its owner stores it.
 
-import ./definition { Definition }
+import ./definition { Definition, starts_legally }
 
 pub data Instance {
   // The version of the definition that it runs under.
@@ -48,6 +48,7 @@ internal fn Instance.event_at(self, position: Size) -> PastEvent {
 
 // Returns the state before each event, and then the present one.
 internal fn Instance.states_under(self, definition: Definition) -> List<Str> fails Fault {
+  claim succeeds == @has_run_under(definition)
   claim if succeeds { result.size == @history.size + 1 }
   claim if succeeds {
     every at, state in result { definition.state_after(@history[..at]) == state }
@@ -57,6 +58,7 @@ internal fn Instance.states_under(self, definition: Definition) -> List<Str> fai
 
   var states: List<Str> = [definition.initial]
   for position, event in @history {
+    proof if @has_run_under(definition) { starts_legally(definition, @history, position + 1) }
     row = definition.transition(states[position], event)
       else fail :illegal_history(@event_at(position))
 
@@ -69,9 +71,29 @@ internal fn Instance.states_under(self, definition: Definition) -> List<Str> fai
 
 // A timer that the old definition doesn't know may matter to its owner, so it isn't just canceled.
 internal fn Instance.check_timers(self, definition: Definition) fails Fault {
+  claim succeeds == @has_timers_of(definition)
+
   var seen = Set<Text>()
-  for timer in @timers {
+  for at, timer in @timers {
+    invariant every event: Text {
+      seen.has(event) == @timers[..at].any(each => each.event == event)
+    }
+
     if definition.delay(@state, timer.event) is none { fail :unknown_timer(timer.event) }
     if not seen.add(timer.event) { fail :duplicate_timer(timer.event) }
   }
+}
+
+pub spec fn Instance.is_valid_under(self, definition: Definition) -> Bool {
+  @has_run_under(definition) and @has_timers_of(definition)
+}
+
+pub spec fn Instance.has_run_under(self, definition: Definition) -> Bool {
+  @version == definition.version and definition.state_after(@history) == @state
+}
+
+// Each of its timers is one that its state runs, and is listed once. It may have lost some.
+pub spec fn Instance.has_timers_of(self, definition: Definition) -> Bool {
+  @timers.all_distinct(timer => timer.event)
+    and every timer in @timers { definition.delay(@state, timer.event) is not none }
 }

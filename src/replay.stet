@@ -63,6 +63,7 @@ spec fn has_no_gaps(steps: [Step], size: Int) -> Bool {
 }
 
 pub fn Replay.new(upgrade: Upgrade, instance: Instance) -> Replay fails Fault {
+  claim succeeds == instance.has_run_under(upgrade.source)
   claim if succeeds {
     identical(result.upgrade, upgrade) and result.instance == instance
   }
