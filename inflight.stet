@@ -74,6 +74,13 @@ pub fn plan(upgrade: Upgrade, instance: Instance, now: Moment) -> Outcome {
       and timers.are_those_of(upgrade, done.instance.state, done.instance.timers)
   }
 
+  // A scheduler that obeys the changes fires each timer at its start plus its new delay, and fires
+  // nothing else.
+  claim if result is :migrated(done) {
+    timers.reschedule(upgrade, instance, done.instance, done.timer_changes)
+      and timers.are_truthful(upgrade, instance, done.instance, done.timer_changes)
+  }
+
   outcomes.decide(upgrade, instance, now)
 }
 

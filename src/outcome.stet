@@ -77,6 +77,8 @@ fn deferred(replay: Replay, take reason: Reason, take blocking_event: PastEvent?
 }
 
 fn migration(replay: Replay, now: Moment) -> Migration {
+  proved require replay.instance.has_timers_of(replay.upgrade.source)
+
   Replay { upgrade, instance, state, .. } = replay
   catch_up = actions.catch_up(replay)
   moved = Instance {

@@ -31,6 +31,14 @@ test "a new delay counts from the original start, even if that's overdue" {
   expect migration.timer_changes == [scheduled("expire", 30h, left, "expire")]
 }
 
+test "a delay that outlasts the calendar is due at its end, and doesn't wrap into the past" {
+  endless = Duration.from_ms(Int.max_value())
+  upgrade = Upgrade(waiting("v1", [("expire", 48h)]), waiting("v2", [("expire", endless)]))
+  migration = migration_of(upgrade, holding(upgrade, [timer("expire", 30h)]))
+  expect migration.timer_changes is [:schedule(deadline)]
+    and deadline.due_at > now + 24h * 365 * 10_000
+}
+
 test "a removed timer is canceled, and an added one starts now" {
   upgrade = Upgrade(waiting("v1", [("expire", 48h)]), waiting("v2", [("remind", 1h)]))
   migration = migration_of(upgrade, holding(upgrade, [timer("expire", 30h)]))
