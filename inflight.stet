@@ -6,6 +6,7 @@ pub module
 
 import ./src/actions
 import ./src/definition
+import ./src/detours
 import ./src/instance as instances
 import ./src/outcome as outcomes
 import ./src/timers
@@ -45,6 +46,15 @@ pub fn plan(upgrade: Upgrade, instance: Instance, now: Moment) -> Outcome {
 
   claim if result is :migrated(done) {
     upgrade.target.state_after(done.instance.history) == done.instance.state
+  }
+
+  // Its history is the translation of the events that weren't dropped. Only detours are, so the old
+  // definition would have taken what's left to the same state.
+  claim if result is :migrated(done) {
+    kept = detours.without(instance.history, done.dropped)
+    done.instance.history == upgrade.translated(kept)
+      and detours.may_drop(upgrade, instance.history, done.dropped)
+      and upgrade.source.state_after(kept) == instance.state
   }
 
   // Nothing but ignored events is left out, unless there's a safe point and a need for it.

@@ -2,7 +2,7 @@
 
 import ./actions { CatchUp, Mismatch }
 import ./instance { Fault, Instance, PastEvent }
-import ./replay { Replay }
+import ./replay { Replay, drops_only_detours }
 import ./retry
 import ./timers { TimerChange }
 import ./upgrade { Upgrade }
@@ -77,6 +77,7 @@ fn deferred(replay: Replay, take reason: Reason, take blocking_event: PastEvent?
 }
 
 fn migration(replay: Replay, now: Moment) -> Migration {
+  proved require not replay.is_blocked
   proved require replay.instance.has_timers_of(replay.upgrade.source)
 
   Replay { upgrade, instance, state, .. } = replay
@@ -90,12 +91,14 @@ fn migration(replay: Replay, now: Moment) -> Migration {
     spent_on_detours: actions.spent_on_detours(replay),
   }
 
+  dropped = replay.dropped_events()
+  proof drops_only_detours(replay, dropped)
   timer_changes = timers.changes(upgrade, instance, moved)
   Migration {
     instance: moved,
     catch_up,
     timer_changes,
     mismatches: actions.mismatches(replay),
-    dropped: replay.dropped().map(position => instance.event_at(position)),
+    dropped,
   }
 }

@@ -1,6 +1,9 @@
 // Replays an old history under the new definition.
 
-import ./instance { Fault, Instance }
+part proofs/replay
+
+import ./detours
+import ./instance { Fault, Instance, PastEvent }
 import ./upgrade { Upgrade }
 
 // An event of the old history, and the state of the new definition in which it arrived.
@@ -17,11 +20,13 @@ pub type Replay {
   pub readonly state: Str,
   pub readonly is_blocked: Bool,
 }
+  claim @instance.has_run_under(@upgrade.source)
   claim @old_states.size == @instance.history.size + 1
   claim every at, state in @old_states {
     @upgrade.source.state_after(@instance.history[..at]) == state
   }
   claim every step in @steps { step.position < @instance.history.size }
+  claim are_in_order(@steps)
   claim every at, step in @steps {
     follows(@upgrade, @instance.history, @old_states, @steps, at, step.position, step.from)
   }
@@ -29,6 +34,12 @@ pub type Replay {
     or follows(
       @upgrade, @instance.history, @old_states, @steps, @steps.size, @instance.history.size, @state,
     )
+
+spec fn are_in_order(steps: [Step]) -> Bool {
+  every j in 0..steps.size {
+    every i in 0..j { steps[i].position < steps[j].position }
+  }
+}
 
 // Whether the first `count` steps lead on to this position and state. Any events in between have to
 // be a detour from a safe point and back.
@@ -62,6 +73,23 @@ spec fn has_no_gaps(steps: [Step], size: Int) -> Bool {
   steps.size == size and every at, step in steps { step.position == at }
 }
 
+spec fn Replay.has_step(self, position: Int) -> Bool {
+  any step in @steps { step.position == position }
+}
+
+// The old events of the first `count` steps.
+pub spec fn Replay.kept(self, count: Int) -> [Text] {
+  step = @steps.get(count - 1) else return []
+  @kept(count - 1) + [@instance.history[step.position]]
+}
+
+// Whether these are just the events that have no step.
+pub spec fn Replay.drops(self, events: [PastEvent]) -> Bool {
+  detours.are_events_of(@instance.history, events) and every position in 0..@instance.history.size {
+    detours.is_dropped(events, position) != @has_step(position)
+  }
+}
+
 pub fn Replay.new(upgrade: Upgrade, instance: Instance) -> Replay fails Fault {
   claim succeeds == instance.has_run_under(upgrade.source)
   claim if succeeds {
@@ -90,6 +118,7 @@ pub fn Replay.new(upgrade: Upgrade, instance: Instance) -> Replay fails Fault {
     invariant if upgrade.has_no_safe_points() { is_blocked or has_no_gaps(steps, position) }
     invariant every name, _ in visits { upgrade.is_safe_point(name) }
     invariant every step in steps { step.position < position }
+    invariant are_in_order(steps)
     invariant every at, step in steps {
       follows(upgrade, instance.history, old_states, steps, at, step.position, step.from)
     }
@@ -124,22 +153,56 @@ pub fn Replay.new(upgrade: Upgrade, instance: Instance) -> Replay fails Fault {
 
 // Returns the positions that have no step.
 pub fn Replay.dropped(self) -> List<Size> {
+  claim lists_the_gaps(result, @steps, @instance.history.size)
+
   var positions = List<Size>(), next: Size = 0
-  for step in @steps {
-    for position in next..step.position { positions.push(position) }
+  for at, step in @steps {
+    invariant next == if at == 0 { 0 } else { @steps[at - 1].position + 1 }
+    invariant lists_the_gaps(positions, @steps, next)
+
+    for position in next..step.position {
+      invariant lists_the_gaps(positions, @steps, position)
+
+      proof is_between_steps(self, at, position)
+      positions.push(position)
+    }
+
     next = step.position + 1
   }
 
-  for position in next..@instance.history.size { positions.push(position) }
+  for position in next..@instance.history.size {
+    invariant lists_the_gaps(positions, @steps, position)
+
+    proof is_between_steps(self, @steps.size, position)
+    positions.push(position)
+  }
+
   positions
+}
+
+// Whether these are the positions before `end` that have no step, in order.
+spec fn lists_the_gaps(positions: [Size], steps: [Step], end: Int) -> Bool {
+  (every at, position in positions { position < end and (at == 0 or positions[at - 1] < position) })
+    and every position in 0..end {
+      positions.any(each => each == position) != steps.any(step => step.position == position)
+    }
+}
+
+pub fn Replay.dropped_events(self) -> List<PastEvent> {
+  claim @drops(result)
+  claim if @is_whole() { result.is_empty() }
+
+  @dropped().map(position => @instance.event_at(position))
 }
 
 pub fn Replay.translated_history(self) -> List<Text> {
   claim @is_blocked or @upgrade.target.state_after(result) == @state
+  claim result == @upgrade.translated(@kept(@steps.size))
   claim if @is_whole() { result == @upgrade.translated(@instance.history) }
 
   var events = List<Text>()
   for at, step in @steps {
+    invariant events == @upgrade.translated(@kept(at))
     invariant if @is_whole() { events == @upgrade.translated(@instance.history[..at]) }
     invariant @is_blocked
       or @upgrade.target.state_after(events) == (@steps.get(at)?.from else @state)

@@ -1,0 +1,83 @@
+// Lemmas that tie a replay's steps to the histories that claims speak of.
+
+part of replay
+
+// The position of the step that comes after `count` others, or else the end of the history.
+spec fn Replay.position_after(self, count: Int) -> Int {
+  @steps.get(count)?.position else @instance.history.size
+}
+
+// The positions between two steps have none.
+proof fn is_between_steps(replay: Replay, count: Int, position: Int) {
+  require 0 <= count <= replay.steps.size, position < replay.position_after(count)
+  require count == 0 or replay.steps[count - 1].position < position
+  claim not replay.has_step(position)
+}
+
+proof fn skips_a_gap(history: [Text], dropped: [PastEvent], start: Int, end: Int) {
+  require 0 <= start <= end <= history.size
+  require every position in start..end { detours.is_dropped(dropped, position) }
+  claim detours.without(history[..end], dropped) == detours.without(history[..start], dropped)
+
+  if start < end { skips_a_gap(history, dropped, start, end - 1) }
+}
+
+proof fn keeps_its_steps(replay: Replay, dropped: [PastEvent], count: Int) {
+  require replay.drops(dropped), 0 <= count <= replay.steps.size
+  claim detours.without(replay.instance.history[..replay.position_after(count)], dropped)
+    == replay.kept(count)
+
+  start = if count == 0 { 0 } else { replay.steps[count - 1].position + 1 }
+  end = replay.position_after(count)
+  prove every position in start..end { detours.is_dropped(dropped, position) } by {
+    is_between_steps(replay, count, position)
+  }
+
+  skips_a_gap(replay.instance.history, dropped, start, end)
+  if count > 0 { keeps_its_steps(replay, dropped, count - 1) }
+}
+
+proof fn keeps_its_old_state(replay: Replay, count: Int) {
+  require not replay.is_blocked, 0 <= count <= replay.steps.size
+  claim replay.upgrade.source.state_after(replay.kept(count))
+    == replay.old_states[replay.position_after(count)]
+
+  if count > 0 { keeps_its_old_state(replay, count - 1) }
+}
+
+// Each gap lies between two steps, which is where `follows` allows only a detour.
+proof fn gap_is_detour(replay: Replay, dropped: [PastEvent], start: Int, end: Int) {
+  require not replay.is_blocked, replay.drops(dropped)
+  require 0 <= start < end <= replay.instance.history.size, detours.is_gap(dropped, start, end)
+  claim detours.is_detour(replay.upgrade, replay.instance.history, start, end)
+
+  count = replay.steps.find_where(step => step.position >= end) else replay.steps.size
+  prove replay.position_after(count) == end
+  previous_end = if count == 0 { 0 } else { replay.steps[count - 1].position + 1 }
+  prove previous_end <= start by {
+    prove count == 0 or not detours.is_dropped(dropped, previous_end - 1)
+  }
+
+  if previous_end < start { is_between_steps(replay, count, start - 1) }
+  prove previous_end == start
+  prove may_skip(replay.upgrade, replay.old_states, start, end)
+}
+
+pub proof fn drops_only_detours(replay: Replay, dropped: [PastEvent]) {
+  require not replay.is_blocked, replay.drops(dropped)
+  claim detours.are_detours(replay.upgrade, replay.instance.history, dropped)
+  claim detours.without(replay.instance.history, dropped) == replay.kept(replay.steps.size)
+  claim replay.upgrade.source.state_after(replay.kept(replay.steps.size)) == replay.instance.state
+
+  keeps_its_steps(replay, dropped, replay.steps.size)
+  keeps_its_old_state(replay, replay.steps.size)
+  prove every end in 0..=replay.instance.history.size {
+    every start in 0..end {
+      if detours.is_gap(dropped, start, end) {
+        detours.is_detour(replay.upgrade, replay.instance.history, start, end)
+      }
+    }
+  } by {
+    gap_is_detour(replay, dropped, start, end)
+  }
+}
