@@ -18,6 +18,7 @@
 - An action that was never performed, and was required several times, is issued once for each.
 - An action is early if it was performed more often than the replay requires, and any run from the new state could perform it. So a name that many transitions share, such as `notify`, defers instances when one of those transitions loses it.
 - An action of a dropped detour isn't early, so the new definition may perform it on a later event, as the old one could have. If the record has fewer than the old table called for, the detour is taken to have gone without.
+- An entry of `spent_on_detours` is forgotten if `performed` no longer has it.
 - A detour ends at the first return to a safe point that was visited before the illegal event, and begins at the last such visit.
 - A rename is applied once, and isn't chained, so two names can be swapped or merged.
 - Ignoring an event doesn't affect its timer, which survives if the new state has a timer for that event.

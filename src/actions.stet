@@ -1,6 +1,6 @@
 // Compares the actions that the new definition would have required with those already performed.
 
-import ./instance { PastEvent }
+import ./instance { Instance, PastEvent }
 import ./replay { Replay }
 import ./upgrade { Upgrade }
 
@@ -28,6 +28,19 @@ fn Counts.of(self, action: Str) -> Int { @by_action.get(action) else 0 }
 
 fn Counts.subtract(edit self, actions: [Text]) {
   for action in actions { @by_action.get_or_insert(action, 0) -= 1 }
+}
+
+// Returns those of the actions that there's a count left for, using up one for each.
+fn Counts.cover(take self, actions: [Text]) -> List<Text> {
+  var covered = List<Text>()
+  for action in actions {
+    if @of(action) > 0 {
+      @subtract([action])
+      covered.push(action)
+    }
+  }
+
+  covered
 }
 
 pub fn catch_up(replay: Replay) -> List<CatchUp> {
@@ -66,23 +79,21 @@ pub fn mismatches(replay: Replay) -> List<Mismatch> {
 // If an action was performed less often than the old definition called for, it's taken to be the
 // detour that went without, since the other guess could let a real charge be repeated.
 pub fn spent_on_detours(replay: Replay) -> List<Text> {
-  var spent = replay.upgrade.action_names(replay.instance.spent_on_detours)
+  earlier = replay.upgrade.action_names(spent_earlier(replay.instance))
   dropped = replay.dropped()
-  if dropped.is_empty() { return spent }
+  if dropped.is_empty() { return earlier }
 
   var spare = Counts(replay.performed())
-  spare.subtract(spent)
-  for step in replay.steps { spare.subtract(replay.old_actions(step.position)) }
-  for position in dropped {
-    for action in replay.old_actions(position) {
-      if spare.of(action) > 0 {
-        spare.subtract([action])
-        spent.push(action)
-      }
-    }
-  }
+  spare.subtract(earlier)
+  spare.subtract(replay.steps.flat_map(step => replay.old_actions(step.position)))
+  earlier + spare.cover(dropped.flat_map(position => replay.old_actions(position)))
+}
 
-  spent
+// An entry that's no longer in `performed`, as when a queued action failed, would otherwise excuse
+// the next real one.
+fn spent_earlier(instance: Instance) -> List<Text> {
+  if instance.spent_on_detours.is_empty() { return [] }
+  Counts(instance.performed).cover(instance.spent_on_detours)
 }
 
 // Counts what was performed, other than on dropped detours.

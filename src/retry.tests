@@ -1,17 +1,25 @@
 import ../tests/helpers { advance, migration_of }
 import ../tests/worlds
+import ./instance { Instance }
+
+fn check_routes(generated: (worlds.World, Instance)) {
+  (world, instance) = generated
+  upgrade = world.upgrade()
+  search = Search(Replay(upgrade, instance))
+  for state, index in search.found {
+    var future = copy instance
+    for event in search.events_of(index) { advance(upgrade.source, edit future, event) }
+    future.timers = []
+    expect future.state == state
+    _ = migration_of(upgrade, future)
+  }
+}
 
 test "an instance that takes the route to a retry state does migrate there" {
-  for seed in 0..3000 {
-    (world, instance) = worlds.generate(u32(seed))
-    upgrade = world.upgrade()
-    search = Search(Replay(upgrade, instance))
-    for state, index in search.found {
-      var future = copy instance
-      for event in search.events_of(index) { advance(upgrade.source, edit future, event) }
-      future.timers = []
-      expect future.state == state
-      _ = migration_of(upgrade, future)
-    }
-  }
+  for seed in 0..3000 { check_routes(worlds.generate(u32(seed))) }
+}
+
+test "so does one that an earlier upgrade migrated" {
+  set_time_limit(120s)
+  for seed in 0..1000 { check_routes(worlds.generate_second(u32(seed))) }
 }

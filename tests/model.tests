@@ -73,9 +73,19 @@ fn lies_ahead(rows: [Transition], state: Str, action: Str, moves: Int = 4) -> Bo
   })
 }
 
+// How often an action was performed on detours that earlier upgrades dropped.
+fn spent_earlier(world: World, instance: Instance, action: Str) -> Int {
+  worlds.actions.filter(name => count_as(world, [name], action) > 0).sum(name => {
+    min(
+      instance.spent_on_detours.count(each => each == name),
+      instance.performed.count(each => each == name),
+    )
+  })
+}
+
 // How often an action was performed, other than on dropped detours.
 fn standing(world: World, instance: Instance, action: Str) -> Int {
-  performed = count_as(world, instance.performed, action)
+  performed = count_as(world, instance.performed, action) - spent_earlier(world, instance, action)
   on_kept = old_count(world, without_detours(world, past(instance)), action)
   on_detours = old_count(world, past(instance), action) - on_kept
   max(performed - on_detours, min(performed, on_kept))
@@ -105,6 +115,7 @@ fn check_actions(world: World, instance: Instance, run: Run, migration: Migratio
     is_reported = migration.mismatches.has(Mismatch { action, performed: counted, required })
     recorded = migration.instance.performed.count(each => each == action)
     expect is_reported == (performed > 0 and counted != required)
+    expect migration.instance.spent_on_detours.count(each => each == action) == performed - counted
     expect recorded == if performed > 0 { performed } else { required }
   }
 }
@@ -140,8 +151,8 @@ fn check_timers(world: World, instance: Instance, migration: Migration) {
 }
 
 // Returns the kind of outcome.
-fn check_outcome(seed: u32) -> Str {
-  (world, instance) = worlds.generate(seed)
+fn check_outcome(generated: (World, Instance)) -> Str {
+  (world, instance) = generated
   kept = without_detours(world, past(instance))
   run = new_run(world, kept)
   var edited = copy instance
@@ -169,12 +180,27 @@ fn check_outcome(seed: u32) -> Str {
   }
 }
 
-test "an outcome agrees with the model" (seed: u32) { _ = check_outcome(seed) }
+test "an outcome agrees with the model" (seed: u32) { _ = check_outcome(worlds.generate(seed)) }
+
+test "a second upgrade's outcome agrees with the model" (seed: u32) {
+  _ = check_outcome(worlds.generate_second(seed))
+}
 
 test "hundreds of each kind of outcome agree with the model" {
   var kinds = Map<Text, Int>()
-  for seed in 0..5000 { kinds.increment(check_outcome(u32(seed))) }
+  for seed in 0..5000 { kinds.increment(check_outcome(worlds.generate(u32(seed)))) }
   expect kinds.size == 4 and kinds.all((_, count) => count >= 200)
+}
+
+test "so do dozens of each kind in a second upgrade, with spent actions and without" {
+  set_time_limit(120s)
+  var kinds = Map<(Text, Bool), Int>()
+  for seed in 0..2000 {
+    (world, instance) = worlds.generate_second(u32(seed))
+    kinds.increment((check_outcome((world, instance)), instance.spent_on_detours.is_empty()))
+  }
+
+  expect kinds.size == 8 and kinds.all((_, count) => count >= 24)
 }
 
 // Tries every run of up to this many events.

@@ -70,6 +70,18 @@ test "a charge that failed on a detour doesn't excuse the one that went through"
   expect deferral_of(upgrade, charged_once).reason == :would_repeat("charge")
 }
 
+test "a detour's charge that was later struck from the record no longer counts as spent" {
+  source = machine("v2", ["cart place placed", "placed ship shipped"])
+  second = Upgrade(source, machine("v3", ["cart place placed charge", "placed ship shipped"]))
+  struck = Instance { ..run(second, "place"), spent_on_detours: ["charge"] }
+  migration = migration_of(second, struck)
+
+  // Otherwise the catch-up would pass for the detour's charge, and be repeated at shipping.
+  third = Upgrade(second.target, machine("v4", ["cart place placed", "placed ship shipped charge"]))
+  expect deferral_of(third, migration.instance).reason == :would_repeat("charge")
+  expect migration.instance.spent_on_detours.is_empty() and migration.mismatches.is_empty()
+}
+
 test "a charge that a detour refunded isn't issued again, but is reported as owed" {
   source = machine("v1", ["cart place placed", "placed pay paid charge", "paid refund cart"])
   target = machine("v2", ["cart place placed charge"])

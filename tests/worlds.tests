@@ -1,6 +1,6 @@
 // Makes small random upgrades, each with an instance. The new table is a damaged copy of the old
 // one, since two unrelated tables would block nearly every history at its first event.
-import inflight { Changes, Definition, Instance, Timer, Transition, Upgrade }
+import inflight { Changes, Definition, Instance, Timer, Transition, Upgrade, migrate }
 import random
 import ./helpers { advance, now, renames, run }
 
@@ -8,16 +8,38 @@ const states: List<Text> = ["a", "b", "c", "d"]
 const events: List<Text> = ["x", "y", "z"]
 pub const actions: List<Text> = ["p", "q", "r"]
 
-pub data World { old_rows: List<Transition>, new_rows: List<Transition>, changes: Changes }
+pub data World {
+  old_version: Int = 1,
+  old_rows: List<Transition>,
+  new_rows: List<Transition>,
+  changes: Changes,
+}
 
 pub fn World.upgrade(self) -> Upgrade {
-  Upgrade(Definition("v1", "a", @old_rows), Definition("v2", "a", @new_rows), @changes)
+  source = Definition("v{@old_version}", "a", @old_rows)
+  Upgrade(source, Definition("v{@old_version + 1}", "a", @new_rows), @changes)
 }
 
 pub fn generate(seed: u32) -> (World, Instance) {
   var rng = random.new(seed)
   world = random_world(edit rng)
-  (world, random_instance(edit rng, world))
+  (world, run_on(edit rng, world, run(world.upgrade(), "")))
+}
+
+// Returns a second upgrade, with an instance that the first one migrated and that has run on since.
+// For every other seed, it has spent actions on a detour, which few would by chance.
+pub fn generate_second(seed: u32) -> (World, Instance) {
+  var rng = random.new(seed)
+  loop {
+    first = random_world(edit rng)
+    upgrade = first.upgrade()
+    var instance = run_on(edit rng, first, run(upgrade, ""))
+    if migrate(upgrade, edit instance, now) is not :migrated(_) { continue }
+    if seed % 2 == 0 and instance.spent_on_detours.is_empty() { continue }
+
+    second = next_world(edit rng, first)
+    return (second, run_on(edit rng, second, instance))
+  }
 }
 
 fn pick(edit rng: random.Rng, choices: [Text]) -> Text { choices[rng.below(choices.size)] }
@@ -29,7 +51,7 @@ fn random_row(edit rng: random.Rng, from: Str, event: Str) -> Transition {
   row
 }
 
-fn random_world(edit rng: random.Rng) -> World {
+fn random_changes(edit rng: random.Rng) -> Changes {
   var changes = Changes {}
   changes.renamed_events = renames(pick(edit rng, ["", "x=y y=x", "x=y"]))
   changes.renamed_actions = renames(pick(edit rng, ["", "p=q q=p", "p=q"]))
@@ -38,23 +60,46 @@ fn random_world(edit rng: random.Rng) -> World {
     if rng.below(3) == 0 { changes.safe_points.push(state) }
   }
 
-  // No instance reaches these rows. They give both tables each name that the changes may mention.
-  unreached = states.map(to => Transition { from: "unreached", event: to, to, actions })
+  changes
+}
+
+// No instance takes these rows. They give both tables each name that the changes may mention.
+fn unreached_rows() -> List<Transition> {
+  states.map(to => Transition { from: "unreached", event: to, to, actions })
     + events.map(event => Transition { from: "unreached", event, to: "a" })
     + [Transition { from: "a", event: "quit", to: "gone" }]
+}
 
-  var world = World { old_rows: unreached, new_rows: unreached, changes }
+fn random_world(edit rng: random.Rng) -> World {
+  changes = random_changes(edit rng)
+  var world = World { old_rows: unreached_rows(), new_rows: unreached_rows(), changes }
   for from in states {
     for event in events {
-      if rng.below(3) > 0 { add_row(edit rng, edit world, from, event) }
+      if rng.below(3) > 0 {
+        add_row(edit rng, edit world, random_row(edit rng, from, event))
+      }
     }
   }
 
   world
 }
 
-fn add_row(edit rng: random.Rng, edit world: World, from: Str, event: Str) {
-  row = random_row(edit rng, from, event)
+fn next_world(edit rng: random.Rng, previous: World) -> World {
+  unreached = unreached_rows()
+  var world = World {
+    old_version: previous.old_version + 1,
+    old_rows: unreached,
+    new_rows: unreached,
+    changes: random_changes(edit rng),
+  }
+
+  for row in previous.new_rows[unreached.size..] { add_row(edit rng, edit world, row) }
+  world
+}
+
+// Adds a row to the old table, and usually a revision of it to the new one.
+fn add_row(edit rng: random.Rng, edit world: World, row: Transition) {
+  Transition { from, event, .. } = row
   world.old_rows.push(row)
 
   var revised = random_row(edit rng, from, world.changes.renamed_events.get(event) else event)
@@ -68,13 +113,14 @@ fn add_row(edit rng: random.Rng, edit world: World, from: Str, event: Str) {
   if rng.below(8) > 0 and not is_taken { world.new_rows.push(revised) }
 }
 
-fn random_instance(edit rng: random.Rng, world: World) -> Instance {
+// Takes some events under the old definition. If there are any, the timers start again.
+fn run_on(edit rng: random.Rng, world: World, take instance: Instance) -> Instance {
   upgrade = world.upgrade()
-  var instance = run(upgrade, "")
   for _ in 0..rng.below(16) {
     event = pick(edit rng, events)
     if upgrade.source.transition(instance.state, event) is not none {
       advance(upgrade.source, edit instance, event)
+      instance.timers = []
     }
   }
 
@@ -83,6 +129,7 @@ fn random_instance(edit rng: random.Rng, world: World) -> Instance {
   if rng.below(9) == 0 { instance.performed.push(pick(edit rng, actions)) }
 
   for row in world.old_rows {
+    if instance.timers.any(timer => timer.event == row.event) { continue }
     if row.from == instance.state and row.after is not none and rng.below(6) > 0 {
       instance.timers.push(Timer { event: row.event, started_at: now + 1h * (rng.below(5) - 3) })
     }
