@@ -1,4 +1,5 @@
-import ../tests/helpers { advance, migration_of }
+import ../inflight { plan }
+import ../tests/helpers { advance, migration_of, now }
 import ../tests/worlds
 import ./instance { Instance }
 
@@ -6,6 +7,12 @@ fn check_routes(generated: (worlds.World, Instance)) {
   (world, instance) = generated
   upgrade = world.upgrade()
   search = Search(Replay(upgrade, instance))
+  if plan(upgrade, instance, now) is :deferred(deferral) {
+    expect deferral.retry_at == search.found.keys()
+  }
+
+  distances = search.found.values().map(index => search.events_of(index).size)
+  expect distances.is_sorted()
   for state, index in search.found {
     var future = copy instance
     for event in search.events_of(index) { advance(upgrade.source, edit future, event) }

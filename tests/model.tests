@@ -108,6 +108,7 @@ fn check_actions(world: World, instance: Instance, run: Run, migration: Migratio
     .filter(each => count_as(world, instance.performed, each.action) == 0)
 
   expect migration.catch_up == missed
+  expect migration.mismatches.size == Set.of(migration.mismatches.map(each => each.action)).size
   for action in worlds.actions {
     performed = count_as(world, instance.performed, action)
     required = run.count(action)
@@ -148,6 +149,19 @@ fn check_timers(world: World, instance: Instance, migration: Migration) {
   }
 
   expect scheduler == deadlines(world.new_rows, moved)
+
+  // A timer that keeps its name, its start and its deadline is left alone.
+  before = deadlines(world.old_rows, instance)
+  for timer in instance.timers {
+    if moved.timers.has(timer)
+        and scheduler.get(timer.event) == before.get(timer.event)
+        and world.changes.renamed_events.is_empty() {
+      expect not migration.timer_changes.any(change => match change {
+        :cancel(event) => event == timer.event
+        :schedule(deadline) => deadline.event == timer.event
+      })
+    }
+  }
 }
 
 // Returns the kind of outcome.
@@ -169,6 +183,9 @@ fn check_outcome(generated: (World, Instance)) -> Str {
       expect edited == instance
       if deferral.reason is :would_repeat(action) {
         expect run.illegal is none and is_early(world, instance, action)
+        causes =
+          old_run(world, kept).taken.filter(((_, row)) => count_as(world, row.actions, action) > 0)
+        expect deferral.blocking_event == causes.last()?.0
         return "early"
       }
 

@@ -1,0 +1,36 @@
+// What mustn't happen to an instance after it has moved. These don't use the model's rules.
+import inflight { Definition, Instance, Upgrade, plan }
+import ./helpers { migration_of, now }
+import ./worlds { World }
+
+fn check_after_moving(generated: (World, Instance)) -> Bool {
+  (world, instance) = generated
+  upgrade = world.upgrade()
+  :migrated(first) = plan(upgrade, instance, now) else return false
+  expect plan(upgrade, first.instance, now + 1h) == :already_current
+
+  // The same table under another version finds nothing left to do.
+  same_again = Upgrade(upgrade.target, Definition("again", "a", world.new_rows))
+  second = migration_of(same_again, first.instance)
+  expect second.instance == Instance { ..first.instance, version: "again" }
+  expect second.catch_up.is_empty()
+    and second.timer_changes.is_empty()
+    and second.dropped.is_empty()
+  expect second.mismatches == first.mismatches
+  true
+}
+
+test "a migrated instance is valid, and is owed nothing more" {
+  expect List
+      .filled_by(2000, seed => u32(seed))
+      .count(seed => check_after_moving(worlds.generate(seed)))
+    >= 1000
+}
+
+test "so is one that has migrated twice" {
+  set_time_limit(120s)
+  expect List
+      .filled_by(600, seed => u32(seed))
+      .count(seed => check_after_moving(worlds.generate_second(seed)))
+    >= 300
+}
