@@ -17,6 +17,9 @@ pub type Definition {
   // The rows by their `from`, and then by their event.
   rows: Map<Text, Map<Text, Transition>>,
 }
+  claim every state, exits in @rows {
+    every event, row in exits { row.from == state and row.event == event }
+  }
 
 pub type DefinitionError =
   | duplicate_transition(state: Text, event: Text)
@@ -85,10 +88,17 @@ internal fn Definition.legal_transition(self, state: Str, event: Str) -> read Tr
 }
 
 internal fn Definition.transitions(self) -> List<Transition> {
+  claim @has_just(result)
+
   @rows.values().flat_map(exits => exits.values())
 }
 
 internal fn Definition.states(self) -> Set<Text> {
+  claim result.has(@initial)
+  claim every state: Text, event: Text {
+    if @transition(state, event) is some(row) { result.has(row.from) and result.has(row.to) }
+  }
+
   Set.of([@initial] + @transitions().flat_map(row => [row.from, row.to]))
 }
 
@@ -117,6 +127,31 @@ pub spec fn Definition.state_after(self, history: [Text]) -> Text? {
   event = history.last() else return @initial
   state = try @state_after(history[..history.size - 1])
   (try @transition(state, event)).to
+}
+
+// A number of events, with no upper limit.
+pub spec data Moves { count: Int }
+
+// Whether some run of events from this state would perform the action.
+pub spec fn Definition.can_perform(self, state: Str, action: Str) -> Bool {
+  any moves: Moves { @performs_within(moves.count, state, action) }
+}
+
+pub spec fn Definition.performs_within(self, moves: Int, state: Str, action: Str) -> Bool {
+  decreases moves
+
+  moves > 0 and any event: Text {
+    @transition(state, event) is some(row)
+      and (row.actions.has(action) or @performs_within(moves - 1, row.to, action))
+  }
+}
+
+// Whether these are all of its rows, and no others.
+pub spec fn Definition.has_just(self, rows: [Transition]) -> Bool {
+  (every row in rows { @transition(row.from, row.event) == row })
+    and every state: Text, event: Text {
+      if @transition(state, event) is some(row) { rows.has(row) and row.from == state }
+    }
 }
 
 // An illegal history stays illegal, whatever comes after it.

@@ -26,6 +26,7 @@ pub type Upgrade {
   renamed_actions: Map<Text, Text>,
   safe_points: Set<Text>,
 }
+  claim @target_outlook.describes(@target)
 
 pub type UpgradeError =
   | same_version(Text)
