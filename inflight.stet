@@ -68,15 +68,21 @@ pub fn plan(upgrade: Upgrade, instance: Instance, now: Moment) -> Outcome {
     not upgrade.allows(instance.history)
   }
 
-  // No performed action is issued again. Each one stays on record, as does each that's issued now.
+  // No performed action is issued again, and each one stays on record.
   claim if result is :migrated(done) {
     every action in upgrade.renamed(instance.performed) {
       done.instance.performed.has(action) and every each in done.catch_up { each.action != action }
     }
   }
 
+  // The catch-ups are just what its new history calls for and it never performed, in order. They're
+  // added to its record, and nothing else is.
   claim if result is :migrated(done) {
-    every each in done.catch_up { done.instance.performed.has(each.action) }
+    performed = upgrade.renamed(instance.performed)
+    required = upgrade.target.actions_of(done.instance.history)
+    issued = done.catch_up.map(each => each.action)
+    issued == required.filter(action => not performed.has(action))
+      and done.instance.performed == performed + issued
   }
 
   claim if result is :migrated(done) {

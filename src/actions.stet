@@ -44,11 +44,13 @@ fn Counts.cover(take self, actions: [Text]) -> List<Text> {
 }
 
 pub fn catch_up(replay: Replay) -> List<CatchUp> {
+  proved require not replay.is_blocked
   claim every each in result { not replay.performed().has(each.action) }
+  claim result.map(each => each.action) == unperformed(replay, replay.required(replay.steps.size))
 
   // Nothing that was required is left both unperformed and unissued.
-  claim every step in replay.steps {
-    every action in replay.new_actions(step) {
+  claim every at, step in replay.steps {
+    every action in replay.new_actions(at) {
       replay.performed().has(action) or any each in result {
         each.action == action and each.cause.position == step.position
       }
@@ -57,8 +59,14 @@ pub fn catch_up(replay: Replay) -> List<CatchUp> {
 
   performed = Set.of(replay.performed())
   var missed = List<CatchUp>()
-  for step in replay.steps {
-    for action in replay.new_actions(step) {
+  for at, step in replay.steps {
+    invariant missed.map(each => each.action) == unperformed(replay, replay.required(at))
+
+    required = replay.new_actions(at)
+    for next, action in required {
+      invariant missed.map(each => each.action)
+        == unperformed(replay, replay.required(at)) + unperformed(replay, required[..next])
+
       if not performed.has(action) {
         missed.push(CatchUp { action, cause: replay.instance.event_at(step.position) })
       }
@@ -68,7 +76,13 @@ pub fn catch_up(replay: Replay) -> List<CatchUp> {
   missed
 }
 
+spec fn unperformed(replay: Replay, actions: [Text]) -> [Text] {
+  actions.filter(action => not replay.upgrade.renamed(replay.instance.performed).has(action))
+}
+
 pub fn mismatches(replay: Replay) -> List<Mismatch> {
+  proved require not replay.is_blocked
+
   required = Counts(required_actions(replay))
   standing(replay).by_action
     .map((action, performed) => Mismatch { action, performed, required: required.of(action) })
@@ -106,6 +120,8 @@ fn standing(replay: Replay) -> Counts {
 // Returns how many more times each action was performed than the replay and the detours account
 // for, which is negative if it was performed fewer times.
 pub fn surplus(replay: Replay) -> Map<Text, Int> {
+  proved require not replay.is_blocked
+
   var balance = standing(replay)
   balance.subtract(required_actions(replay))
   balance.by_action.filter((_, count) => count != 0)
@@ -123,5 +139,15 @@ pub fn last_cause(replay: Replay, action: Str) -> PastEvent? {
 }
 
 fn required_actions(replay: Replay) -> List<Text> {
-  replay.steps.flat_map(step => replay.new_actions(step))
+  proved require not replay.is_blocked
+  claim result == replay.required(replay.steps.size)
+
+  var actions = List<Text>()
+  for at in 0..replay.steps.size {
+    invariant actions == replay.required(at)
+
+    actions.extend(replay.new_actions(at))
+  }
+
+  actions
 }

@@ -129,6 +129,19 @@ pub spec fn Definition.state_after(self, history: [Text]) -> Text? {
   (try @transition(state, event)).to
 }
 
+// What a legal history calls for, in order.
+pub spec fn Definition.actions_of(self, history: [Text]) -> [Text] {
+  event = history.last() else return []
+  earlier = history[..history.size - 1]
+  @actions_of(earlier) + @actions_after(earlier, event)
+}
+
+pub spec fn Definition.actions_after(self, history: [Text], event: Str) -> [Text] {
+  state = @state_after(history) else return []
+  row = @transition(state, event) else return []
+  row.actions
+}
+
 // A number of events, with no upper limit.
 pub spec data Moves { count: Int }
 

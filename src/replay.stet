@@ -83,6 +83,11 @@ pub spec fn Replay.kept(self, count: Int) -> [Text] {
   @kept(count - 1) + [@instance.history[step.position]]
 }
 
+// What the new definition calls for in the first `count` steps.
+pub spec fn Replay.required(self, count: Int) -> [Text] {
+  @upgrade.target.actions_of(@upgrade.translated(@kept(count)))
+}
+
 // Whether these are just the events that have no step.
 pub spec fn Replay.drops(self, events: [PastEvent]) -> Bool {
   detours.are_events_of(@instance.history, events) and every position in 0..@instance.history.size {
@@ -221,6 +226,11 @@ pub fn Replay.old_actions(self, position: Size) -> List<Text> {
   @upgrade.old_actions(@old_states[position], @instance.history[position])
 }
 
-pub fn Replay.new_actions(self, step: Step) -> [Text] {
-  @upgrade.new_actions(step.from, @instance.history[step.position])
+pub fn Replay.new_actions(self, at: Size) -> [Text] {
+  proved require not @is_blocked and at < @steps.size
+  claim @required(at + 1) == @required(at) + result
+
+  proof keeps_its_new_state(self, at)
+  proof keeps_its_new_state(self, at + 1)
+  @upgrade.new_actions(@steps[at].from, @instance.history[@steps[at].position])
 }

@@ -45,6 +45,14 @@ proof fn keeps_its_old_state(replay: Replay, count: Int) {
   if count > 0 { keeps_its_old_state(replay, count - 1) }
 }
 
+proof fn keeps_its_new_state(replay: Replay, count: Int) {
+  require not replay.is_blocked, 0 <= count <= replay.steps.size
+  claim replay.upgrade.target.state_after(replay.upgrade.translated(replay.kept(count)))
+    == (replay.steps.get(count)?.from else replay.state)
+
+  if count > 0 { keeps_its_new_state(replay, count - 1) }
+}
+
 // Each gap lies between two steps, which is where `follows` allows only a detour.
 proof fn gap_is_detour(replay: Replay, dropped: [PastEvent], start: Int, end: Int) {
   require not replay.is_blocked, replay.drops(dropped)
