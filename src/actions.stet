@@ -94,13 +94,12 @@ pub fn mismatches(replay: Replay) -> List<Mismatch> {
 // detour that went without, since the other guess could let a real charge be repeated.
 pub fn spent_on_detours(replay: Replay) -> List<Text> {
   earlier = replay.upgrade.action_names(spent_earlier(replay.instance))
-  dropped = replay.dropped()
-  if dropped.is_empty() { return earlier }
+  if replay.dropped.is_empty() { return earlier }
 
   var spare = Counts(replay.performed())
   spare.subtract(earlier)
   spare.subtract(replay.steps.flat_map(step => replay.old_actions(step.position)))
-  earlier + spare.cover(dropped.flat_map(position => replay.old_actions(position)))
+  earlier + spare.cover(replay.dropped.flat_map(event => replay.old_actions(event.position)))
 }
 
 // An entry that's no longer in `performed`, as when a queued action failed, would otherwise excuse

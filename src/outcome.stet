@@ -91,14 +91,13 @@ fn migration(replay: Replay, now: Moment) -> Migration {
     spent_on_detours: actions.spent_on_detours(replay),
   }
 
-  dropped = replay.dropped_events()
-  proof drops_only_detours(replay, dropped)
+  proof drops_only_detours(replay)
   timer_changes = timers.changes(upgrade, instance, moved)
   Migration {
     instance: moved,
     catch_up,
     timer_changes,
     mismatches: actions.mismatches(replay),
-    dropped,
+    dropped: replay.dropped,
   }
 }

@@ -19,6 +19,8 @@ pub type Replay {
   pub readonly steps: List<Step>,
   pub readonly state: Str,
   pub readonly is_blocked: Bool,
+  // The events that have no step, unless it's blocked.
+  pub readonly dropped: List<PastEvent>,
 }
   claim @instance.has_run_under(@upgrade.source)
   claim @old_states.size == @instance.history.size + 1
@@ -27,6 +29,7 @@ pub type Replay {
   }
   claim every step in @steps { step.position < @instance.history.size }
   claim are_in_order(@steps)
+  claim @is_blocked or are_the_gaps(@dropped, @instance.history, @steps, @instance.history.size)
   claim every at, step in @steps {
     follows(@upgrade, @instance.history, @old_states, @steps, at, step.position, step.from)
   }
@@ -73,10 +76,6 @@ spec fn has_no_gaps(steps: [Step], size: Int) -> Bool {
   steps.size == size and every at, step in steps { step.position == at }
 }
 
-spec fn Replay.has_step(self, position: Int) -> Bool {
-  any step in @steps { step.position == position }
-}
-
 // The old events of the first `count` steps.
 pub spec fn Replay.kept(self, count: Int) -> [Text] {
   step = @steps.get(count - 1) else return []
@@ -88,11 +87,17 @@ pub spec fn Replay.required(self, count: Int) -> [Text] {
   @upgrade.target.actions_of(@upgrade.translated(@kept(count)))
 }
 
-// Whether these are just the events that have no step.
-pub spec fn Replay.drops(self, events: [PastEvent]) -> Bool {
-  detours.are_events_of(@instance.history, events) and every position in 0..@instance.history.size {
-    detours.is_dropped(events, position) != @has_step(position)
-  }
+// Whether these are just the events before `end` that have no step.
+spec fn are_the_gaps(events: [PastEvent], history: [Text], steps: [Step], end: Int) -> Bool {
+  detours.are_events_of(history, events)
+    and (every event in events { event.position < end })
+    and every position in 0..end {
+      detours.is_dropped(events, position) != has_step(steps, position)
+    }
+}
+
+spec fn has_step(steps: [Step], position: Int) -> Bool {
+  any step in steps { step.position == position }
 }
 
 pub fn Replay.new(upgrade: Upgrade, instance: Instance) -> Replay fails Fault {
@@ -102,7 +107,7 @@ pub fn Replay.new(upgrade: Upgrade, instance: Instance) -> Replay fails Fault {
   }
 
   claim if succeeds and upgrade.allows(instance.history) {
-    not result.is_blocked and result.is_whole()
+    not result.is_blocked and result.is_whole() and result.dropped.is_empty()
   }
 
   claim if succeeds and upgrade.has_no_safe_points() { result.is_blocked or result.is_whole() }
@@ -153,51 +158,30 @@ pub fn Replay.new(upgrade: Upgrade, instance: Instance) -> Replay fails Fault {
     }
   }
 
-  Replay { upgrade, instance, old_states, steps, state, is_blocked }
+  dropped: List<PastEvent> = if is_blocked { [] } else { gaps(instance, steps) }
+  Replay { upgrade, instance, old_states, steps, state, is_blocked, dropped }
 }
 
-// Returns the positions that have no step.
-pub fn Replay.dropped(self) -> List<Size> {
-  claim lists_the_gaps(result, @steps, @instance.history.size)
+// Returns the events that have no step.
+fn gaps(instance: Instance, steps: [Step]) -> List<PastEvent> {
+  proved require are_in_order(steps), every step in steps { step.position < instance.history.size }
+  claim are_the_gaps(result, instance.history, steps, instance.history.size)
+  claim if has_no_gaps(steps, instance.history.size) { result.is_empty() }
 
-  var positions = List<Size>(), next: Size = 0
-  for at, step in @steps {
-    invariant next == if at == 0 { 0 } else { @steps[at - 1].position + 1 }
-    invariant lists_the_gaps(positions, @steps, next)
+  var events = List<PastEvent>(), next = 0
+  for position in 0..instance.history.size {
+    invariant 0 <= next <= steps.size
+    invariant every at, step in steps { (at < next) == (step.position < position) }
+    invariant are_the_gaps(events, instance.history, steps, position)
 
-    for position in next..step.position {
-      invariant lists_the_gaps(positions, @steps, position)
-
-      proof is_between_steps(self, at, position)
-      positions.push(position)
+    if steps.get(next)?.position == position {
+      next += 1
+    } else {
+      events.push(instance.event_at(position))
     }
-
-    next = step.position + 1
   }
 
-  for position in next..@instance.history.size {
-    invariant lists_the_gaps(positions, @steps, position)
-
-    proof is_between_steps(self, @steps.size, position)
-    positions.push(position)
-  }
-
-  positions
-}
-
-// Whether these are the positions before `end` that have no step, in order.
-spec fn lists_the_gaps(positions: [Size], steps: [Step], end: Int) -> Bool {
-  (every at, position in positions { position < end and (at == 0 or positions[at - 1] < position) })
-    and every position in 0..end {
-      positions.any(each => each == position) != steps.any(step => step.position == position)
-    }
-}
-
-pub fn Replay.dropped_events(self) -> List<PastEvent> {
-  claim @drops(result)
-  claim if @is_whole() { result.is_empty() }
-
-  @dropped().map(position => @instance.event_at(position))
+  events
 }
 
 pub fn Replay.translated_history(self) -> List<Text> {

@@ -11,7 +11,7 @@ spec fn Replay.position_after(self, count: Int) -> Int {
 proof fn is_between_steps(replay: Replay, count: Int, position: Int) {
   require 0 <= count <= replay.steps.size, position < replay.position_after(count)
   require count == 0 or replay.steps[count - 1].position < position
-  claim not replay.has_step(position)
+  claim not has_step(replay.steps, position)
 }
 
 proof fn skips_a_gap(history: [Text], dropped: [PastEvent], start: Int, end: Int) {
@@ -22,19 +22,19 @@ proof fn skips_a_gap(history: [Text], dropped: [PastEvent], start: Int, end: Int
   if start < end { skips_a_gap(history, dropped, start, end - 1) }
 }
 
-proof fn keeps_its_steps(replay: Replay, dropped: [PastEvent], count: Int) {
-  require replay.drops(dropped), 0 <= count <= replay.steps.size
-  claim detours.without(replay.instance.history[..replay.position_after(count)], dropped)
+proof fn keeps_its_steps(replay: Replay, count: Int) {
+  require not replay.is_blocked, 0 <= count <= replay.steps.size
+  claim detours.without(replay.instance.history[..replay.position_after(count)], replay.dropped)
     == replay.kept(count)
 
   start = if count == 0 { 0 } else { replay.steps[count - 1].position + 1 }
   end = replay.position_after(count)
-  prove every position in start..end { detours.is_dropped(dropped, position) } by {
+  prove every position in start..end { detours.is_dropped(replay.dropped, position) } by {
     is_between_steps(replay, count, position)
   }
 
-  skips_a_gap(replay.instance.history, dropped, start, end)
-  if count > 0 { keeps_its_steps(replay, dropped, count - 1) }
+  skips_a_gap(replay.instance.history, replay.dropped, start, end)
+  if count > 0 { keeps_its_steps(replay, count - 1) }
 }
 
 proof fn keeps_its_old_state(replay: Replay, count: Int) {
@@ -54,16 +54,17 @@ proof fn keeps_its_new_state(replay: Replay, count: Int) {
 }
 
 // Each gap lies between two steps, which is where `follows` allows only a detour.
-proof fn gap_is_detour(replay: Replay, dropped: [PastEvent], start: Int, end: Int) {
-  require not replay.is_blocked, replay.drops(dropped)
-  require 0 <= start < end <= replay.instance.history.size, detours.is_gap(dropped, start, end)
+proof fn gap_is_detour(replay: Replay, start: Int, end: Int) {
+  require not replay.is_blocked
+  require 0 <= start < end <= replay.instance.history.size,
+    detours.is_gap(replay.dropped, start, end)
   claim detours.is_detour(replay.upgrade, replay.instance.history, start, end)
 
   count = replay.steps.find_where(step => step.position >= end) else replay.steps.size
   prove replay.position_after(count) == end
   previous_end = if count == 0 { 0 } else { replay.steps[count - 1].position + 1 }
   prove previous_end <= start by {
-    prove count == 0 or not detours.is_dropped(dropped, previous_end - 1)
+    prove count == 0 or not detours.is_dropped(replay.dropped, previous_end - 1)
   }
 
   if previous_end < start { is_between_steps(replay, count, start - 1) }
@@ -71,21 +72,21 @@ proof fn gap_is_detour(replay: Replay, dropped: [PastEvent], start: Int, end: In
   prove may_skip(replay.upgrade, replay.old_states, start, end)
 }
 
-pub proof fn drops_only_detours(replay: Replay, dropped: [PastEvent]) {
-  require not replay.is_blocked, replay.drops(dropped)
-  claim detours.are_detours(replay.upgrade, replay.instance.history, dropped)
-  claim detours.without(replay.instance.history, dropped) == replay.kept(replay.steps.size)
+pub proof fn drops_only_detours(replay: Replay) {
+  require not replay.is_blocked
+  claim detours.are_detours(replay.upgrade, replay.instance.history, replay.dropped)
+  claim detours.without(replay.instance.history, replay.dropped) == replay.kept(replay.steps.size)
   claim replay.upgrade.source.state_after(replay.kept(replay.steps.size)) == replay.instance.state
 
-  keeps_its_steps(replay, dropped, replay.steps.size)
+  keeps_its_steps(replay, replay.steps.size)
   keeps_its_old_state(replay, replay.steps.size)
   prove every end in 0..=replay.instance.history.size {
     every start in 0..end {
-      if detours.is_gap(dropped, start, end) {
+      if detours.is_gap(replay.dropped, start, end) {
         detours.is_detour(replay.upgrade, replay.instance.history, start, end)
       }
     }
   } by {
-    gap_is_detour(replay, dropped, start, end)
+    gap_is_detour(replay, start, end)
   }
 }
