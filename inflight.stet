@@ -8,6 +8,7 @@ import ./src/actions
 import ./src/definition
 import ./src/detours
 import ./src/instance as instances
+import ./src/ledger
 import ./src/outcome as outcomes
 import ./src/timers
 import ./src/upgrade as upgrades
@@ -83,6 +84,24 @@ pub fn plan(upgrade: Upgrade, instance: Instance, now: Moment) -> Outcome {
     issued = done.catch_up.map(each => each.action)
     issued == required.filter(action => not performed.has(action))
       and done.instance.performed == performed + issued
+  }
+
+  // Nobody is moved to where an action that they performed early could be repeated. Only what was
+  // spent on detours is let off, and that's stored for the next upgrade.
+  claim if result is :migrated(done) {
+    every action: Text {
+      not ledger.is_early(upgrade, instance, done.dropped, action)
+        and ledger.times(done.instance.spent_on_detours, action)
+          == ledger.spent(upgrade, instance, done.dropped, action)
+    }
+  }
+
+  // And nobody is deferred for an action that isn't early. For a legal history, `dropped` is empty.
+  claim if result is :deferred(deferral) and deferral.reason is :would_repeat(action) {
+    any dropped: List<PastEvent> {
+      detours.may_drop(upgrade, instance.history, dropped)
+        and ledger.is_early(upgrade, instance, dropped, action)
+    }
   }
 
   claim if result is :migrated(done) {

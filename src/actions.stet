@@ -1,7 +1,8 @@
 // Compares the actions that the new definition would have required with those already performed.
 
 import ./instance { Instance, PastEvent }
-import ./replay { Replay }
+import ./ledger { times }
+import ./replay { Replay, drops_only_detours, keeps_its_new_state }
 import ./upgrade { Upgrade }
 
 // An action that the new definition would have performed on a past event, and that never was.
@@ -19,23 +20,63 @@ pub Mismatch is Shown {
 type Counts { by_action: Map<Text, Int> }
 
 fn Counts.new(actions: [Text]) -> Counts {
+  claim every action: Text { result.of(action) == times(actions, action) }
+  claim every action: Text { result.by_action.has(action) == actions.has(action) }
+
   var by_action = Map<Text, Int>()
-  for action in actions { by_action.increment(action) }
+  for at, action in actions {
+    invariant every name: Text { (by_action.get(name) else 0) == times(actions[..at], name) }
+    invariant every name: Text { by_action.has(name) == actions[..at].has(name) }
+
+    by_action.increment(action)
+  }
+
   Counts { by_action }
 }
 
 fn Counts.of(self, action: Str) -> Int { @by_action.get(action) else 0 }
 
 fn Counts.subtract(edit self, actions: [Text]) {
-  for action in actions { @by_action.get_or_insert(action, 0) -= 1 }
+  claim every action: Text {
+    @of(action) == (old self).of(action) - times(actions, action)
+  }
+
+  for at, action in actions {
+    invariant every name: Text {
+      @of(name) == (old self).of(name) - times(actions[..at], name)
+    }
+
+    @by_action.get_or_insert(action, 0) -= 1
+  }
 }
 
 // Returns those of the actions that there's a count left for, using up one for each.
-fn Counts.cover(take self, actions: [Text]) -> List<Text> {
-  var covered = List<Text>()
-  for action in actions {
-    if @of(action) > 0 {
-      @subtract([action])
+fn Counts.cover(self, actions: [Text]) -> List<Text> {
+  claim every action: Text {
+    times(result, action) == max(0, min(@of(action), times(actions, action)))
+  }
+
+  claim every record: List<Text> {
+    if every action: Text { @of(action) == times(record, action) } {
+      result == ledger.among(actions, record)
+    }
+  }
+
+  var covered = List<Text>(), left = copy self
+  for at, action in actions {
+    invariant every name: Text { left.of(name) == @of(name) - times(covered, name) }
+    invariant every name: Text {
+      times(covered, name) == max(0, min(@of(name), times(actions[..at], name)))
+    }
+
+    invariant every record: List<Text> {
+      if every name: Text { @of(name) == times(record, name) } {
+        covered == ledger.among(actions[..at], record)
+      }
+    }
+
+    if left.of(action) > 0 {
+      left.subtract([action])
       covered.push(action)
     }
   }
@@ -93,24 +134,37 @@ pub fn mismatches(replay: Replay) -> List<Mismatch> {
 // If an action was performed less often than the old definition called for, it's taken to be the
 // detour that went without, since the other guess could let a real charge be repeated.
 pub fn spent_on_detours(replay: Replay) -> List<Text> {
+  proved require not replay.is_blocked
+  claim every action: Text {
+    times(result, action) == ledger.spent(replay.upgrade, replay.instance, replay.dropped, action)
+  }
+
+  proof drops_only_detours(replay)
   earlier = replay.upgrade.action_names(spent_earlier(replay.instance))
   if replay.dropped.is_empty() { return earlier }
 
   var spare = Counts(replay.performed())
   spare.subtract(earlier)
-  spare.subtract(replay.steps.flat_map(step => replay.old_actions(step.position)))
-  earlier + spare.cover(replay.dropped.flat_map(event => replay.old_actions(event.position)))
+  spare.subtract(replay.kept_actions())
+  earlier + spare.cover(replay.dropped_actions())
 }
 
 // An entry that's no longer in `performed`, as when a queued action failed, would otherwise excuse
 // the next real one.
 fn spent_earlier(instance: Instance) -> List<Text> {
+  claim result == ledger.among(instance.spent_on_detours, instance.performed)
+
   if instance.spent_on_detours.is_empty() { return [] }
   Counts(instance.performed).cover(instance.spent_on_detours)
 }
 
 // Counts what was performed, other than on dropped detours.
 fn standing(replay: Replay) -> Counts {
+  proved require not replay.is_blocked
+  claim every action: Text {
+    result.of(action) == ledger.standing(replay.upgrade, replay.instance, replay.dropped, action)
+  }
+
   var counts = Counts(replay.performed())
   counts.subtract(spent_on_detours(replay))
   counts
@@ -120,6 +174,11 @@ fn standing(replay: Replay) -> Counts {
 // for, which is negative if it was performed fewer times.
 pub fn surplus(replay: Replay) -> Map<Text, Int> {
   proved require not replay.is_blocked
+  claim every action: Text {
+    (result.get(action) else 0)
+      == ledger.standing(replay.upgrade, replay.instance, replay.dropped, action)
+        - times(replay.required(replay.steps.size), action)
+  }
 
   var balance = standing(replay)
   balance.subtract(required_actions(replay))
@@ -128,7 +187,28 @@ pub fn surplus(replay: Replay) -> Map<Text, Int> {
 
 // Returns the part of a surplus that the new definition could perform again from this state.
 pub fn early(upgrade: Upgrade, balance: Map<Text, Int>, state: Str) -> Map<Text, Int> {
+  claim every action: Text {
+    result.has(action)
+      == ((balance.get(action) else 0) > 0 and upgrade.target.can_perform(state, action))
+  }
+
   balance.filter((action, count) => count > 0 and upgrade.target_outlook.may_perform(state, action))
+}
+
+// Returns the first action that the instance has performed early, if there's any.
+pub fn first_early(replay: Replay) -> Text? {
+  proved require not replay.is_blocked
+  claim match result {
+    some(action) => ledger.is_early(replay.upgrade, replay.instance, replay.dropped, action)
+    none => every action: Text {
+      not ledger.is_early(replay.upgrade, replay.instance, replay.dropped, action)
+    }
+  }
+
+  proof drops_only_detours(replay)
+  proof keeps_its_new_state(replay, replay.steps.size)
+  found = early(replay.upgrade, surplus(replay), replay.state)
+  if found.is_empty() { none } else { found.key_at(0) }
 }
 
 // Finds the last event on which the old definition called for an action.

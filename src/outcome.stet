@@ -63,9 +63,8 @@ pub fn decide(upgrade: Upgrade, instance: Instance, now: Moment) -> Outcome {
     return deferred(replay, :illegal_in(replay.state), blocking_event)
   }
 
-  early = actions.early(upgrade, actions.surplus(replay), replay.state)
-  if not early.is_empty() {
-    action = early.key_at(0)
+  proof drops_only_detours(replay)
+  if actions.first_early(replay) is some(action) {
     return deferred(replay, :would_repeat(action), actions.last_cause(replay, action))
   }
 
@@ -91,7 +90,6 @@ fn migration(replay: Replay, now: Moment) -> Migration {
     spent_on_detours: actions.spent_on_detours(replay),
   }
 
-  proof drops_only_detours(replay)
   timer_changes = timers.changes(upgrade, instance, moved)
   Migration {
     instance: moved,

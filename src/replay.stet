@@ -4,6 +4,7 @@ part proofs/replay
 
 import ./detours
 import ./instance { Fault, Instance, PastEvent }
+import ./ledger
 import ./upgrade { Upgrade }
 
 // An event of the old history, and the state of the new definition in which it arrived.
@@ -203,11 +204,47 @@ pub fn Replay.translated_history(self) -> List<Text> {
   events
 }
 
-// These three return actions by their new names.
+// These return actions by their new names.
 pub fn Replay.performed(self) -> List<Text> { @upgrade.action_names(@instance.performed) }
 
 pub fn Replay.old_actions(self, position: Size) -> List<Text> {
+  proved require position < @instance.history.size
+  claim result == @upgrade.renamed(
+    @upgrade.source.actions_after(@instance.history[..position], @instance.history[position])
+  )
+
+  prove @upgrade.source.state_after(@instance.history[..position + 1]) == @old_states[position + 1]
   @upgrade.old_actions(@old_states[position], @instance.history[position])
+}
+
+// What the old definition called for on the events that were kept.
+pub fn Replay.kept_actions(self) -> List<Text> {
+  proved require not @is_blocked
+  claim result == @upgrade.renamed(@upgrade.source.actions_of(@kept(@steps.size)))
+
+  var actions = List<Text>()
+  for at, step in @steps {
+    invariant actions == @upgrade.renamed(@upgrade.source.actions_of(@kept(at)))
+
+    proof keeps_its_old_state(self, at)
+    actions.append(@old_actions(step.position))
+  }
+
+  actions
+}
+
+pub fn Replay.dropped_actions(self) -> List<Text> {
+  proved require not @is_blocked
+  claim result == ledger.called_for(@upgrade, @instance.history, @dropped)
+
+  var actions = List<Text>()
+  for at, event in @dropped {
+    invariant actions == ledger.called_for(@upgrade, @instance.history, @dropped[..at])
+
+    actions.append(@old_actions(event.position))
+  }
+
+  actions
 }
 
 pub fn Replay.new_actions(self, at: Size) -> [Text] {

@@ -45,7 +45,7 @@ proof fn keeps_its_old_state(replay: Replay, count: Int) {
   if count > 0 { keeps_its_old_state(replay, count - 1) }
 }
 
-proof fn keeps_its_new_state(replay: Replay, count: Int) {
+pub proof fn keeps_its_new_state(replay: Replay, count: Int) {
   require not replay.is_blocked, 0 <= count <= replay.steps.size
   claim replay.upgrade.target.state_after(replay.upgrade.translated(replay.kept(count)))
     == (replay.steps.get(count)?.from else replay.state)

@@ -1,0 +1,59 @@
+// Says how the actions that an instance performed are accounted for, once some events have been
+// dropped from its history. Only claims use this. Actions go by their new names.
+
+import ./detours
+import ./instance { Instance, PastEvent }
+import ./upgrade { Upgrade }
+
+// Whether the action was performed more often than the new definition has required so far, and some
+// run from where the history leads would perform it again.
+pub spec fn is_early(
+  upgrade: Upgrade,
+  instance: Instance,
+  dropped: [PastEvent],
+  action: Str,
+) -> Bool {
+  history = upgrade.translated(detours.without(instance.history, dropped))
+  standing(upgrade, instance, dropped, action) > times(upgrade.target.actions_of(history), action)
+    and upgrade.target.state_after(history) is some(state)
+    and upgrade.target.can_perform(state, action)
+}
+
+// How often it was performed, other than on detours.
+pub spec fn standing(
+  upgrade: Upgrade,
+  instance: Instance,
+  dropped: [PastEvent],
+  action: Str,
+) -> Int {
+  times(upgrade.renamed(instance.performed), action) - spent(upgrade, instance, dropped, action)
+}
+
+// How often it was performed on detours. The dropped events are only credited with what's left
+// after the earlier detours and the kept events, and with no more than the old definition called
+// for.
+pub spec fn spent(upgrade: Upgrade, instance: Instance, dropped: [PastEvent], action: Str) -> Int {
+  performed = times(upgrade.renamed(instance.performed), action)
+  earlier = times(upgrade.renamed(among(instance.spent_on_detours, instance.performed)), action)
+  kept = detours.without(instance.history, dropped)
+  on_kept = times(upgrade.renamed(upgrade.source.actions_of(kept)), action)
+  on_dropped = times(called_for(upgrade, instance.history, dropped), action)
+  earlier + max(0, min(performed - earlier - on_kept, on_dropped))
+}
+
+// What the old definition called for on some of a history's events.
+pub spec fn called_for(upgrade: Upgrade, history: [Text], events: [PastEvent]) -> [Text] {
+  event = events.last() else return []
+  earlier = called_for(upgrade, history, events[..events.size - 1])
+  earlier
+    + upgrade.renamed(upgrade.source.actions_after(history.first_items(event.position), event.name))
+}
+
+// Leaves out each entry that occurs more often than the record has it.
+pub spec fn among(entries: [Text], record: [Text]) -> [Text] {
+  entry = entries.last() else return []
+  earlier = among(entries[..entries.size - 1], record)
+  if times(earlier, entry) < times(record, entry) { earlier + [entry] } else { earlier }
+}
+
+pub spec fn times(actions: [Text], action: Str) -> Int { actions.count(each => each == action) }
