@@ -69,6 +69,14 @@ pub fn plan(upgrade: Upgrade, instance: Instance, now: Moment) -> Outcome {
     not upgrade.allows(instance.history)
   }
 
+  // The event that blocks is one of its own, which the named state refuses. Without safe points,
+  // that's the state where the events before it lead, so it's the first illegal one.
+  claim if result is :deferred(deferral) and deferral.reason is :illegal_in(state) {
+    deferral.blocking_event is some(event)
+      and upgrade.is_stuck_at(instance.history, event.position, state)
+      and instance.history.get(event.position) == event.name
+  }
+
   // No performed action is issued again, and each one stays on record.
   claim if result is :migrated(done) {
     every action in upgrade.renamed(instance.performed) {
@@ -104,6 +112,12 @@ pub fn plan(upgrade: Upgrade, instance: Instance, now: Moment) -> Outcome {
     }
   }
 
+  // The mismatches are just the performed actions whose counts differ from what's required.
+  claim if result is :migrated(done) {
+    actions.are_mismatches(upgrade, instance, done.dropped, done.mismatches)
+  }
+
+  // It has one timer for each timed event of its new state, and each survivor keeps its start.
   claim if result is :migrated(done) {
     timers.keep_their_starts(upgrade, instance.timers, done.instance.timers, now)
       and timers.are_those_of(upgrade, done.instance.state, done.instance.timers)

@@ -41,7 +41,15 @@ fn Counts.subtract(edit self, actions: [Text]) {
     @of(action) == (old self).of(action) - times(actions, action)
   }
 
+  claim every action: Text {
+    @by_action.has(action) == ((old @by_action).has(action) or actions.has(action))
+  }
+
   for at, action in actions {
+    invariant every name: Text {
+      @by_action.has(name) == ((old @by_action).has(name) or actions[..at].has(name))
+    }
+
     invariant every name: Text {
       @of(name) == (old self).of(name) - times(actions[..at], name)
     }
@@ -123,11 +131,32 @@ spec fn unperformed(replay: Replay, actions: [Text]) -> [Text] {
 
 pub fn mismatches(replay: Replay) -> List<Mismatch> {
   proved require not replay.is_blocked
+  claim are_mismatches(replay.upgrade, replay.instance, replay.dropped, result)
 
+  proof drops_only_detours(replay)
   required = Counts(required_actions(replay))
   standing(replay).by_action
     .map((action, performed) => Mismatch { action, performed, required: required.of(action) })
     .filter(each => each.performed != each.required)
+}
+
+pub spec fn are_mismatches(
+  upgrade: Upgrade,
+  instance: Instance,
+  dropped: [PastEvent],
+  listed: [Mismatch],
+) -> Bool {
+  listed.all_distinct(each => each.action)
+    and (every each in listed {
+      each.performed == ledger.standing(upgrade, instance, dropped, each.action)
+        and each.required == ledger.required(upgrade, instance, dropped, each.action)
+    })
+    and every action: Text {
+      listed.any(each => each.action == action)
+        == (upgrade.renamed(instance.performed).has(action)
+          and ledger.standing(upgrade, instance, dropped, action)
+            != ledger.required(upgrade, instance, dropped, action))
+    }
 }
 
 // Returns the performed actions that belong to dropped detours, including earlier upgrades' ones.
@@ -165,8 +194,20 @@ fn standing(replay: Replay) -> Counts {
     result.of(action) == ledger.standing(replay.upgrade, replay.instance, replay.dropped, action)
   }
 
+  claim every action: Text {
+    result.by_action.has(action) == replay.upgrade.renamed(replay.instance.performed).has(action)
+  }
+
   var counts = Counts(replay.performed())
-  counts.subtract(spent_on_detours(replay))
+  spent = spent_on_detours(replay)
+  prove every action in spent {
+    replay.upgrade.renamed(replay.instance.performed).has(action)
+  } by {
+    prove times(spent, action) > 0
+    ledger.spends_only_what_was_performed(replay.upgrade, replay.instance, replay.dropped, action)
+  }
+
+  counts.subtract(spent)
   counts
 }
 

@@ -14,9 +14,20 @@ pub spec fn is_early(
   action: Str,
 ) -> Bool {
   history = upgrade.translated(detours.without(instance.history, dropped))
-  standing(upgrade, instance, dropped, action) > times(upgrade.target.actions_of(history), action)
+  standing(upgrade, instance, dropped, action) > required(upgrade, instance, dropped, action)
     and upgrade.target.state_after(history) is some(state)
     and upgrade.target.can_perform(state, action)
+}
+
+// How often the new definition calls for it on the events that were kept.
+pub spec fn required(
+  upgrade: Upgrade,
+  instance: Instance,
+  dropped: [PastEvent],
+  action: Str,
+) -> Int {
+  history = upgrade.translated(detours.without(instance.history, dropped))
+  times(upgrade.target.actions_of(history), action)
 }
 
 // How often it was performed, other than on detours.
@@ -57,3 +68,21 @@ pub spec fn among(entries: [Text], record: [Text]) -> [Text] {
 }
 
 pub spec fn times(actions: [Text], action: Str) -> Int { actions.count(each => each == action) }
+
+pub proof fn spends_only_what_was_performed(
+  upgrade: Upgrade,
+  instance: Instance,
+  dropped: [PastEvent],
+  action: Text,
+) {
+  require spent(upgrade, instance, dropped, action) > 0
+  claim upgrade.renamed(instance.performed).has(action)
+
+  are_on_record(instance.spent_on_detours, instance.performed)
+}
+
+proof fn are_on_record(entries: [Text], record: [Text]) {
+  claim every entry in among(entries, record) { record.has(entry) }
+
+  if entries.size > 0 { are_on_record(entries[..entries.size - 1], record) }
+}

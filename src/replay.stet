@@ -30,6 +30,9 @@ pub type Replay {
   }
   claim every step in @steps { step.position < @instance.history.size }
   claim are_in_order(@steps)
+  claim if @is_blocked {
+    @steps.last() is some(last) and @upgrade.is_stuck_at(@instance.history, last.position, @state)
+  }
   claim @is_blocked or are_the_gaps(@dropped, @instance.history, @steps, @instance.history.size)
   claim every at, step in @steps {
     follows(@upgrade, @instance.history, @old_states, @steps, at, step.position, step.from)
@@ -127,6 +130,14 @@ pub fn Replay.new(upgrade: Upgrade, instance: Instance) -> Replay fails Fault {
     }
 
     invariant if upgrade.has_no_safe_points() { is_blocked or has_no_gaps(steps, position) }
+    invariant if upgrade.has_no_safe_points() {
+      is_blocked or upgrade.allows(instance.history[..position])
+    }
+
+    invariant if is_blocked {
+      steps.last() is some(last) and upgrade.is_stuck_at(instance.history, last.position, state)
+    }
+
     invariant every name, _ in visits { upgrade.is_safe_point(name) }
     invariant every step in steps { step.position < position }
     invariant are_in_order(steps)

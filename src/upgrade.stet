@@ -146,3 +146,11 @@ pub spec fn Upgrade.allows(self, history: [Text]) -> Bool {
 pub spec fn Upgrade.has_no_safe_points(self) -> Bool {
   every state: Text { not @is_safe_point(state) }
 }
+
+pub spec fn Upgrade.is_stuck_at(self, history: [Text], position: Int, state: Str) -> Bool {
+  history.get(position) is some(event)
+    and @state_after(state, event) is none
+    and if @has_no_safe_points() {
+      @target.state_after(@translated(history[..position])) == state
+    }
+}
