@@ -10,6 +10,7 @@ import ./src/detours
 import ./src/instance as instances
 import ./src/ledger
 import ./src/outcome as outcomes
+import ./src/retry
 import ./src/timers
 import ./src/upgrade as upgrades
 
@@ -130,6 +131,9 @@ pub fn plan(upgrade: Upgrade, instance: Instance, now: Moment) -> Outcome {
       and timers.are_truthful(upgrade, instance, done.instance, done.timer_changes)
   }
 
+  // One instance can't stop a batch. The exception is a count of actions that passes 2^63.
+  claim never panics except [retry.count_overflowed]
+
   outcomes.decide(upgrade, instance, now)
 }
 
@@ -139,6 +143,7 @@ pub fn migrate(upgrade: Upgrade, edit instance: Instance, now: Moment) -> Outcom
   // So every claim of `plan` holds here too.
   claim result == plan(upgrade, old instance, now)
   claim instance == if result is :migrated(migration) { migration.instance } else { old instance }
+  claim never panics except [retry.count_overflowed]
 
   outcome = plan(upgrade, instance, now)
   if outcome is :migrated(migration) { instance = migration.instance }

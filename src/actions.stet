@@ -37,6 +37,8 @@ fn Counts.new(actions: [Text]) -> Counts {
 fn Counts.of(self, action: Str) -> Int { @by_action.get(action) else 0 }
 
 fn Counts.subtract(edit self, actions: [Text]) {
+  proved require every action in actions { @of(action) - actions.size >= Int.min_value() }
+  claim never panics
   claim every action: Text {
     @of(action) == (old self).of(action) - times(actions, action)
   }

@@ -38,6 +38,7 @@ pub DefinitionError is Shown {
 
 pub fn Definition.new(version: Str, initial: Str, transitions: [Transition]) -> Definition
     fails DefinitionError {
+  claim never panics
   claim if succeeds { result.version == version and result.initial == initial }
 
   // It has the rows that it was given, and no others.
@@ -83,6 +84,7 @@ pub fn Definition.transition(self, state: Str, event: Str) -> read Transition? {
 
 internal fn Definition.legal_transition(self, state: Str, event: Str) -> read Transition {
   from self
+  proved require @transition(state, event) is not none
 
   @transition(state, event) else panic("the event should have been found legal")
 }

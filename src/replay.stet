@@ -105,6 +105,7 @@ spec fn has_step(steps: [Step], position: Int) -> Bool {
 }
 
 pub fn Replay.new(upgrade: Upgrade, instance: Instance) -> Replay fails Fault {
+  claim never panics
   claim succeeds == instance.has_run_under(upgrade.source)
   claim if succeeds {
     identical(result.upgrade, upgrade) and result.instance == instance
@@ -139,6 +140,12 @@ pub fn Replay.new(upgrade: Upgrade, instance: Instance) -> Replay fails Fault {
     }
 
     invariant every name, _ in visits { upgrade.is_safe_point(name) }
+    invariant every name: Text {
+      if upgrade.is_safe_point(name) {
+        (visits.get(name) else 0) == departures(old_states, steps, name)
+      }
+    }
+
     invariant every step in steps { step.position < position }
     invariant are_in_order(steps)
     invariant every at, step in steps {
@@ -160,7 +167,17 @@ pub fn Replay.new(upgrade: Upgrade, instance: Instance) -> Replay fails Fault {
         panic("each visit has a step")
       }
 
-      for step in steps[start..] {
+      for at in start..steps.size {
+        invariant every name, _ in visits { upgrade.is_safe_point(name) }
+        invariant every name: Text {
+          if upgrade.is_safe_point(name) {
+            (visits.get(name) else 0)
+              == departures(old_states, steps[..start], name)
+                + departures(old_states, steps[at..], name)
+          }
+        }
+
+        step = steps[at]
         if edit visits.get(old_states[step.position]) is some(left) { left -= 1 }
       }
 

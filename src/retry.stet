@@ -4,7 +4,11 @@
 // search follows the first route to each pair of an old and a new state, and later ones only if
 // they arrive with less performed early. All that it finds is real, but it can miss a state.
 
+part proofs/retry
+
 import ./actions
+import ./definition { Definition, starts_legally }
+import ./instance { Instance }
 import ./replay { Replay }
 
 // The new state is none while the history is illegal.
@@ -34,11 +38,20 @@ data Search {
 pub fn states(replay: Replay) -> List<Text> { Search(replay).found.keys() }
 
 fn Search.new(replay: Replay) -> Search {
+  claim never panics except [count_overflowed]
+
+  prove every step in replay.steps { step.position < replay.old_states.size }
   visited = Set<Text>.of(replay.steps.map(step => replay.old_states[step.position]))
   var search = Search { visited }, next = 0
   search.offer(replay, route_ending_as(replay, none))
   while next < search.routes.size {
+    invariant next >= 0 and are_legal(replay, search.routes)
+
+    spec old_state = search.routes[next].place.old_state
     for event in replay.upgrade.source.events_in(search.routes[next].place.old_state) {
+      invariant are_legal(replay, search.routes)
+      invariant next < search.routes.size and search.routes[next].place.old_state == old_state
+
       search.offer(replay, search.extended(replay, next, event))
     }
 
@@ -61,6 +74,10 @@ fn blocked_route(old_state: Str, take last_move: (Size, Text)?) -> Route {
 
 // Keeps a route if it's worth following.
 fn Search.offer(edit self, replay: Replay, take route: Route) {
+  proved require are_legal(replay, @routes), follows_on(replay, @routes, @routes.size, route)
+  claim are_legal(replay, @routes)
+  claim identical(@routes, old @routes) or identical(@routes, old @routes + [old route])
+
   early = match route.place.new_state {
     some(state) => actions.early(replay.upgrade, route.surplus, state)
     none => Map<Text, Int>()
@@ -69,7 +86,7 @@ fn Search.offer(edit self, replay: Replay, take route: Route) {
   if edit @best.get(route.place) is some(best) {
     if not best.improve(early) { return }
   } else {
-    @best[route.place] = Best { by_action: early, total: early.values().sum() }
+    @best[route.place] = Best { by_action: early, total: total_of(early) }
   }
 
   Place { old_state, new_state } = route.place
@@ -83,7 +100,7 @@ fn Search.offer(edit self, replay: Replay, take route: Route) {
 
 // Returns whether anything was lowered. Nothing goes below zero, which is why the search ends.
 fn Best.improve(edit self, early: Map<Text, Int>) -> Bool {
-  total = early.values().sum()
+  total = total_of(early)
   var is_better = total < @total
   @total = min(@total, total)
   for action, edit least in @by_action {
@@ -97,8 +114,22 @@ fn Best.improve(edit self, early: Map<Text, Int>) -> Bool {
   is_better
 }
 
+fn total_of(counts: Map<Text, Int>) -> Int {
+  var total = 0
+  for _, count in counts { total = total.checked_add(count) else count_overflowed() }
+  total
+}
+
+// A route would have to perform 2^63 actions, which nothing in the types rules out.
+pub fn count_overflowed() -> never { panic("a route has too many actions to count") }
+
 // Returns the route that adds an event of the old definition to the one at `index`.
 fn Search.extended(self, replay: Replay, index: Size, event: Str) -> Route {
+  proved require are_legal(replay, @routes), index < @routes.size
+  proved require replay.upgrade.source.transition(@routes[index].place.old_state, event) is not none
+  claim follows_on(replay, @routes, @routes.size, result)
+  claim never panics except [count_overflowed]
+
   upgrade = replay.upgrade
   Route { place, surplus, .. } = @routes[index]
   row = upgrade.source.legal_transition(place.old_state, event)
@@ -106,8 +137,12 @@ fn Search.extended(self, replay: Replay, index: Size, event: Str) -> Route {
   if place.new_state is some(state) and upgrade.state_after(state, event) is some(new_state) {
     var balance = copy surplus
     for action in upgrade.action_names(row.actions) { balance.increment(action) }
-    for action in upgrade.new_actions(state, event) { balance.get_or_insert(action, 0) -= 1 }
-    balance.retain((_, count) => count != 0)
+    for action in upgrade.new_actions(state, event) {
+      edit count = balance.get_or_insert(action, 0)
+      count = count.checked_sub(1) else count_overflowed()
+    }
+
+    balance.retain((_, left) => left != 0)
     return Route { place: Place { old_state: row.to, new_state }, surplus: balance, last_move }
   }
 
@@ -115,21 +150,48 @@ fn Search.extended(self, replay: Replay, index: Size, event: Str) -> Route {
   if not may_end_detour { return blocked_route(row.to, last_move) }
 
   // Whether it does depends on the whole history, so that's replayed.
-  var future = copy replay.instance
-  for each in @events_of(index) + [event] {
-    taken = upgrade.source.legal_transition(future.state, each)
-    future.state = taken.to
-    future.history.push(each)
-    future.performed.extend(taken.actions)
-  }
-
+  proof path_is_legal(replay, @routes, index)
+  future = run_on(upgrade.source, replay.instance, @events_of(index) + [event])
   replayed = Replay(upgrade, future) catch _ { panic("a route follows the old definition") }
   route_ending_as(replayed, last_move)
 }
 
+// Returns an instance as it would be after some more events, apart from its timers.
+fn run_on(source: Definition, instance: Instance, events: [Text]) -> Instance {
+  proved require instance.has_run_under(source)
+  proved require source.state_after(instance.history + events) is not none
+  claim result.has_run_under(source) and result.history == instance.history + events
+  claim never panics
+
+  var future = copy instance
+  for at, event in events {
+    invariant future.has_run_under(source) and future.history == instance.history + events[..at]
+
+    proof starts_legally(source, instance.history + events, instance.history.size + at + 1)
+    prove (instance.history + events)[..instance.history.size + at + 1] == future.history + [event]
+    taken = source.legal_transition(future.state, event)
+    future.state = taken.to
+    future.history.push(event)
+    future.performed.extend(taken.actions)
+  }
+
+  future
+}
+
 fn Search.events_of(self, index: Size) -> List<Text> {
+  proved require index < @routes.size
+  proved require every at, route in @routes {
+    if route.last_move is some((previous, _)) { previous < at }
+  }
+
+  claim result == path(@routes, index)
+  claim never panics
+
   var events = List<Text>(), at = index
   while @routes[at].last_move is some((previous, event)) {
+    decreases at
+    invariant at < @routes.size and path(@routes, index) == path(@routes, at) + events.reversed()
+
     events.push(event)
     at = previous
   }

@@ -1,7 +1,6 @@
 import ../inflight { plan }
 import ../tests/helpers { advance, migration_of, now }
 import ../tests/worlds
-import ./instance { Instance }
 
 fn check_routes(generated: (worlds.World, Instance)) {
   (world, instance) = generated

@@ -48,6 +48,8 @@ pub fn Upgrade.new(
   take target: Definition,
   changes: Changes = Changes {},
 ) -> Upgrade fails UpgradeError {
+  claim never panics
+
   // The other claims are written in terms of these methods, so this ties them to what was passed
   // in.
   claim if succeeds {
@@ -117,12 +119,15 @@ internal fn Upgrade.state_after(self, state: Str, event: Str) -> Str? {
 
 // Returns the new names of what the old definition performs on an event that's legal in its state.
 internal fn Upgrade.old_actions(self, state: Str, event: Str) -> List<Text> {
+  proved require @source.transition(state, event) is not none
+
   @action_names(@source.legal_transition(state, event).actions)
 }
 
 // Returns what the new definition performs on an old event, which has to be legal in this state.
 internal fn Upgrade.new_actions(self, state: Str, event: Str) -> [Text] {
   from self
+  proved require @state_after(state, event) is not none
 
   if @ignores(event) { return [] }
   @target.legal_transition(state, @event_name(event)).actions

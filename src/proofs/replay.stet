@@ -7,6 +7,11 @@ spec fn Replay.position_after(self, count: Int) -> Int {
   @steps.get(count)?.position else @instance.history.size
 }
 
+// How many of the steps leave this state of the old definition.
+spec fn departures(old_states: [Str], steps: [Step], state: Str) -> Int {
+  steps.count(step => old_states.get(step.position) == state)
+}
+
 // The positions between two steps have none.
 proof fn is_between_steps(replay: Replay, count: Int, position: Int) {
   require 0 <= count <= replay.steps.size, position < replay.position_after(count)
