@@ -133,6 +133,7 @@ pub fn plan(upgrade: Upgrade, instance: Instance, now: Moment) -> Outcome {
 
   // One instance can't stop a batch. The exception is a count of actions that passes 2^63.
   claim never panics except [retry.count_overflowed]
+  claim terminates
 
   outcomes.decide(upgrade, instance, now)
 }
@@ -144,6 +145,7 @@ pub fn migrate(upgrade: Upgrade, edit instance: Instance, now: Moment) -> Outcom
   claim result == plan(upgrade, old instance, now)
   claim instance == if result is :migrated(migration) { migration.instance } else { old instance }
   claim never panics except [retry.count_overflowed]
+  claim terminates
 
   outcome = plan(upgrade, instance, now)
   if outcome is :migrated(migration) { instance = migration.instance }

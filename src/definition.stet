@@ -39,6 +39,7 @@ pub DefinitionError is Shown {
 pub fn Definition.new(version: Str, initial: Str, transitions: [Transition]) -> Definition
     fails DefinitionError {
   claim never panics
+  claim terminates
   claim if succeeds { result.version == version and result.initial == initial }
 
   // It has the rows that it was given, and no others.
@@ -129,6 +130,17 @@ pub spec fn Definition.state_after(self, history: [Text]) -> Text? {
   event = history.last() else return @initial
   state = try @state_after(history[..history.size - 1])
   (try @transition(state, event)).to
+}
+
+// Each state that a history can end in, some of them several times.
+pub spec fn Definition.arrivals(self) -> [Text] {
+  claim result.has(@initial)
+  claim every state: Text, event: Text {
+    if @transition(state, event) is some(row) { result.has(row.to) }
+  }
+
+  [@initial]
+    + @rows.entry_list().flat_map(exits => exits.value.entry_list().map(exit => exit.value.to))
 }
 
 // What a legal history calls for, in order.

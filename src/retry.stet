@@ -9,7 +9,8 @@ part proofs/retry
 import ./actions
 import ./definition { Definition, starts_legally }
 import ./instance { Instance }
-import ./replay { Replay }
+import ./replay { Replay, ends_in_real_states }
+import ./upgrade { Upgrade }
 
 // The new state is none while the history is illegal.
 data Place { old_state: Text, new_state: Text? }
@@ -22,7 +23,8 @@ data Route {
 }
 
 // The least that any route to a place had performed early, of each action and in total.
-data Best { by_action: Map<Text, Int>, total: Int }
+type Best { by_action: Map<Text, Int>, total: Int }
+  claim @total >= 0 and are_counts(@by_action)
 
 data Search {
   routes: List<Route> = [],
@@ -39,18 +41,22 @@ pub fn states(replay: Replay) -> List<Text> { Search(replay).found.keys() }
 
 fn Search.new(replay: Replay) -> Search {
   claim never panics except [count_overflowed]
+  claim terminates
 
   prove every step in replay.steps { step.position < replay.old_states.size }
   visited = Set<Text>.of(replay.steps.map(step => replay.old_states[step.position]))
   var search = Search { visited }, next = 0
   search.offer(replay, route_ending_as(replay, none))
   while next < search.routes.size {
+    decreases (unreached(replay, search.best), room(search.best), search.routes.size - next)
     invariant next >= 0 and are_legal(replay, search.routes)
 
+    spec before = search
     spec old_state = search.routes[next].place.old_state
     for event in replay.upgrade.source.events_in(search.routes[next].place.old_state) {
       invariant are_legal(replay, search.routes)
       invariant next < search.routes.size and search.routes[next].place.old_state == old_state
+      invariant has_progressed(replay, before, search)
 
       search.offer(replay, search.extended(replay, next, event))
     }
@@ -62,6 +68,10 @@ fn Search.new(replay: Replay) -> Search {
 }
 
 fn route_ending_as(replay: Replay, take last_move: (Size, Text)?) -> Route {
+  claim result.place.old_state == replay.instance.state and result.last_move == old last_move
+  claim is_real(replay.upgrade, result.place)
+
+  proof ends_in_real_states(replay)
   old_state = replay.instance.state
   if replay.is_blocked { return blocked_route(old_state, last_move) }
   place = Place { old_state, new_state: replay.state }
@@ -76,6 +86,7 @@ fn blocked_route(old_state: Str, take last_move: (Size, Text)?) -> Route {
 fn Search.offer(edit self, replay: Replay, take route: Route) {
   proved require are_legal(replay, @routes), follows_on(replay, @routes, @routes.size, route)
   claim are_legal(replay, @routes)
+  claim has_progressed(replay, old self, self)
   claim identical(@routes, old @routes) or identical(@routes, old @routes + [old route])
 
   early = match route.place.new_state {
@@ -83,6 +94,8 @@ fn Search.offer(edit self, replay: Replay, take route: Route) {
     none => Map<Text, Int>()
   }
 
+  prove are_counts(early)
+  proof place_is_listed(replay, route.place)
   if edit @best.get(route.place) is some(best) {
     if not best.improve(early) { return }
   } else {
@@ -100,6 +113,9 @@ fn Search.offer(edit self, replay: Replay, take route: Route) {
 
 // Returns whether anything was lowered. Nothing goes below zero, which is why the search ends.
 fn Best.improve(edit self, early: Map<Text, Int>) -> Bool {
+  proved require are_counts(early)
+  claim @room() <= (old self).room() - if result { 1 } else { 0 }
+
   total = total_of(early)
   var is_better = total < @total
   @total = min(@total, total)
@@ -115,6 +131,8 @@ fn Best.improve(edit self, early: Map<Text, Int>) -> Bool {
 }
 
 fn total_of(counts: Map<Text, Int>) -> Int {
+  claim if are_counts(counts) { result >= 0 }
+
   var total = 0
   for _, count in counts { total = total.checked_add(count) else count_overflowed() }
   total

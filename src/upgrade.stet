@@ -49,6 +49,7 @@ pub fn Upgrade.new(
   changes: Changes = Changes {},
 ) -> Upgrade fails UpgradeError {
   claim never panics
+  claim terminates
 
   // The other claims are written in terms of these methods, so this ties them to what was passed
   // in.
