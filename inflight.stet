@@ -105,6 +105,18 @@ pub fn plan(upgrade: Upgrade, instance: Instance, now: Moment) -> Outcome {
     }
   }
 
+  // The harm, read off the stored instance alone: if it can still be charged, it hasn't been
+  // charged more often than its history calls for, even with the catch-ups, except on detours.
+  claim if result is :migrated(done) {
+    Instance { state, history, performed, spent_on_detours, .. } = done.instance
+    every action: Text {
+      if upgrade.target.can_perform(state, action) {
+        ledger.times(performed, action) - ledger.times(spent_on_detours, action)
+          <= ledger.times(upgrade.target.actions_of(history), action)
+      }
+    }
+  }
+
   // And nobody is deferred for an action that isn't early. For a legal history, `dropped` is empty.
   claim if result is :deferred(deferral) and deferral.reason is :would_repeat(action) {
     any dropped: List<PastEvent> {
