@@ -24,12 +24,7 @@ fn Counts.new(actions: [Text]) -> Counts {
   claim every action: Text { result.by_action.has(action) == actions.has(action) }
 
   var by_action = Map<Text, Int>()
-  for at, action in actions {
-    invariant every name: Text { (by_action.get(name) else 0) == times(actions[..at], name) }
-    invariant every name: Text { by_action.has(name) == actions[..at].has(name) }
-
-    by_action.increment(action)
-  }
+  for action in actions { by_action.increment(action) }
 
   Counts { by_action }
 }
@@ -77,12 +72,6 @@ fn Counts.cover(self, actions: [Text]) -> List<Text> {
     invariant every name: Text { left.of(name) == @of(name) - times(covered, name) }
     invariant every name: Text {
       times(covered, name) == max(0, min(@of(name), times(actions[..at], name)))
-    }
-
-    invariant every record: List<Text> {
-      if every name: Text { @of(name) == times(record, name) } {
-        covered == ledger.among(actions[..at], record)
-      }
     }
 
     if left.of(action) > 0 {
@@ -205,7 +194,6 @@ fn standing(replay: Replay) -> Counts {
   prove every action in spent {
     replay.upgrade.renamed(replay.instance.performed).has(action)
   } by {
-    prove times(spent, action) > 0
     ledger.spends_only_what_was_performed(replay.upgrade, replay.instance, replay.dropped, action)
   }
 
@@ -265,11 +253,7 @@ fn required_actions(replay: Replay) -> List<Text> {
   claim result == replay.required(replay.steps.size)
 
   var actions = List<Text>()
-  for at in 0..replay.steps.size {
-    invariant actions == replay.required(at)
-
-    actions.extend(replay.new_actions(at))
-  }
+  for at in 0..replay.steps.size { actions.extend(replay.new_actions(at)) }
 
   actions
 }

@@ -55,9 +55,7 @@ fn predecessors_of(states: Set<Text>, rows: [Transition]) -> List<List<Int>> {
   claim lists_predecessors(states, rows, result)
 
   var predecessors = List.filled(states.size, List<Int>())
-  for at, row in rows {
-    invariant lists_predecessors(states, rows[..at], predecessors)
-
+  for row in rows {
     predecessors[index_of(states, row.to)].push(index_of(states, row.from))
   }
 
@@ -112,8 +110,6 @@ fn leading_to(goals: [Int], predecessors: [List<Int>]) -> List<Bool> {
   var is_marked = List.filled(predecessors.size, false), pending: List<Int> = goals
   while pending.pop() is some(state) {
     decreases (is_marked.count(each => not each), pending.size)
-    invariant is_marked.size == predecessors.size
-    invariant every each in pending { 0 <= each < predecessors.size }
     invariant every goal in goals { is_marked[goal] or pending.has(goal) }
     invariant every at, is_set in is_marked {
       if is_set {

@@ -199,9 +199,7 @@ fn gaps(instance: Instance, steps: [Step]) -> List<PastEvent> {
 
   var events = List<PastEvent>(), next = 0
   for position in 0..instance.history.size {
-    invariant 0 <= next <= steps.size
     invariant every at, step in steps { (at < next) == (step.position < position) }
-    invariant are_the_gaps(events, instance.history, steps, position)
 
     if steps.get(next)?.position == position {
       next += 1
@@ -266,11 +264,7 @@ pub fn Replay.dropped_actions(self) -> List<Text> {
   claim result == ledger.called_for(@upgrade, @instance.history, @dropped)
 
   var actions = List<Text>()
-  for at, event in @dropped {
-    invariant actions == ledger.called_for(@upgrade, @instance.history, @dropped[..at])
-
-    actions.append(@old_actions(event.position))
-  }
+  for event in @dropped { actions.append(@old_actions(event.position)) }
 
   actions
 }
@@ -280,6 +274,5 @@ pub fn Replay.new_actions(self, at: Size) -> [Text] {
   claim @required(at + 1) == @required(at) + result
 
   proof keeps_its_new_state(self, at)
-  proof keeps_its_new_state(self, at + 1)
   @upgrade.new_actions(@steps[at].from, @instance.history[@steps[at].position])
 }

@@ -43,7 +43,6 @@ fn Search.new(replay: Replay) -> Search {
   claim never panics except [count_overflowed]
   claim terminates
 
-  prove every step in replay.steps { step.position < replay.old_states.size }
   visited = Set<Text>.of(replay.steps.map(step => replay.old_states[step.position]))
   var search = Search { visited }, next = 0
   search.offer(replay, route_ending_as(replay, none))
@@ -94,7 +93,6 @@ fn Search.offer(edit self, replay: Replay, take route: Route) {
     none => Map<Text, Int>()
   }
 
-  prove are_counts(early)
   proof place_is_listed(replay, route.place)
   if edit @best.get(route.place) is some(best) {
     if not best.improve(early) { return }
@@ -186,7 +184,6 @@ fn run_on(source: Definition, instance: Instance, events: [Text]) -> Instance {
     invariant future.has_run_under(source) and future.history == instance.history + events[..at]
 
     proof starts_legally(source, instance.history + events, instance.history.size + at + 1)
-    prove (instance.history + events)[..instance.history.size + at + 1] == future.history + [event]
     taken = source.legal_transition(future.state, event)
     future.state = taken.to
     future.history.push(event)

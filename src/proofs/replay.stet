@@ -12,13 +12,6 @@ spec fn departures(old_states: [Str], steps: [Step], state: Str) -> Int {
   steps.count(step => old_states.get(step.position) == state)
 }
 
-// The positions between two steps have none.
-proof fn is_between_steps(replay: Replay, count: Int, position: Int) {
-  require 0 <= count <= replay.steps.size, position < replay.position_after(count)
-  require count == 0 or replay.steps[count - 1].position < position
-  claim not has_step(replay.steps, position)
-}
-
 proof fn skips_a_gap(history: [Text], dropped: [PastEvent], start: Int, end: Int) {
   require 0 <= start <= end <= history.size
   require every position in start..end { detours.is_dropped(dropped, position) }
@@ -34,9 +27,6 @@ proof fn keeps_its_steps(replay: Replay, count: Int) {
 
   start = if count == 0 { 0 } else { replay.steps[count - 1].position + 1 }
   end = replay.position_after(count)
-  prove every position in start..end { detours.is_dropped(replay.dropped, position) } by {
-    is_between_steps(replay, count, position)
-  }
 
   skips_a_gap(replay.instance.history, replay.dropped, start, end)
   if count > 0 { keeps_its_steps(replay, count - 1) }
@@ -71,10 +61,6 @@ proof fn gap_is_detour(replay: Replay, start: Int, end: Int) {
   prove previous_end <= start by {
     prove count == 0 or not detours.is_dropped(replay.dropped, previous_end - 1)
   }
-
-  if previous_end < start { is_between_steps(replay, count, start - 1) }
-  prove previous_end == start
-  prove may_skip(replay.upgrade, replay.old_states, start, end)
 }
 
 pub proof fn drops_only_detours(replay: Replay) {
