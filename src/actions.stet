@@ -83,7 +83,7 @@ fn Counts.cover(self, actions: [Text]) -> List<Text> {
   covered
 }
 
-pub fn catch_up(replay: Replay) -> List<CatchUp> {
+internal fn catch_up(replay: Replay) -> List<CatchUp> {
   proved require not replay.is_blocked
   claim every each in result { not replay.performed().has(each.action) }
   claim result.map(each => each.action) == unperformed(replay, replay.required(replay.steps.size))
@@ -120,7 +120,7 @@ spec fn unperformed(replay: Replay, actions: [Text]) -> [Text] {
   actions.filter(action => not replay.upgrade.renamed(replay.instance.performed).has(action))
 }
 
-pub fn mismatches(replay: Replay) -> List<Mismatch> {
+internal fn mismatches(replay: Replay) -> List<Mismatch> {
   proved require not replay.is_blocked
   claim are_mismatches(replay.upgrade, replay.instance, replay.dropped, result)
 
@@ -153,7 +153,7 @@ pub spec fn are_mismatches(
 // Returns the performed actions that belong to dropped detours, including earlier upgrades' ones.
 // If an action was performed less often than the old definition called for, it's taken to be the
 // detour that went without, since the other guess could let a real charge be repeated.
-pub fn spent_on_detours(replay: Replay) -> List<Text> {
+internal fn spent_on_detours(replay: Replay) -> List<Text> {
   proved require not replay.is_blocked
   claim every action: Text {
     times(result, action) == ledger.spent(replay.upgrade, replay.instance, replay.dropped, action)
@@ -203,7 +203,7 @@ fn standing(replay: Replay) -> Counts {
 
 // Returns how many more times each action was performed than the replay and the detours account
 // for, which is negative if it was performed fewer times.
-pub fn surplus(replay: Replay) -> Map<Text, Int> {
+internal fn surplus(replay: Replay) -> Map<Text, Int> {
   proved require not replay.is_blocked
   claim every action: Text {
     (result.get(action) else 0)
@@ -227,7 +227,7 @@ pub fn early(upgrade: Upgrade, balance: Map<Text, Int>, state: Str) -> Map<Text,
 }
 
 // Returns the first action that the instance has performed early, if there's any.
-pub fn first_early(replay: Replay) -> Text? {
+internal fn first_early(replay: Replay) -> Text? {
   proved require not replay.is_blocked
   claim match result {
     some(action) => ledger.is_early(replay.upgrade, replay.instance, replay.dropped, action)

@@ -43,6 +43,8 @@ pub Fault is Shown {
 }
 
 internal fn Instance.event_at(self, position: Size) -> PastEvent {
+  proved require position < @history.size
+
   PastEvent { position, name: @history[position] }
 }
 

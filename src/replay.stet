@@ -233,7 +233,7 @@ pub fn Replay.translated_history(self) -> List<Text> {
 // These return actions by their new names.
 pub fn Replay.performed(self) -> List<Text> { @upgrade.action_names(@instance.performed) }
 
-pub fn Replay.old_actions(self, position: Size) -> List<Text> {
+internal fn Replay.old_actions(self, position: Size) -> List<Text> {
   proved require position < @instance.history.size
   claim result == @upgrade.renamed(
     @upgrade.source.actions_after(@instance.history[..position], @instance.history[position])
@@ -244,7 +244,7 @@ pub fn Replay.old_actions(self, position: Size) -> List<Text> {
 }
 
 // What the old definition called for on the events that were kept.
-pub fn Replay.kept_actions(self) -> List<Text> {
+internal fn Replay.kept_actions(self) -> List<Text> {
   proved require not @is_blocked
   claim result == @upgrade.renamed(@upgrade.source.actions_of(@kept(@steps.size)))
 
@@ -259,7 +259,7 @@ pub fn Replay.kept_actions(self) -> List<Text> {
   actions
 }
 
-pub fn Replay.dropped_actions(self) -> List<Text> {
+internal fn Replay.dropped_actions(self) -> List<Text> {
   proved require not @is_blocked
   claim result == ledger.called_for(@upgrade, @instance.history, @dropped)
 
@@ -269,7 +269,7 @@ pub fn Replay.dropped_actions(self) -> List<Text> {
   actions
 }
 
-pub fn Replay.new_actions(self, at: Size) -> [Text] {
+internal fn Replay.new_actions(self, at: Size) -> [Text] {
   proved require not @is_blocked and at < @steps.size
   claim @required(at + 1) == @required(at) + result
 

@@ -47,7 +47,7 @@ fn survivor(upgrade: Upgrade, running: [Timer], event: Str) -> Timer? {
 }
 
 // The cancellations come first, since one timer's new name may be another's old one.
-pub fn changes(upgrade: Upgrade, before: Instance, moved: Instance) -> List<TimerChange> {
+internal fn changes(upgrade: Upgrade, before: Instance, moved: Instance) -> List<TimerChange> {
   proved require before.has_timers_of(upgrade.source)
   proved require are_those_of(upgrade, moved.state, moved.timers)
   proved require every timer in moved.timers {
