@@ -13,6 +13,9 @@
 4. A surviving timer keeps its original start, and a migrated instance has just the timers of its new state.
 5. An instance that can't migrate is left entirely unchanged.
 6. Each retry state is real: the instance can get there under the old definition, and then migrate.
+7. A migrated instance has the new version, so a batch is safe to run twice.
+8. A scheduler that obeys the timer changes ends up with just the migrated instance's deadlines.
+9. No instance makes a call panic or hang, since that would stop its whole batch.
 
 ## Other rules
 - An action that was never performed, and was required several times, is issued once for each.
@@ -23,6 +26,7 @@
 - A rename is applied once, and isn't chained, so two names can be swapped or merged.
 - Ignoring an event doesn't affect its timer, which survives if the new state has a timer for that event.
 - A renamed timer is canceled, and scheduled under its new name with its original start.
+- A deadline that would fall past the last `Moment` is due at that one.
 - A timer that the new state calls for is started even if the old state had it and the instance had lost it.
 - A table is refused if two rows share a state and an event, a delay is negative, or it has rows and none leaves the initial state.
 - Changes are refused if they mention a name that its definition lacks, or both rename and ignore an event.

@@ -69,13 +69,24 @@ Make one `Upgrade`, and call `migrate` for each instance, or `plan` for a dry ru
 An instance that's already on the new version is `:already_current`, so a batch is safe to run twice. One that contradicts the old definition is `:invalid`.
 
 ## What's proved
-- A migrated instance's history is legal under the new table, and ends in the state that it's given.
-- That history is the old one, renamed and without its ignored events, whenever that's legal or there are no safe points. Otherwise the replay skips only detours from a safe point and back. A legal history is never called illegal.
-- No performed action is issued as a catch-up. Each stays on record, as does each one that's issued.
-- A surviving timer keeps its start in the migrated instance (the oldest, if several merge), a new one starts at `now`, and the instance has timers for just the timed events of its new state.
-- An instance that doesn't migrate is left entirely unchanged.
+These are claims of `plan`, in inflight.stet, and `migrate` is proved to give the same answer. Its terms are tied to the rows and changes that you passed in.
+
+- **Who moves.** A valid instance whose history is legal migrates, unless it performed an action early. It gets the new version, so a second run leaves it alone. An instance is `:invalid` just when it isn't current and contradicts the old definition. One that doesn't migrate is left entirely unchanged.
+- **Histories.** A migrated history is legal under the new table, and ends in the instance's new state. It's the old one, renamed, without its ignored events and those in `dropped`. Only detours from a safe point and back are dropped, and none from a legal history.
+- **Blocking events.** An event that's called illegal is refused by the state that's named. Without safe points, it's the first illegal one.
+- **Catch-ups** are just the actions that the new history calls for and that were never performed, in order. The new record is the old one, renamed, and then those. The mismatches are complete, and have the right counts.
+- **Early actions.** Nobody is moved to where some run could repeat an action that they performed early, and a `:would_repeat` names one that is early. Actions of dropped detours are let off, but no more than the old table called for there.
+- **Timers.** A migrated instance has one for each timed event of its state. A survivor keeps its start (the oldest, if several merge), and a new one starts at `now`. A scheduler that had the old deadlines, and obeys `timer_changes` in order, is left with just the new ones: each start plus its new delay. Each `Deadline` has its timer's real start and old name.
+- **No call hangs or panics,** including those that make a `Definition` or an `Upgrade`. The exceptions are running out of memory, and a route in the retry search with 2^63 actions. How long a call takes isn't proved.
+
+`stet add` still counts the package's panics, guards and loops, since it doesn't look at these claims. `stet prove deps` checks them in your project. A claim of your own can't build on them yet: the prover then loses the limit on a name's length, and stops.
 
 ## What's only tested
-The rest is compared with a plain model on thousands of random upgrades: that every missed action is issued, that an early action defers, that all other legal instances migrate, which detours are dropped, which illegal event blocks, the mismatches, and the timer changes with their deadlines. Each retry state is tested by taking its route and migrating there. Refusing bad tables, changes and instances is tested by examples, and it isn't proved that no call panics.
+- **Which detours are dropped.** The proofs would allow a history with an illegal event to lose a needless detour too, or to be deferred where dropping one would do. So with safe points, which event blocks is only tested, and an early action is only proved early for some choice of detours.
+- **Retry states.** Nothing is proved of `retry_at`. Each is tested by taking its route and migrating there, and so is their order. Those a few events away are compared with brute force.
+- **Smaller things:** the event that's blamed for a catch-up or an early action, and that an unchanged timer gets no instruction.
+- **Refusals.** Which tables and changes are refused, and which fault an invalid instance gets, are tested by examples.
+
+All but the refusals are tested on thousands of random upgrades, mostly against a plain model. That includes second upgrades, of instances that have migrated and run on. test/importer.sh runs the example above from a new project.
 
 test/scale.stet runs 100,000 instances, a history of a million events and a table of 5,000 rows, each in under a second. An `Upgrade` keeps a byte for each pair of a new state and a new action.
