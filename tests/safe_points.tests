@@ -1,5 +1,5 @@
 import inflight { Changes, Instance, Mismatch, PastEvent, Upgrade }
-import ./helpers { deferral_of, machine, migration_of, names, run }
+import ./helpers { advance, deferral_of, machine, migration_of, names, run }
 
 // The new version verifies an application before its review, and can't pause one.
 pub fn applications(safe_points: Str) -> Upgrade {
@@ -80,6 +80,18 @@ test "a detour's charge that was later struck from the record no longer counts a
   third = Upgrade(second.target, machine("v4", ["cart place placed", "placed ship shipped charge"]))
   expect deferral_of(third, migration.instance).reason == :would_repeat("charge")
   expect migration.instance.spent_on_detours.is_empty() and migration.mismatches.is_empty()
+}
+
+test "nor does it excuse a real charge that was made before the next upgrade" {
+  rows = ["cart place placed charge", "placed ship shipped"]
+  source = machine("v1", ["cart place placed charge", "placed decline cart"])
+  first = Upgrade(source, machine("v2", rows), Changes { safe_points: ["cart"] })
+  var order = migration_of(first, run(first, "place decline")).instance
+  order.performed.clear()
+  advance(first.target, edit order, "place")
+
+  next = Upgrade(first.target, machine("v3", ["cart place placed", "placed ship shipped charge"]))
+  expect deferral_of(next, order).reason == :would_repeat("charge")
 }
 
 test "a charge that a detour refunded isn't issued again, but is reported as owed" {
