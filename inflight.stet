@@ -117,6 +117,19 @@ pub fn plan(upgrade: Upgrade, instance: Instance, now: Moment) -> Outcome {
     }
   }
 
+  // The harm again, whatever is said to be spent: a charge that the old definition made on an event
+  // which was kept is a real one, so it's never still to come.
+  claim if result is :migrated(done) {
+    kept = detours.without(instance.history, done.dropped)
+    every action: Text {
+      called_for = ledger.times(upgrade.renamed(upgrade.source.actions_of(kept)), action)
+      if upgrade.target.can_perform(done.instance.state, action) {
+        min(called_for, ledger.times(upgrade.renamed(instance.performed), action))
+          <= ledger.times(upgrade.target.actions_of(done.instance.history), action)
+      }
+    }
+  }
+
   // And nobody is deferred for an action that isn't early. For a legal history, `dropped` is empty.
   claim if result is :deferred(deferral) and deferral.reason is :would_repeat(action) {
     any dropped: List<PastEvent> {
