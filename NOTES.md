@@ -4,6 +4,7 @@
 - **How can a retry ever succeed?** A history only grows, so an event that's illegal today is still in it tomorrow. Here the user may name *safe points*: old states where coming back undoes the detour since the instance was last there. A detour with an illegal event is then left out of the translated history. No state is a safe point unless the user says so, so without any, an illegal history has no retry states and finishes on the old definition.
 - **Is an action "already performed" by its name, or by each occurrence?** By its name, which is the safer reading. If the new definition would have charged twice and the instance was charged once, no charge is issued, and the difference is reported.
 - **Does "never issued again" cover what happens after the move?** Here it does. If an action was moved later in the process, an instance that has already performed it is deferred, although its history is legal.
+- **May an action be struck from `performed`, as when it fails?** Here it may. The record then can't show whether a charge is a detour's or a later, real one, so in doubt it's real. The price is that a charge which a detour refunded, and which is still owed, is a mismatch in one upgrade only. If records only ever grow, `spent_on_detours` could be trusted as it stands.
 - **When does a timer that's new to an instance start?** At the migration. Backdating it could expire orders by a deadline that they never had.
 
 ## Rules that must always hold
@@ -21,7 +22,7 @@
 - An action that was never performed, and was required several times, is issued once for each.
 - An action is early if it was performed more often than the replay requires, and any run from the new state could perform it. So a name that many transitions share, such as `notify`, defers instances when one of those transitions loses it.
 - An action of a dropped detour isn't early, so the new definition may perform it on a later event, as the old one could have. If the record has fewer than the old table called for, the detour is taken to have gone without.
-- An entry of `spent_on_detours` is forgotten if `performed` no longer has it.
+- An entry of `spent_on_detours` is forgotten unless `performed` still has it, over and above what the old table called for on the kept events.
 - A detour ends at the first return to a safe point that was visited before the illegal event, and begins at the last such visit.
 - A rename is applied once, and isn't chained, so two names can be swapped or merged.
 - Ignoring an event doesn't affect its timer, which survives if the new state has a timer for that event.

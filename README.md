@@ -75,7 +75,7 @@ These are claims of `plan`, in inflight.stet, and `migrate` is proved to give th
 - **Histories.** A migrated history is legal under the new table, and ends in the instance's new state. It's the old one, renamed, without its ignored events and those in `dropped`. Only detours from a safe point and back are dropped, and none from a legal history.
 - **Blocking events.** An event that's called illegal is refused by the state that's named. Without safe points, it's the first illegal one.
 - **Catch-ups** are just the actions that the new history calls for and that were never performed, in order. The new record is the old one, renamed, and then those. The mismatches are complete, and have the right counts.
-- **Early actions.** Nobody is moved to where some run could repeat an action that they performed early, and a `:would_repeat` names one that is early. Actions of dropped detours are let off, but no more than the old table called for there.
+- **Early actions.** Nobody is moved to where some run could repeat an action that they performed early, and a `:would_repeat` names one that is early. Actions of dropped detours are let off, but no more than the old table called for there, plus those in `spent_on_detours`. None is let off that the old table called for on an event that was kept.
 - **Timers.** A migrated instance has one for each timed event of its state. A survivor keeps its start (the oldest, if several merge), and a new one starts at `now`. A scheduler that had the old deadlines, and obeys `timer_changes` in order, is left with just the new ones: each start plus its new delay. Each `Deadline` has its timer's real start and old name.
 - **No call hangs or panics,** including those that make a `Definition` or an `Upgrade`. The exceptions are running out of memory, and a route in the retry search with 2^63 actions. How long a call takes isn't proved.
 

@@ -161,16 +161,15 @@ internal fn spent_on_detours(replay: Replay) -> List<Text> {
 
   proof drops_only_detours(replay)
   earlier = replay.upgrade.action_names(spent_earlier(replay.instance))
-  if replay.dropped.is_empty() { return earlier }
+  if earlier.is_empty() and replay.dropped.is_empty() { return [] }
 
   var spare = Counts(replay.performed())
-  spare.subtract(earlier)
   spare.subtract(replay.kept_actions())
-  earlier + spare.cover(replay.dropped_actions())
+  spare.cover(earlier + replay.dropped_actions())
 }
 
 // An entry that's no longer in `performed`, as when a queued action failed, would otherwise excuse
-// the next real one.
+// another action that's renamed to the same name.
 fn spent_earlier(instance: Instance) -> List<Text> {
   claim result == ledger.among(instance.spent_on_detours, instance.performed)
 

@@ -40,16 +40,15 @@ pub spec fn standing(
   times(upgrade.renamed(instance.performed), action) - spent(upgrade, instance, dropped, action)
 }
 
-// How often it was performed on detours. The dropped events are only credited with what's left
-// after the earlier detours and the kept events, and with no more than the old definition called
-// for.
+// How often it was performed on detours. They're only credited with what's left after the kept
+// events, and with no more than earlier upgrades stored and the dropped events called for.
 pub spec fn spent(upgrade: Upgrade, instance: Instance, dropped: [PastEvent], action: Str) -> Int {
   performed = times(upgrade.renamed(instance.performed), action)
   earlier = times(upgrade.renamed(among(instance.spent_on_detours, instance.performed)), action)
   kept = detours.without(instance.history, dropped)
   on_kept = times(upgrade.renamed(upgrade.source.actions_of(kept)), action)
   on_dropped = times(called_for(upgrade, instance.history, dropped), action)
-  earlier + max(0, min(performed - earlier - on_kept, on_dropped))
+  max(0, min(performed - on_kept, earlier + on_dropped))
 }
 
 // What the old definition called for on some of a history's events.
@@ -77,12 +76,4 @@ pub proof fn spends_only_what_was_performed(
 ) {
   require spent(upgrade, instance, dropped, action) > 0
   claim upgrade.renamed(instance.performed).has(action)
-
-  are_on_record(instance.spent_on_detours, instance.performed)
-}
-
-proof fn are_on_record(entries: [Text], record: [Text]) {
-  claim every entry in among(entries, record) { record.has(entry) }
-
-  if entries.size > 0 { are_on_record(entries[..entries.size - 1], record) }
 }

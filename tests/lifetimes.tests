@@ -12,11 +12,22 @@ fn check_after_moving(generated: (World, Instance)) -> Bool {
   // The same table under another version finds nothing left to do.
   same_again = Upgrade(upgrade.target, Definition("again", "a", world.new_rows))
   second = migration_of(same_again, first.instance)
-  expect second.instance == Instance { ..first.instance, version: "again" }
   expect second.catch_up.is_empty()
     and second.timer_changes.is_empty()
     and second.dropped.is_empty()
-  expect second.mismatches == first.mismatches
+
+  // But where an action fell short, a detour's one is now taken to be real.
+  var expected = Instance { ..first.instance, version: "again" }, mismatches = first.mismatches
+  for edit each in mismatches {
+    while each.performed < each.required
+        and expected.spent_on_detours.find_last_where(name => name == each.action) is some(at) {
+      expected.spent_on_detours.remove(at)
+      each.performed += 1
+    }
+  }
+
+  expect second.instance == expected
+  expect second.mismatches == mismatches.filter(each => each.performed != each.required)
   true
 }
 

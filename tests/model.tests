@@ -85,10 +85,10 @@ fn spent_earlier(world: World, instance: Instance, action: Str) -> Int {
 
 // How often an action was performed, other than on dropped detours.
 fn standing(world: World, instance: Instance, action: Str) -> Int {
-  performed = count_as(world, instance.performed, action) - spent_earlier(world, instance, action)
+  performed = count_as(world, instance.performed, action)
   on_kept = old_count(world, without_detours(world, past(instance)), action)
   on_detours = old_count(world, past(instance), action) - on_kept
-  max(performed - on_detours, min(performed, on_kept))
+  max(performed - on_detours - spent_earlier(world, instance, action), min(performed, on_kept))
 }
 
 fn is_early(world: World, instance: Instance, action: Str) -> Bool {
