@@ -54,3 +54,10 @@ test "a state is found although the first route to it would be deferred" {
 
   expect retry_states(Upgrade(source, target), "open") == ["shipped", "closed"]
 }
+
+test "an account with thousands of early fees doesn't stall its batch" {
+  source = machine("v1", ["open deposit open fee", "open withdraw open", "open note open"])
+  target = machine("v2", ["open deposit open", "open withdraw open fee"])
+  upgrade = Upgrade(source, target, Changes { safe_points: ["open"] })
+  expect retry_states(upgrade, "deposit ".repeat(20_000)) == ["open"]
+}
