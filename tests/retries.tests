@@ -1,6 +1,7 @@
-import inflight { Changes, Upgrade }
-import ./helpers { deferral_of, machine, migration_of, run }
+import inflight { Changes, Upgrade, plan }
+import ./helpers { deferral_of, machine, migration_of, now, run }
 import ./safe_points { applications }
+import ./worlds
 
 fn retry_states(upgrade: Upgrade, events: Str) -> List<Text> {
   deferral_of(upgrade, run(upgrade, events)).retry_at
@@ -60,4 +61,16 @@ test "an account with thousands of early fees doesn't stall its batch" {
   target = machine("v2", ["open deposit open", "open withdraw open fee"])
   upgrade = Upgrade(source, target, Changes { safe_points: ["open"] })
   expect retry_states(upgrade, "deposit ".repeat(20_000)) == ["open"]
+}
+
+// This takes seconds, and many minutes if any of them needs time in the square of its history.
+test "nor does a long history under any other upgrade" {
+  set_time_limit(120s)
+  seeds = List.filled_by(200, seed => u32(seed)).filter(seed => is_deferred(seed, 100))
+  expect seeds.count(seed => is_deferred(seed, 20_000)) >= 30
+}
+
+fn is_deferred(seed: u32, size: Int) -> Bool {
+  (world, instance) = worlds.generate_long(seed, size)
+  plan(world.upgrade(), instance, now) is :deferred(_)
 }

@@ -42,6 +42,27 @@ pub fn generate_second(seed: u32) -> (World, Instance) {
   }
 }
 
+// Returns an instance that has taken up to this many events. Both tables allow them, so that it's
+// what they performed that holds it up.
+pub fn generate_long(seed: u32, size: Int) -> (World, Instance) {
+  var rng = random.new(seed)
+  world = random_world(edit rng)
+  upgrade = world.upgrade()
+  var instance = run(upgrade, ""), new_state: Text = "a"
+  for _ in 0..size {
+    event = pick(edit rng, events)
+    if upgrade.source.transition(instance.state, event) is none { continue }
+    if not world.changes.ignored_events.has(event) {
+      renamed = world.changes.renamed_events.get(event) else event
+      new_state = upgrade.target.transition(new_state, renamed)?.to else continue
+    }
+
+    advance(upgrade.source, edit instance, event)
+  }
+
+  (world, instance)
+}
+
 fn pick(edit rng: random.Rng, choices: [Text]) -> Text { choices[rng.below(choices.size)] }
 
 fn random_row(edit rng: random.Rng, from: Str, event: Str) -> Transition {
