@@ -89,4 +89,4 @@ These are claims of `plan`, in inflight.stet, and `migrate` is proved to give th
 
 All but the refusals are tested on thousands of random upgrades, mostly against a plain model. That includes second upgrades, of instances that have migrated and run on. test/importer.sh runs the example above from a new project.
 
-test/scale.stet runs 100,000 instances, a history of a million events and a table of 5,000 rows, each in under a second. An `Upgrade` keeps a byte for each pair of a new state and a new action.
+test/scale.stet runs 100,000 instances, a history of a million events and a table of 5,000 rows, each in about a second or less. An `Upgrade` keeps a byte for each pair of a new state and a new action.

@@ -6,11 +6,15 @@
 
 part proofs/retry
 
+import bitset { BitSet }
 import ./actions
 import ./definition { Definition, starts_legally }
 import ./instance { Instance }
 import ./replay { Replay, ends_in_real_states }
 import ./upgrade { Upgrade }
+
+// Each costs a replay of the whole history, and a long one may offer as many as it has events.
+const max_rewinds_per_safe_point = 16
 
 // The new state is none while the history is illegal.
 data Place { old_state: Text, new_state: Text? }
@@ -18,6 +22,11 @@ data Place { old_state: Text, new_state: Text? }
 data Route {
   place: Place,
   surplus: Map<Text, Int>,
+  // How many steps of the instance's history it keeps. It's rewound to fewer by ending a detour
+  // that began there.
+  kept: Size,
+  // The safe points that it has been to since those steps, while it was legal.
+  passed: BitSet,
   // The route that this one extends, and the event that it adds. The first route has neither.
   last_move: (Size, Text)?,
 }
@@ -29,9 +38,10 @@ type Best { by_action: Map<Text, Int>, total: Int }
 data Search {
   routes: List<Route> = [],
   best: Map<Place, Best> = Map(),
-  // The old states that the history or any route was in while it was legal. A detour can only end
-  // in one of these.
-  visited: Set<Text>,
+  // The first step of the history that leaves each safe point.
+  first_visits: Map<Text, Size>,
+  // For each safe point, the `kept` of each route that has been rewound to it.
+  rewinds: Map<Text, Set<Size>> = Map(),
   // Each old state where the instance could migrate, with the route that shows it.
   found: Map<Text, Size> = Map(),
 }
@@ -43,8 +53,7 @@ fn Search.new(replay: Replay) -> Search {
   claim never panics except [count_overflowed]
   claim terminates
 
-  visited = Set<Text>.of(replay.steps.map(step => replay.old_states[step.position]))
-  var search = Search { visited }, next = 0
+  var search = Search { first_visits: first_visits(replay) }, next = 0
   search.offer(replay, route_ending_as(replay, none))
   while next < search.routes.size {
     decreases (unreached(replay, search.best), room(search.best), search.routes.size - next)
@@ -57,7 +66,7 @@ fn Search.new(replay: Replay) -> Search {
       invariant next < search.routes.size and search.routes[next].place.old_state == old_state
       invariant has_progressed(replay, before, search)
 
-      search.offer(replay, search.extended(replay, next, event))
+      search.follow(replay, next, event)
     }
 
     next += 1
@@ -66,19 +75,68 @@ fn Search.new(replay: Replay) -> Search {
   search
 }
 
+fn first_visits(replay: Replay) -> Map<Text, Size> {
+  var visits = Map<Text, Size>()
+  for at, step in replay.steps {
+    state = replay.old_states[step.position]
+    if replay.upgrade.is_safe_point(state) and not visits.has(state) { visits[state] = at }
+  }
+
+  visits
+}
+
 fn route_ending_as(replay: Replay, take last_move: (Size, Text)?) -> Route {
   claim result.place.old_state == replay.instance.state and result.last_move == old last_move
   claim is_real(replay.upgrade, result.place)
 
   proof ends_in_real_states(replay)
-  old_state = replay.instance.state
-  if replay.is_blocked { return blocked_route(old_state, last_move) }
-  place = Place { old_state, new_state: replay.state }
-  Route { place, surplus: actions.surplus(replay), last_move }
+  var route = Route {
+    place: Place { old_state: replay.instance.state, new_state: none },
+    surplus: Map(),
+    kept: replay.steps.size,
+    passed: BitSet(),
+    last_move,
+  }
+
+  if not replay.is_blocked {
+    route.arrive(replay.upgrade, replay.state, actions.surplus(replay))
+  }
+
+  route
 }
 
-fn blocked_route(old_state: Str, take last_move: (Size, Text)?) -> Route {
-  Route { place: Place { old_state, new_state: none }, surplus: Map(), last_move }
+// Says where a route whose history is legal stands under the new definition.
+fn Route.arrive(edit self, upgrade: Upgrade, new_state: Str, take surplus: Map<Text, Int>) {
+  @place.new_state = new_state
+  @surplus = surplus
+  if upgrade.safe_point_number(@place.old_state) is some(number) { @passed.add(number) }
+}
+
+// Offers the route that adds an event of the old definition to the one at `index`.
+fn Search.follow(edit self, replay: Replay, index: Size, event: Str) {
+  proved require are_legal(replay, @routes), index < @routes.size
+  proved require replay.upgrade.source.transition(@routes[index].place.old_state, event) is not none
+  claim are_legal(replay, @routes)
+  claim has_progressed(replay, old self, self)
+  claim @routes.size >= old @routes.size and @routes[index].place == (old @routes)[index].place
+  claim never panics except [count_overflowed]
+
+  route = @extended(replay, index, event)
+  Place { old_state, new_state } = route.place
+  if new_state is not none { return @offer(replay, route) }
+
+  // A detour that began on this route leads back to one that has been followed already.
+  if replay.upgrade.safe_point_number(old_state) is some(number) and route.passed.has(number) {
+    return
+  }
+
+  ends_detour = @first_visits.get(old_state) is some(step) and step < route.kept
+  if not ends_detour { return @offer(replay, route) }
+
+  edit tried = @rewinds.get_or_insert(old_state, Set())
+  if tried.size < max_rewinds_per_safe_point and tried.add(route.kept) {
+    @offer(replay, @rewound(replay, index, event))
+  }
 }
 
 // Keeps a route if it's worth following.
@@ -101,9 +159,8 @@ fn Search.offer(edit self, replay: Replay, take route: Route) {
   }
 
   Place { old_state, new_state } = route.place
-  if new_state is not none {
-    @visited.add(old_state)
-    if early.is_empty() and not @found.has(old_state) { @found[old_state] = @routes.size }
+  if new_state is not none and early.is_empty() and not @found.has(old_state) {
+    @found[old_state] = @routes.size
   }
 
   @routes.push(route)
@@ -139,7 +196,7 @@ fn total_of(counts: Map<Text, Int>) -> Int {
 // A route would have to perform 2^63 actions, which nothing in the types rules out.
 pub fn count_overflowed() -> never { panic("a route has too many actions to count") }
 
-// Returns the route that adds an event of the old definition to the one at `index`.
+// Returns the longer route, which is left blocked even if it ends a detour.
 fn Search.extended(self, replay: Replay, index: Size, event: Str) -> Route {
   proved require are_legal(replay, @routes), index < @routes.size
   proved require replay.upgrade.source.transition(@routes[index].place.old_state, event) is not none
@@ -147,9 +204,16 @@ fn Search.extended(self, replay: Replay, index: Size, event: Str) -> Route {
   claim never panics except [count_overflowed]
 
   upgrade = replay.upgrade
-  Route { place, surplus, .. } = @routes[index]
+  Route { place, surplus, kept, passed, .. } = @routes[index]
   row = upgrade.source.legal_transition(place.old_state, event)
-  last_move: (Size, Text) = (index, event)
+  var route = Route {
+    place: Place { old_state: row.to, new_state: none },
+    surplus: Map(),
+    kept,
+    passed,
+    last_move: (index, event),
+  }
+
   if place.new_state is some(state) and upgrade.state_after(state, event) is some(new_state) {
     var balance = copy surplus
     for action in upgrade.action_names(row.actions) { balance.increment(action) }
@@ -159,17 +223,24 @@ fn Search.extended(self, replay: Replay, index: Size, event: Str) -> Route {
     }
 
     balance.retain((_, left) => left != 0)
-    return Route { place: Place { old_state: row.to, new_state }, surplus: balance, last_move }
+    route.arrive(upgrade, new_state, balance)
   }
 
-  may_end_detour = upgrade.is_safe_point(row.to) and @visited.has(row.to)
-  if not may_end_detour { return blocked_route(row.to, last_move) }
+  route
+}
 
-  // Whether it does depends on the whole history, so that's replayed.
+// Returns the longer route once it has ended a detour. That depends on the whole history, so that's
+// replayed.
+fn Search.rewound(self, replay: Replay, index: Size, event: Str) -> Route {
+  proved require are_legal(replay, @routes), index < @routes.size
+  proved require replay.upgrade.source.transition(@routes[index].place.old_state, event) is not none
+  claim follows_on(replay, @routes, @routes.size, result)
+  claim never panics
+
   proof path_is_legal(replay, @routes, index)
-  future = run_on(upgrade.source, replay.instance, @events_of(index) + [event])
-  replayed = Replay(upgrade, future) catch _ { panic("a route follows the old definition") }
-  route_ending_as(replayed, last_move)
+  future = run_on(replay.upgrade.source, replay.instance, @events_of(index) + [event])
+  replayed = Replay(replay.upgrade, future) catch _ { panic("a route follows the old definition") }
+  route_ending_as(replayed, (index, event))
 }
 
 // Returns an instance as it would be after some more events, apart from its timers.

@@ -99,6 +99,7 @@ fn check_names(names: [Text], known: Set<Text>, version: Str) {
 }
 
 internal fn Upgrade.is_safe_point(self, state: Str) -> Bool { @safe_points.has(state) }
+internal fn Upgrade.safe_point_number(self, state: Str) -> Size? { @safe_points.position(state) }
 internal fn Upgrade.ignores(self, event: Str) -> Bool { @ignored_events.has(event) }
 internal fn Upgrade.event_name(self, event: Str) -> Str { @renamed_events.get(event) else event }
 

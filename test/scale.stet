@@ -62,6 +62,19 @@ fn long_history() -> Bool {
     and migration.instance.history.size == 333_334
 }
 
+// Each deposit's fee was early, and the look-ahead uses them up one at a time.
+fn long_deferral() -> Bool {
+  note = row("open", "note", "open")
+  old_rows = [row("open", "deposit", "open", ["fee"]), row("open", "withdraw", "open"), note]
+  new_rows = [row("open", "deposit", "open"), row("open", "withdraw", "open", ["fee"])]
+  changes = Changes { safe_points: ["open"] }
+  upgrade = Upgrade(Definition("v1", "open", old_rows), Definition("v2", "open", new_rows), changes)
+  history: List<Text> = List.filled(1_000_000, "deposit")
+  performed: List<Text> = List.filled(1_000_000, "fee")
+  instance = Instance { version: "v1", state: "open", history, performed, timers: [] }
+  plan(upgrade, instance, Moment.epoch()) is :deferred(deferral) and deferral.retry_at == ["open"]
+}
+
 // There are 2^100 routes, and each performs a different set of actions early.
 fn many_routes() -> Bool {
   var old_rows = List<Transition>()
@@ -88,5 +101,6 @@ fn main() {
   timed("5,000 transitions", () => large_table())
   timed("5,000 safe points", () => many_safe_points())
   timed("a million events", () => long_history())
+  timed("a million early actions", () => long_deferral())
   timed("2^100 routes", () => many_routes())
 }
