@@ -56,6 +56,60 @@ test "a state is found although the first route to it would be deferred" {
   expect retry_states(Upgrade(source, target), "open") == ["shipped", "closed"]
 }
 
+test "so is one that only the third of three ways to pay leads to" {
+  source = machine("v1", [
+    "new open cart greet",
+    "cart invoice paid bill",
+    "cart card paid charge",
+    "cart cash paid receipt",
+    "paid ship shipped",
+  ])
+
+  target = machine("v2", [
+    "new open cart",
+    "cart invoice paid greet",
+    "cart card paid greet",
+    "cart cash paid greet",
+    "paid ship shipped receipt",
+    "shipped close closed bill charge",
+  ])
+
+  upgrade = Upgrade(source, target)
+  _ = migration_of(upgrade, run(upgrade, "open cash ship"))
+  expect retry_states(upgrade, "open") == ["shipped"]
+}
+
+test "so is one whose route is owed an action, and then performs it" {
+  source = machine("v1", [
+    "new open cart greet",
+    "cart card paid",
+    "cart account paid",
+    "paid ship shipped invoice",
+  ])
+
+  target = machine("v2", [
+    "new open cart",
+    "cart card paid greet",
+    "cart account paid greet invoice",
+    "paid ship shipped",
+    "shipped remind shipped invoice",
+  ])
+
+  upgrade = Upgrade(source, target)
+  _ = migration_of(upgrade, run(upgrade, "open account ship"))
+  expect retry_states(upgrade, "open") == ["paid", "shipped"]
+}
+
+test "so is one behind a hold, although the first route there has left the safe point again" {
+  rows = ["placed cancel cart", "placed pack packed", "packed ship shipped"]
+  holds = ["cart hold held", "packed hold held", "held reset cart"]
+  source = machine("v1", ["cart place placed charge"] + rows + holds)
+  target = machine("v2", ["cart place placed", "cart buy shipped charge"] + rows)
+  upgrade = Upgrade(source, target, Changes { safe_points: ["cart"] })
+  _ = migration_of(upgrade, run(upgrade, "place pack hold reset"))
+  expect retry_states(upgrade, "place").has("cart")
+}
+
 test "an account with thousands of early fees doesn't stall its batch" {
   source = machine("v1", ["open deposit open fee", "open withdraw open", "open note open"])
   target = machine("v2", ["open deposit open", "open withdraw open fee"])
