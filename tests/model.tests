@@ -235,14 +235,22 @@ fn retry_states(world: World, instance: Instance, moves: Int) -> Set<Text> {
   states
 }
 
-// The search doesn't try every route, and can miss a roundabout way to use up an early action. So
-// this asks less of it when that's what blocks.
-test "the retry states that are a few events away are all found" {
-  for seed in 0..2000 {
-    (world, instance) = worlds.generate(u32(seed))
-    if can_migrate(world, instance) { continue }
-    deferral = deferral_of(world.upgrade(), instance)
-    moves = if deferral.reason is :would_repeat(_) { 2 } else { 4 }
-    expect Set.of(deferral.retry_at).has_all(retry_states(world, instance, moves))
-  }
+// Returns whether it's deferred.
+fn check_retry_states(generated: (World, Instance)) -> Bool {
+  (world, instance) = generated
+  if can_migrate(world, instance) { return false }
+  deferral = deferral_of(world.upgrade(), instance)
+  expect Set.of(deferral.retry_at).has_all(retry_states(world, instance, 4))
+  true
+}
+
+test "the retry states that are up to four events away are all found" {
+  set_time_limit(120s)
+  for seed in 0..2000 { _ = check_retry_states(worlds.generate(u32(seed))) }
+}
+
+test "so are those of an upgrade that only moves actions about" {
+  set_time_limit(120s)
+  seeds = List.filled_by(1000, seed => u32(seed))
+  expect seeds.count(seed => check_retry_states(worlds.generate_reshuffled(seed))) >= 300
 }

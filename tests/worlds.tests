@@ -63,6 +63,25 @@ pub fn generate_long(seed: u32, size: Int) -> (World, Instance) {
   (world, instance)
 }
 
+// Returns an upgrade whose rows only move forward, and perform other actions than they did. Routes
+// then meet with different actions early or owed, and no loop lets them make up the difference.
+pub fn generate_reshuffled(seed: u32) -> (World, Instance) {
+  var rng = random.new(seed)
+  var world = World { old_rows: unreached_rows(), new_rows: unreached_rows(), changes: Changes {} }
+  line = states + ["e", "f"]
+  for at in 1..line.size {
+    for event in events {
+      row = Transition { from: line[at - 1], event, to: line[at] }
+      world.old_rows.push(Transition { ..row, actions: random_actions(edit rng) })
+      world.new_rows.push(Transition { ..row, actions: random_actions(edit rng) })
+    }
+  }
+
+  (world, run(world.upgrade(), pick(edit rng, events)))
+}
+
+fn random_actions(edit rng: random.Rng) -> List<Text> { actions.filter(_ => rng.below(3) == 0) }
+
 fn pick(edit rng: random.Rng, choices: [Text]) -> Text { choices[rng.below(choices.size)] }
 
 fn random_row(edit rng: random.Rng, from: Str, event: Str) -> Transition {
