@@ -64,7 +64,7 @@ Make one `Upgrade`, and call `migrate` for each instance, or `plan` for a dry ru
 | | `dropped` | The events of dropped detours. |
 | `:deferred` | `reason` | `:illegal_in(state)`, or `:would_repeat(action)` if the new definition still has ahead of it an action that the instance performed early. |
 | | `blocking_event` | Its old name and position, or none if no event called for the early action. |
-| | `retry_at` | Old states where some run of events would let it migrate, nearest first. Another route to one may still be deferred, and a state that takes a roundabout route may be missed. If it's empty, expect to finish on the old definition. |
+| | `retry_at` | Old states where some run of events would let it migrate, nearest first. Another route to one may still be deferred, and in a large or tangled table a state may be missed (NOTES.md has the limits). If it's empty, expect to finish on the old definition. |
 
 An instance that's already on the new version is `:already_current`, so a batch is safe to run twice. One that contradicts the old definition is `:invalid`.
 
@@ -83,7 +83,7 @@ These are claims of `plan`, in inflight.stet, and `migrate` is proved to give th
 
 ## What's only tested
 - **Which detours are dropped.** The proofs would allow a history with an illegal event to lose a needless detour too, or to be deferred where dropping one would do. So with safe points, which event blocks is only tested, and an early action is only proved early for some choice of detours.
-- **Retry states.** Nothing is proved of `retry_at`. Each is tested by taking its route and migrating there, and so is their order. Those a few events away are compared with brute force.
+- **Retry states.** Nothing is proved of `retry_at`. Each is tested by taking its route and migrating there, and so is their order. Those up to four events away are compared with brute force.
 - **Smaller things:** the event that's blamed for a catch-up or an early action, and that an unchanged timer gets no instruction.
 - **Refusals.** Which tables and changes are refused, and which fault an invalid instance gets, are tested by examples.
 

@@ -216,7 +216,7 @@ internal fn surplus(replay: Replay) -> Map<Text, Int> {
 }
 
 // Returns the part of a surplus that the new definition could perform again from this state.
-pub fn early(upgrade: Upgrade, balance: Map<Text, Int>, state: Str) -> Map<Text, Int> {
+fn early(upgrade: Upgrade, balance: Map<Text, Int>, state: Str) -> Map<Text, Int> {
   claim every action: Text {
     result.has(action)
       == ((balance.get(action) else 0) > 0 and upgrade.target.can_perform(state, action))

@@ -1,8 +1,9 @@
 // Looks ahead through the old definition for the states where a deferred instance could migrate.
 //
 // That depends on the route as well as the state, and there may be endlessly many routes. So the
-// search follows the first route to each pair of an old and a new state, and later ones only if
-// they arrive with less performed early. All that it finds is real, but it can miss a state.
+// search follows the first few different routes to each pair of an old and a new state, and later
+// ones only if they arrive with less performed early. All that it finds is real, but it can miss a
+// state.
 
 part proofs/retry
 
@@ -13,6 +14,9 @@ import ./instance { Instance }
 import ./replay { Replay, ends_in_real_states }
 import ./upgrade { Upgrade }
 
+// Finding every state is NP-hard, since each choice of events can leave other actions early.
+const max_rivals = 16
+
 // Each costs a replay of the whole history, and a long one may offer as many as it has events.
 const max_rewinds_per_safe_point = 16
 
@@ -21,6 +25,7 @@ data Place { old_state: Text, new_state: Text? }
 
 data Route {
   place: Place,
+  // Just of the actions that the new definition could still perform, since no other can be early.
   surplus: Map<Text, Int>,
   // How many steps of the instance's history it keeps. It's rewound to fewer by ending a detour
   // that began there.
@@ -31,9 +36,14 @@ data Route {
   last_move: (Size, Text)?,
 }
 
-// The least that any route to a place had performed early, of each action and in total.
-type Best { by_action: Map<Text, Int>, total: Int }
-  claim @total >= 0 and are_counts(@by_action)
+type Best {
+  // The least that any route to a place had performed early, of each action and in total.
+  by_action: Map<Text, Int>,
+  total: Int,
+  // The first routes there that no earlier one was as good as.
+  rivals: List<Size>,
+}
+  claim @total >= 0 and are_counts(@by_action) and @rivals.size <= max_rivals
 
 data Search {
   routes: List<Route> = [],
@@ -57,12 +67,12 @@ fn Search.new(replay: Replay) -> Search {
   search.offer(replay, route_ending_as(replay, none))
   while next < search.routes.size {
     decreases (unreached(replay, search.best), room(search.best), search.routes.size - next)
-    invariant next >= 0 and are_legal(replay, search.routes)
+    invariant next >= 0 and are_legal(replay, search.routes) and has_its_rivals(search)
 
     spec before = search
     spec old_state = search.routes[next].place.old_state
     for event in replay.upgrade.source.events_in(search.routes[next].place.old_state) {
-      invariant are_legal(replay, search.routes)
+      invariant are_legal(replay, search.routes) and has_its_rivals(search)
       invariant next < search.routes.size and search.routes[next].place.old_state == old_state
       invariant has_progressed(replay, before, search)
 
@@ -106,17 +116,28 @@ fn route_ending_as(replay: Replay, take last_move: (Size, Text)?) -> Route {
 }
 
 // Says where a route whose history is legal stands under the new definition.
-fn Route.arrive(edit self, upgrade: Upgrade, new_state: Str, take surplus: Map<Text, Int>) {
+fn Route.arrive(edit self, upgrade: Upgrade, new_state: Str, surplus: Map<Text, Int>) {
   @place.new_state = new_state
-  @surplus = surplus
+  @surplus = surplus.filter((action, count) => {
+    count != 0 and upgrade.target_outlook.may_perform(new_state, action)
+  })
+
   if upgrade.safe_point_number(@place.old_state) is some(number) { @passed.add(number) }
+}
+
+// Whether it can go on to migrate wherever another route to the same place can.
+fn Route.is_as_good_as(self, other: Route) -> Bool {
+  @kept == other.kept
+    and other.passed.has_all(@passed)
+    and @surplus.all((action, count) => count <= (other.surplus.get(action) else 0))
+    and other.surplus.all((action, count) => count >= (@surplus.get(action) else 0))
 }
 
 // Offers the route that adds an event of the old definition to the one at `index`.
 fn Search.follow(edit self, replay: Replay, index: Size, event: Str) {
-  proved require are_legal(replay, @routes), index < @routes.size
+  proved require are_legal(replay, @routes), has_its_rivals(self), index < @routes.size
   proved require replay.upgrade.source.transition(@routes[index].place.old_state, event) is not none
-  claim are_legal(replay, @routes)
+  claim are_legal(replay, @routes) and has_its_rivals(self)
   claim has_progressed(replay, old self, self)
   claim @routes.size >= old @routes.size and @routes[index].place == (old @routes)[index].place
   claim never panics except [count_overflowed]
@@ -142,20 +163,21 @@ fn Search.follow(edit self, replay: Replay, index: Size, event: Str) {
 // Keeps a route if it's worth following.
 fn Search.offer(edit self, replay: Replay, take route: Route) {
   proved require are_legal(replay, @routes), follows_on(replay, @routes, @routes.size, route)
-  claim are_legal(replay, @routes)
+  proved require has_its_rivals(self)
+  claim are_legal(replay, @routes) and has_its_rivals(self)
   claim has_progressed(replay, old self, self)
   claim identical(@routes, old @routes) or identical(@routes, old @routes + [old route])
 
-  early = match route.place.new_state {
-    some(state) => actions.early(replay.upgrade, route.surplus, state)
-    none => Map<Text, Int>()
-  }
-
+  early = route.surplus.filter((_, count) => count > 0)
   proof place_is_listed(replay, route.place)
   if edit @best.get(route.place) is some(best) {
-    if not best.improve(early) { return }
+    is_rival = best.rivals.size < max_rivals
+      and not best.rivals.any(rival => @routes[rival].is_as_good_as(route))
+
+    if is_rival { best.rivals.push(@routes.size) }
+    if not best.improve(early) and not is_rival { return }
   } else {
-    @best[route.place] = Best { by_action: early, total: total_of(early) }
+    @best[route.place] = Best { by_action: early, total: total_of(early), rivals: [@routes.size] }
   }
 
   Place { old_state, new_state } = route.place
@@ -222,7 +244,6 @@ fn Search.extended(self, replay: Replay, index: Size, event: Str) -> Route {
       count = count.checked_sub(1) else count_overflowed()
     }
 
-    balance.retain((_, left) => left != 0)
     route.arrive(upgrade, new_state, balance)
   }
 

@@ -1,5 +1,5 @@
 // Shows that the search can't panic, since each route follows the old definition, and that it ends,
-// since each route that it keeps reaches a new place or lowers a count.
+// since each route that it keeps reaches a new place, is a new rival or lowers a count.
 
 part of retry
 
@@ -12,6 +12,12 @@ spec fn follows_on(replay: Replay, routes: [Route], count: Int, route: Route) ->
     and routes.get(previous) is some(before)
     and replay.upgrade.source.transition(before.place.old_state, event) is some(row)
     and row.to == route.place.old_state
+}
+
+spec fn has_its_rivals(search: Search) -> Bool {
+  every _, best in search.best {
+    every rival in best.rivals { rival < search.routes.size }
+  }
 }
 
 spec fn are_legal(replay: Replay, routes: [Route]) -> Bool {
@@ -65,11 +71,11 @@ spec fn are_counts(counts: Map<Text, Int>) -> Bool {
   every _, count in counts { count >= 0 }
 }
 
-// How much lower its counts could go.
+// How much lower its counts could go, and how many more rivals it could take.
 spec fn Best.room(self) -> Int {
   claim result >= 0
 
-  @total + @by_action.entry_list().sum(entry => entry.value)
+  @total + @by_action.entry_list().sum(entry => entry.value) + max_rivals - @rivals.size
 }
 
 spec fn room(best: Map<Place, Best>) -> Int {
