@@ -1,4 +1,4 @@
-import inflight { Changes, Upgrade, plan }
+import inflight { Changes, Instance, Upgrade, plan }
 import ./helpers { deferral_of, machine, migration_of, now, run }
 import ./safe_points { applications }
 import ./worlds
@@ -108,6 +108,16 @@ test "so is one behind a hold, although the first route there has left the safe 
   upgrade = Upgrade(source, target, Changes { safe_points: ["cart"] })
   _ = migration_of(upgrade, run(upgrade, "place pack hold reset"))
   expect retry_states(upgrade, "place").has("cart")
+}
+
+test "so is one that a detour only reaches if it doesn't make up for a failed charge" {
+  holds = ["placed hold held", "held pay_up placed charge", "held release placed"]
+  source = machine("v1", ["cart place placed charge"] + holds)
+  target = machine("v2", ["cart place placed", "placed ship shipped charge"])
+  upgrade = Upgrade(source, target, Changes { safe_points: ["placed"] })
+  _ = migration_of(upgrade, Instance { ..run(upgrade, "place hold release"), performed: [] })
+  unpaid = Instance { ..run(upgrade, "place hold"), performed: [] }
+  expect deferral_of(upgrade, unpaid).retry_at == ["placed"]
 }
 
 test "an account with thousands of early fees doesn't stall its batch" {
