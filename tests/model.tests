@@ -254,3 +254,12 @@ test "so are those of an upgrade that only moves actions about" {
   seeds = List.filled_by(1000, seed => u32(seed))
   expect seeds.count(seed => check_retry_states(worlds.generate_reshuffled(seed))) >= 300
 }
+
+test "so are those of an instance whose actions have all failed" {
+  set_time_limit(120s)
+  seeds = List.filled_by(4000, seed => u32(seed))
+  expect seeds.count(seed => {
+    (world, instance) = worlds.generate(seed)
+    check_retry_states((world, Instance { ..instance, performed: [] }))
+  }) >= 500
+}
