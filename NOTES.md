@@ -24,7 +24,7 @@
 - An action of a dropped detour isn't early, so the new definition may perform it on a later event, as the old one could have. If the record has fewer than the old table called for, the detour is taken to have gone without.
 - An entry of `spent_on_detours` is forgotten unless `performed` still has it, over and above what the old table called for on the kept events.
 - A detour ends at the first return to a safe point that was visited before the illegal event, and begins at the last such visit.
-- The search for retry states follows 16 different routes to each pair of an old and a new state, and more only if they have less performed early. It rewinds the history to each safe point from at most 16 places in it. A state that takes more of either may be missed.
+- The search for retry states follows 16 different routes to each pair of an old and a new state, and more only if they have less performed early. It rewinds the history to each safe point in at most 16 different ways. A state that takes more of either may be missed.
 - A rename is applied once, and isn't chained, so two names can be swapped or merged.
 - Ignoring an event doesn't affect its timer, which survives if the new state has a timer for that event.
 - A renamed timer is canceled, and scheduled under its new name with its original start.

@@ -241,6 +241,14 @@ internal fn first_early(replay: Replay) -> Text? {
   if found.is_empty() { none } else { found.key_at(0) }
 }
 
+// Returns the actions that were performed less often than the old definition called for on the
+// replay's steps.
+pub fn lacking(replay: Replay) -> Set<Text> {
+  performed = Counts(replay.performed())
+  called_for = Counts(replay.steps.flat_map(step => replay.old_actions(step.position)))
+  Set.of(called_for.by_action.filter((action, count) => count > performed.of(action)).keys())
+}
+
 // Finds the last event on which the old definition called for an action.
 pub fn last_cause(replay: Replay, action: Str) -> PastEvent? {
   step = try replay.steps.last_where(each => replay.old_actions(each.position).has(action))

@@ -32,6 +32,9 @@ data Route {
   kept: Size,
   // The safe points that it has been to since those steps, while it was legal.
   passed: BitSet,
+  // How often it has performed each action that the instance lacked. Those aren't let off when it's
+  // rewound, since they're taken for the ones that were missing.
+  made_up: Map<Text, Int>,
   // The route that this one extends, and the event that it adds. The first route has neither.
   last_move: (Size, Text)?,
 }
@@ -50,8 +53,9 @@ data Search {
   best: Map<Place, Best> = Map(),
   // The first step of the history that leaves each safe point.
   first_visits: Map<Text, Size>,
-  // For each safe point, the `kept` of each route that has been rewound to it.
-  rewinds: Map<Text, Set<Size>> = Map(),
+  lacking: Set<Text>,
+  // For each safe point, the routes that have been rewound to it, as they were before that.
+  rewinds: Map<Text, List<Route>> = Map(),
   // Each old state where the instance could migrate, with the route that shows it.
   found: Map<Text, Size> = Map(),
 }
@@ -63,8 +67,9 @@ fn Search.new(replay: Replay) -> Search {
   claim never panics except [count_overflowed]
   claim terminates
 
-  var search = Search { first_visits: first_visits(replay) }, next = 0
+  var search = Search { first_visits: first_visits(replay), lacking: actions.lacking(replay) }
   search.offer(replay, route_ending_as(replay, none))
+  var next = 0
   while next < search.routes.size {
     decreases (unreached(replay, search.best), room(search.best), search.routes.size - next)
     invariant next >= 0 and are_legal(replay, search.routes) and has_its_rivals(search)
@@ -105,6 +110,7 @@ fn route_ending_as(replay: Replay, take last_move: (Size, Text)?) -> Route {
     surplus: Map(),
     kept: replay.steps.size,
     passed: BitSet(),
+    made_up: Map(),
     last_move,
   }
 
@@ -127,10 +133,19 @@ fn Route.arrive(edit self, upgrade: Upgrade, new_state: Str, surplus: Map<Text, 
 
 // Whether it can go on to migrate wherever another route to the same place can.
 fn Route.is_as_good_as(self, other: Route) -> Bool {
-  @kept == other.kept
+  @rewinds_as_well_as(other)
     and other.passed.has_all(@passed)
-    and @surplus.all((action, count) => count <= (other.surplus.get(action) else 0))
-    and other.surplus.all((action, count) => count >= (@surplus.get(action) else 0))
+    and is_at_most(@surplus, other.surplus)
+}
+
+fn Route.rewinds_as_well_as(self, other: Route) -> Bool {
+  @kept == other.kept and is_at_most(@made_up, other.made_up)
+}
+
+// An action that isn't listed has a count of zero.
+fn is_at_most(counts: Map<Text, Int>, limits: Map<Text, Int>) -> Bool {
+  counts.all((action, count) => count <= (limits.get(action) else 0))
+    and limits.all((action, limit) => limit >= (counts.get(action) else 0))
 }
 
 // Offers the route that adds an event of the old definition to the one at `index`.
@@ -154,10 +169,11 @@ fn Search.follow(edit self, replay: Replay, index: Size, event: Str) {
   ends_detour = @first_visits.get(old_state) is some(step) and step < route.kept
   if not ends_detour { return @offer(replay, route) }
 
-  edit tried = @rewinds.get_or_insert(old_state, Set())
-  if tried.size < max_rewinds_per_safe_point and tried.add(route.kept) {
-    @offer(replay, @rewound(replay, index, event))
-  }
+  edit tried = @rewinds.get_or_insert(old_state, [])
+  if tried.size >= max_rewinds_per_safe_point { return }
+  if tried.any(each => each.rewinds_as_well_as(route)) { return }
+  tried.push(route)
+  @offer(replay, Route { ..@rewound(replay, index, event), made_up: route.made_up })
 }
 
 // Keeps a route if it's worth following.
@@ -226,19 +242,25 @@ fn Search.extended(self, replay: Replay, index: Size, event: Str) -> Route {
   claim never panics except [count_overflowed]
 
   upgrade = replay.upgrade
-  Route { place, surplus, kept, passed, .. } = @routes[index]
+  Route { place, surplus, kept, passed, made_up, .. } = @routes[index]
   row = upgrade.source.legal_transition(place.old_state, event)
   var route = Route {
     place: Place { old_state: row.to, new_state: none },
     surplus: Map(),
     kept,
     passed,
+    made_up,
     last_move: (index, event),
+  }
+
+  performed = upgrade.action_names(row.actions)
+  for action in performed {
+    if @lacking.has(action) { route.made_up.increment(action) }
   }
 
   if place.new_state is some(state) and upgrade.state_after(state, event) is some(new_state) {
     var balance = copy surplus
-    for action in upgrade.action_names(row.actions) { balance.increment(action) }
+    for action in performed { balance.increment(action) }
     for action in upgrade.new_actions(state, event) {
       edit count = balance.get_or_insert(action, 0)
       count = count.checked_sub(1) else count_overflowed()
