@@ -25,7 +25,7 @@ data Place { old_state: Text, new_state: Text? }
 
 data Route {
   place: Place,
-  // Just of the actions that the new definition could still perform, since no other can be early.
+  // Just of the actions that are early, or could become so.
   surplus: Map<Text, Int>,
   // How many steps of the instance's history it keeps. It's rewound to fewer by ending a detour
   // that began there.
@@ -53,6 +53,7 @@ data Search {
   best: Map<Place, Best> = Map(),
   // The first step of the history that leaves each safe point.
   first_visits: Map<Text, Size>,
+  // The actions that the old definition called for more often than the record has them.
   lacking: Set<Text>,
   // For each safe point, the routes that have been rewound to it, as they were before that.
   rewinds: Map<Text, List<Route>> = Map(),
@@ -125,7 +126,8 @@ fn route_ending_as(replay: Replay, take last_move: (Size, Text)?) -> Route {
 fn Route.arrive(edit self, upgrade: Upgrade, new_state: Str, surplus: Map<Text, Int>) {
   @place.new_state = new_state
   @surplus = surplus.filter((action, count) => {
-    count != 0 and upgrade.target_outlook.may_perform(new_state, action)
+    (count > 0 or (count < 0 and upgrade.inherits(action)))
+      and upgrade.target_outlook.may_perform(new_state, action)
   })
 
   if upgrade.safe_point_number(@place.old_state) is some(number) { @passed.add(number) }

@@ -25,6 +25,8 @@ pub type Upgrade {
   ignored_events: Set<Text>,
   renamed_actions: Map<Text, Text>,
   safe_points: Set<Text>,
+  // The old definition's actions, by their new names.
+  inherited_actions: Set<Text>,
 }
   claim @target_outlook.describes(@target)
 
@@ -80,6 +82,7 @@ pub fn Upgrade.new(
   }
 
   target_outlook = Outlook(target)
+  inherited = source.actions().keys().map(name => changes.renamed_actions.get(name) else name)
   Upgrade {
     source,
     target,
@@ -88,6 +91,7 @@ pub fn Upgrade.new(
     ignored_events: Set.of(changes.ignored_events),
     renamed_actions: changes.renamed_actions,
     safe_points: Set.of(changes.safe_points),
+    inherited_actions: Set.of(inherited),
   }
 }
 
@@ -100,6 +104,7 @@ fn check_names(names: [Text], known: Set<Text>, version: Str) {
 
 internal fn Upgrade.is_safe_point(self, state: Str) -> Bool { @safe_points.has(state) }
 internal fn Upgrade.safe_point_number(self, state: Str) -> Size? { @safe_points.position(state) }
+internal fn Upgrade.inherits(self, action: Str) -> Bool { @inherited_actions.has(action) }
 internal fn Upgrade.ignores(self, event: Str) -> Bool { @ignored_events.has(event) }
 internal fn Upgrade.event_name(self, event: Str) -> Str { @renamed_events.get(event) else event }
 
