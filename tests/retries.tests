@@ -120,7 +120,23 @@ test "so is one that a detour only reaches if it doesn't make up for a failed ch
   expect deferral_of(upgrade, unpaid).retry_at == ["placed"]
 }
 
-test "an account with thousands of early fees doesn't stall its batch" {
+// Each `back` is illegal, and undoes one `go` and its early fee.
+fn shuttle() -> Upgrade {
+  source = machine("v1", ["a go b fee", "b go a fee", "a back b", "b back a", "a close closed"])
+  target = machine("v2", ["a go b", "b go a", "a close closed fee"])
+  Upgrade(source, target, Changes { safe_points: ["a", "b"] })
+}
+
+test "so is one that takes 16 detours to each safe point" {
+  _ = migration_of(shuttle(), run(shuttle(), "go ".repeat(32) + "back ".repeat(32)))
+  expect retry_states(shuttle(), "go ".repeat(32)) == ["closed", "a"]
+}
+
+test "a history that could be undone an event at a time doesn't stall its batch" {
+  expect retry_states(shuttle(), "go ".repeat(20_000)).first() == "closed"
+}
+
+test "nor does an account with thousands of early fees" {
   source = machine("v1", ["open deposit open fee", "open withdraw open", "open note open"])
   target = machine("v2", ["open deposit open", "open withdraw open fee"])
   upgrade = Upgrade(source, target, Changes { safe_points: ["open"] })
