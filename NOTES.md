@@ -5,6 +5,8 @@
 - **Is an action "already performed" by its name, or by each occurrence?** By its name, which is the safer reading. If the new definition would have charged twice and the instance was charged once, no charge is issued, and the difference is reported.
 - **Does "never issued again" cover what happens after the move?** Here it does. If an action was moved later in the process, an instance that has already performed it is deferred, although its history is legal.
 - **May an action be struck from `performed`, as when it fails?** Here it may. The record then can't show whether a charge is a detour's or a later, real one, so in doubt it's real. The price is that a charge which a detour refunded, and which is still owed, is a mismatch in one upgrade only. If records only ever grow, `spent_on_detours` could be trusted as it stands.
+- **May a rename name an action that the old table lacks?** Here it's refused, to catch misspellings. But an instance may have performed `fax` by hand, or under a still older version, and if the new table calls that `send_fax`, it's issued again. The way around is an old row that no instance reaches. The alternative is to accept any old name, and let a misspelled one repeat its action.
+- **Must `retry_at` have every state?** Here it may miss some, within the limits below. A complete search can take exponential time.
 - **When does a timer that's new to an instance start?** At the migration. Backdating it could expire orders by a deadline that they never had.
 
 ## Rules that must always hold

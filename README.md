@@ -51,7 +51,7 @@ Make one `Upgrade`, and call `migrate` for each instance, or `plan` for a dry ru
 |-|-|
 | `renamed_events` | Old names to new ones, for histories and timers. |
 | `ignored_events` | Always left out of a history. If you ignore `hold`, held orders are released. |
-| `renamed_actions` | Old names to new ones. **A renamed action that you don't list looks new, and is issued.** |
+| `renamed_actions` | Old names to new ones. **A renamed action that you don't list looks new, and is issued.** To rename one that's only in instances' records, give the old table an unreachable row with it. |
 | `safe_points` | Old states where coming back undoes all that happened since the instance was last there, actions included. Such a detour is dropped if it has an illegal event. With `placed` as one, a held order is deferred until it's released. |
 
 ## What you get
@@ -89,4 +89,4 @@ These are claims of `plan`, in inflight.stet, and `migrate` is proved to give th
 
 All but the refusals are tested on thousands of random upgrades, mostly against a plain model. That includes second upgrades, of instances that have migrated and run on. test/importer.sh runs the example above from a new project.
 
-test/scale.stet runs 100,000 instances, a history of a million events and a table of 5,000 rows, each in about a second or less. An `Upgrade` keeps a byte for each pair of a new state and a new action.
+test/scale.stet runs 100,000 instances, a history of a million events and a table of 5,000 rows, each in about a second or less. An `Upgrade` keeps a byte for each pair of a new state and a new action. Deferring an instance may replay its history 16 times for each safe point, and keeps a count for each action that's early on each route. So postponing 5,000 different actions to the end of a table takes over 2 GB.
