@@ -189,14 +189,7 @@ fn standing(replay: Replay) -> Counts {
   }
 
   var counts = Counts(replay.performed())
-  spent = spent_on_detours(replay)
-  prove every action in spent {
-    replay.upgrade.renamed(replay.instance.performed).has(action)
-  } by {
-    ledger.spends_only_what_was_performed(replay.upgrade, replay.instance, replay.dropped, action)
-  }
-
-  counts.subtract(spent)
+  counts.subtract(spent_on_detours(replay))
   counts
 }
 

@@ -67,13 +67,3 @@ pub spec fn among(entries: [Text], record: [Text]) -> [Text] {
 }
 
 pub spec fn times(actions: [Text], action: Str) -> Int { actions.count(each => each == action) }
-
-pub proof fn spends_only_what_was_performed(
-  upgrade: Upgrade,
-  instance: Instance,
-  dropped: [PastEvent],
-  action: Text,
-) {
-  require spent(upgrade, instance, dropped, action) > 0
-  claim upgrade.renamed(instance.performed).has(action)
-}

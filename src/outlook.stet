@@ -117,6 +117,7 @@ fn leading_to(goals: [Int], predecessors: [List<Int>]) -> List<Bool> {
       }
     }
 
+    // Nothing is marked that could do without it.
     invariant every other: List<Bool> {
       if is_closed(goals, predecessors, other) {
         (every at, is_set in is_marked { not is_set or other[at] })
