@@ -89,26 +89,20 @@ internal fn catch_up(replay: Replay) -> List<CatchUp> {
   claim result.map(each => each.action) == unperformed(replay, replay.required(replay.steps.size))
 
   // Nothing that was required is left both unperformed and unissued.
-  claim every at, step in replay.steps {
-    every action in replay.new_actions(at) {
+  claim every entry in replay.entries {
+    every action in entry.row.actions {
       replay.performed().has(action) or any each in result {
-        each.action == action and each.cause.position == step.position
+        each.action == action and each.cause.position == entry.position
       }
     }
   }
 
   performed = Set.of(replay.performed())
   var missed = List<CatchUp>()
-  for at, step in replay.steps {
-    invariant missed.map(each => each.action) == unperformed(replay, replay.required(at))
-
-    required = replay.new_actions(at)
-    for next, action in required {
-      invariant missed.map(each => each.action)
-        == unperformed(replay, replay.required(at)) + unperformed(replay, required[..next])
-
+  for entry in replay.entries {
+    for action in entry.row.actions {
       if not performed.has(action) {
-        missed.push(CatchUp { action, cause: replay.instance.event_at(step.position) })
+        missed.push(CatchUp { action, cause: replay.instance.event_at(entry.position) })
       }
     }
   }
@@ -253,7 +247,7 @@ fn required_actions(replay: Replay) -> List<Text> {
   claim result == replay.required(replay.steps.size)
 
   var actions = List<Text>()
-  for at in 0..replay.steps.size { actions.extend(replay.new_actions(at)) }
+  for entry in replay.entries { actions.extend(entry.row.actions) }
 
   actions
 }

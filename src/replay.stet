@@ -3,6 +3,7 @@
 part proofs/replay
 
 import ./detours
+import ./entries { Entry }
 import ./instance { Fault, Instance, PastEvent }
 import ./ledger
 import ./upgrade { Upgrade }
@@ -22,6 +23,8 @@ pub type Replay {
   pub readonly is_blocked: Bool,
   // The events that have no step, unless it's blocked.
   pub readonly dropped: List<PastEvent>,
+  // The new history, unless it's blocked.
+  pub readonly entries: List<Entry>,
 }
   claim @instance.has_run_under(@upgrade.source)
   claim @old_states.size == @instance.history.size + 1
@@ -188,7 +191,8 @@ pub fn Replay.new(upgrade: Upgrade, instance: Instance) -> Replay fails Fault {
   }
 
   dropped: List<PastEvent> = if is_blocked { [] } else { gaps(instance, steps) }
-  Replay { upgrade, instance, old_states, steps, state, is_blocked, dropped }
+  taken: List<Entry> = if is_blocked { [] } else { entries.of(upgrade, instance, steps) }
+  Replay { upgrade, instance, old_states, steps, state, is_blocked, dropped, entries: taken }
 }
 
 // Returns the events that have no step.
@@ -216,18 +220,7 @@ pub fn Replay.translated_history(self) -> List<Text> {
   claim result == @upgrade.translated(@kept(@steps.size))
   claim if @is_whole() { result == @upgrade.translated(@instance.history) }
 
-  var events = List<Text>()
-  for at, step in @steps {
-    invariant events == @upgrade.translated(@kept(at))
-    invariant if @is_whole() { events == @upgrade.translated(@instance.history[..at]) }
-    invariant @is_blocked
-      or @upgrade.target.state_after(events) == (@steps.get(at)?.from else @state)
-
-    event = @instance.history[step.position]
-    if not @upgrade.ignores(event) { events.push(@upgrade.event_name(event)) }
-  }
-
-  events
+  @entries.map(entry => entry.row.event)
 }
 
 // These return actions by their new names.
@@ -267,12 +260,4 @@ internal fn Replay.dropped_actions(self) -> List<Text> {
   for event in @dropped { actions.append(@old_actions(event.position)) }
 
   actions
-}
-
-internal fn Replay.new_actions(self, at: Size) -> [Text] {
-  proved require not @is_blocked and at < @steps.size
-  claim @required(at + 1) == @required(at) + result
-
-  proof keeps_its_new_state(self, at)
-  @upgrade.new_actions(@steps[at].from, @instance.history[@steps[at].position])
 }
