@@ -10,6 +10,7 @@ pub data CatchUp { action: Text, cause: PastEvent }
 
 // An action that was performed, but not as many times as the new definition would have required.
 // It's neither issued again nor undone. The times that were spent on dropped detours don't count.
+// A waived event's actions are optional, so `required` is the nearest count that would have done.
 pub data Mismatch { action: Text, performed: Int, required: Int }
 
 pub Mismatch is Shown {
@@ -88,10 +89,10 @@ internal fn catch_up(replay: Replay) -> List<CatchUp> {
   claim every each in result { not replay.performed().has(each.action) }
   claim result.map(each => each.action) == unperformed(replay, replay.required(replay.steps.size))
 
-  // Nothing that was required is left both unperformed and unissued.
+  // Nothing that was owed is left both unperformed and unissued.
   claim every entry in replay.entries {
     every action in entry.row.actions {
-      replay.performed().has(action) or any each in result {
+      entry.is_waived or replay.performed().has(action) or any each in result {
         each.action == action and each.cause.position == entry.position
       }
     }
@@ -100,6 +101,7 @@ internal fn catch_up(replay: Replay) -> List<CatchUp> {
   performed = Set.of(replay.performed())
   var missed = List<CatchUp>()
   for entry in replay.entries {
+    if entry.is_waived { continue }
     for action in entry.row.actions {
       if not performed.has(action) {
         missed.push(CatchUp { action, cause: replay.instance.event_at(entry.position) })
@@ -120,8 +122,12 @@ internal fn mismatches(replay: Replay) -> List<Mismatch> {
 
   proof drops_only_detours(replay)
   required = Counts(required_actions(replay))
+  optional = Counts(waived_actions(replay))
   standing(replay).by_action
-    .map((action, performed) => Mismatch { action, performed, required: required.of(action) })
+    .map((action, performed) => {
+      most = required.of(action)
+      Mismatch { action, performed, required: performed.clamp(most - optional.of(action), most) }
+    })
     .filter(each => each.performed != each.required)
 }
 
@@ -250,4 +256,8 @@ fn required_actions(replay: Replay) -> List<Text> {
   for entry in replay.entries { actions.extend(entry.row.actions) }
 
   actions
+}
+
+fn waived_actions(replay: Replay) -> List<Text> {
+  replay.entries.filter(entry => entry.is_waived).flat_map(entry => entry.row.actions)
 }

@@ -14,6 +14,9 @@ pub data Instance {
   // The entries of `performed` that belong to detours which a migration dropped. Store this for the
   // next upgrade, which would otherwise think that they were performed early.
   spent_on_detours: List<Text> = [],
+  // The positions in `history` of the events that were waived, counting from 0. Store this for
+  // later upgrades, which would otherwise issue those events' actions.
+  waived: List<Int> = [],
 }
 
 // A running timer, named by the event that it will fire. Its delay is in the definition.
@@ -29,6 +32,7 @@ pub type Fault =
   | wrong_state(history_ends_in: Text)
   | unknown_timer(event: Text)
   | duplicate_timer(event: Text)
+  | waiver_outside_history(position: Int)
 
 pub Fault is Shown {
   fn text(self) -> Text {
@@ -38,6 +42,7 @@ pub Fault is Shown {
       :wrong_state(state) => "its history ends in another state, {state}"
       :unknown_timer(event) => "its state has no timer for {event}"
       :duplicate_timer(event) => "it has two timers for {event}"
+      :waiver_outside_history(position) => "its history has no event at {position} to waive"
     }
   }
 }
@@ -86,8 +91,16 @@ internal fn Instance.check_timers(self, definition: Definition) fails Fault {
   }
 }
 
+internal fn Instance.check_waivers(self) fails Fault {
+  claim succeeds == @waives_its_own_events()
+
+  for position in @waived {
+    if not 0 <= position < @history.size { fail :waiver_outside_history(position) }
+  }
+}
+
 pub spec fn Instance.is_valid_under(self, definition: Definition) -> Bool {
-  @has_run_under(definition) and @has_timers_of(definition)
+  @has_run_under(definition) and @has_timers_of(definition) and @waives_its_own_events()
 }
 
 pub spec fn Instance.has_run_under(self, definition: Definition) -> Bool {
@@ -98,4 +111,8 @@ pub spec fn Instance.has_run_under(self, definition: Definition) -> Bool {
 pub spec fn Instance.has_timers_of(self, definition: Definition) -> Bool {
   @timers.all_distinct(timer => timer.event)
     and every timer in @timers { definition.delay(@state, timer.event) is not none }
+}
+
+pub spec fn Instance.waives_its_own_events(self) -> Bool {
+  every position in @waived { 0 <= position < @history.size }
 }

@@ -1,6 +1,7 @@
 // Decides what becomes of one instance.
 
 import ./actions { CatchUp, Mismatch }
+import ./entries
 import ./instance { Fault, Instance, PastEvent }
 import ./replay { Replay, drops_only_detours }
 import ./retry
@@ -57,6 +58,7 @@ pub fn decide(upgrade: Upgrade, instance: Instance, now: Moment) -> Outcome {
   if instance.version == upgrade.target.version { return :already_current }
   replay = Replay(upgrade, instance) catch fault { return :invalid(fault) }
   instance.check_timers(upgrade.source) catch fault { return :invalid(fault) }
+  instance.check_waivers() catch fault { return :invalid(fault) }
 
   if replay.is_blocked {
     blocking_event = instance.event_at(replay.steps[replay.steps.size - 1].position)
@@ -88,6 +90,7 @@ fn migration(replay: Replay, now: Moment) -> Migration {
     performed: replay.performed() + catch_up.map(each => each.action),
     timers: timers.translated(upgrade, instance.timers, state, now),
     spent_on_detours: actions.spent_on_detours(replay),
+    waived: entries.waived_positions(replay.entries),
   }
 
   timer_changes = timers.changes(upgrade, instance, moved)

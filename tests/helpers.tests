@@ -1,5 +1,7 @@
 // Short ways to write tables and instances.
-import inflight { Deferral, Definition, Instance, Migration, Transition, Upgrade }
+import inflight {
+  CatchUp, Deferral, Definition, Instance, Migration, PastEvent, Transition, Upgrade,
+}
 
 pub const now = Moment.from_seconds(1_800_000_000)
 
@@ -45,6 +47,10 @@ pub fn advance(definition: Definition, edit instance: Instance, event: Str) {
   instance.state = taken.to
   instance.history.push(event)
   instance.performed.extend(taken.actions)
+}
+
+pub fn caught_up(action: Str, name: Str, position: Size) -> CatchUp {
+  CatchUp { action, cause: PastEvent { position, name } }
 }
 
 pub fn migration_of(upgrade: Upgrade, instance: Instance) -> Migration {

@@ -13,4 +13,5 @@ test "a refusal names what's wrong" {
   expect "{duplicate}" == "placed has two transitions for pay"
   expect "{unknown}" == "the changes mention pya, which v1 doesn't have"
   expect "{illegal}" == "its own definition refuses ship at 3"
+  expect "{Fault.waiver_outside_history(2)}" == "its history has no event at 2 to waive"
 }
