@@ -5,6 +5,7 @@
 pub module
 
 import ./src/actions
+import ./src/assumptions
 import ./src/definition
 import ./src/detours
 import ./src/instance as instances
@@ -19,6 +20,8 @@ pub type Definition = definition.Definition
 pub type DefinitionError = definition.DefinitionError
 
 pub type Changes = upgrades.Changes
+pub type AssumedStep = assumptions.AssumedStep
+pub type StepKind = assumptions.StepKind
 pub type Upgrade = upgrades.Upgrade
 pub type UpgradeError = upgrades.UpgradeError
 

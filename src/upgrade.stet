@@ -1,10 +1,11 @@
 // Two versions of a state machine, and how the old one's names translate to the new one's.
 
+import ./assumptions { AssumedStep, Assumption }
 import ./definition { Definition }
 import ./outlook { Outlook }
 
-// What the two tables can't say for themselves. Maps go from an old name to a new one, and lists
-// hold old names. A name that isn't mentioned stays as it is.
+// What the two tables can't say for themselves. Maps go from an old name to a new one, and lists of
+// names hold old ones. A name that isn't mentioned stays as it is.
 pub data Changes {
   // A timer is named by the event that it fires, so this renames timers too.
   renamed_events: Map<Text, Text> = Map(),
@@ -15,6 +16,8 @@ pub data Changes {
   // States where coming back undoes all that has happened since the instance was last there. Such a
   // detour is left out of a translated history if it has an illegal event.
   safe_points: List<Text> = [],
+  // New steps that an instance which is already past them is taken to have gone through.
+  assumed_steps: List<AssumedStep> = [],
 }
 
 pub type Upgrade {
@@ -25,6 +28,8 @@ pub type Upgrade {
   ignored_events: Set<Text>,
   renamed_actions: Map<Text, Text>,
   safe_points: Set<Text>,
+  // The assumed steps, by their states.
+  assumptions: Map<Text, Assumption>,
   // The old definition's actions, by their new names.
   inherited_actions: Set<Text>,
 }
@@ -34,6 +39,8 @@ pub type UpgradeError =
   | same_version(Text)
   | unknown_name(version: Text, name: Text)
   | renamed_and_ignored(event: Text)
+  | unknown_step(state: Text, event: Text)
+  | duplicate_step(state: Text)
 
 pub UpgradeError is Shown {
   fn text(self) -> Text {
@@ -41,6 +48,8 @@ pub UpgradeError is Shown {
       :same_version(version) => "both definitions have the version {version}"
       :unknown_name(version, name) => "the changes mention {name}, which {version} doesn't have"
       :renamed_and_ignored(event) => "{event} is both renamed and ignored"
+      :unknown_step(state, event) => "the new definition has no {event} in {state} to assume"
+      :duplicate_step(state) => "{state} has two assumed steps"
     }
   }
 }
@@ -81,6 +90,7 @@ pub fn Upgrade.new(
     if changes.renamed_events.has(event) { fail :renamed_and_ignored(event) }
   }
 
+  steps_by_state = index_steps(target, changes.assumed_steps)
   target_outlook = Outlook(target)
   inherited = source.actions().keys().map(name => changes.renamed_actions.get(name) else name)
   Upgrade {
@@ -91,6 +101,7 @@ pub fn Upgrade.new(
     ignored_events: Set.of(changes.ignored_events),
     renamed_actions: changes.renamed_actions,
     safe_points: Set.of(changes.safe_points),
+    assumptions: steps_by_state,
     inherited_actions: Set.of(inherited),
   }
 }
@@ -100,6 +111,18 @@ fn check_names(names: [Text], known: Set<Text>, version: Str) {
   for name in names {
     if not known.has(name) { fail UpgradeError.unknown_name(version, name) }
   }
+}
+
+fn index_steps(target: Definition, steps: [AssumedStep]) -> Map<Text, Assumption> {
+  var by_state = Map<Text, Assumption>()
+  for step in steps {
+    AssumedStep { state, event, kind } = step
+    row = target.transition(state, event) else fail UpgradeError.unknown_step(state, event)
+    if by_state.has(state) { fail UpgradeError.duplicate_step(state) }
+    by_state[state] = Assumption { row, kind }
+  }
+
+  by_state
 }
 
 internal fn Upgrade.is_safe_point(self, state: Str) -> Bool { @safe_points.has(state) }

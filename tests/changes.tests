@@ -1,5 +1,6 @@
-import inflight { Changes, Upgrade }
-import ./helpers { machine, renames }
+import inflight { AssumedStep, Changes, Upgrade }
+import ./helpers { machine, owed, renames, waived }
+import ./shops { packing, screening, shop }
 
 fn upgrade_with(changes: Changes) -> Upgrade {
   source = machine("v1", ["placed pay paid charge", "placed note placed"])
@@ -33,4 +34,18 @@ test "an action that its definition doesn't have is refused" {
 
 test "a safe point has to be a state of the old definition" {
   expect upgrade_with(Changes { safe_points: ["settled"] }) fails :unknown_name("v1", "settled")
+}
+
+fn assuming(assumed_steps: [AssumedStep]) -> Upgrade {
+  Upgrade(shop("v1", packing), shop("v2", screening), Changes { assumed_steps })
+}
+
+test "an assumed step has to be a row of the new table" {
+  expect assuming([owed("placed", "screen")]) fails :unknown_step("placed", "screen")
+  expect assuming([waived("paid", "pack")]) fails :unknown_step("paid", "pack")
+}
+
+test "two assumed steps can't share a state" {
+  other = each(owed("paid", "cancel"), waived("paid", "screen"), owed("paid", "screen"))
+  expect assuming([owed("paid", "screen"), other]) fails :duplicate_step("paid")
 }

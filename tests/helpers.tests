@@ -1,6 +1,6 @@
 // Short ways to write tables and instances.
 import inflight {
-  CatchUp, Deferral, Definition, Instance, Migration, PastEvent, Transition, Upgrade,
+  AssumedStep, CatchUp, Deferral, Definition, Instance, Migration, PastEvent, Transition, Upgrade,
 }
 
 pub const now = Moment.from_seconds(1_800_000_000)
@@ -26,6 +26,9 @@ pub fn machine(version: Str, lines: [Str]) -> Definition {
   rows = lines.map(line => row(line))
   Definition(version, rows[0].from, rows)
 }
+
+pub fn owed(state: Str, event: Str) -> AssumedStep { AssumedStep { state, event, kind: :owed } }
+pub fn waived(state: Str, event: Str) -> AssumedStep { AssumedStep { state, event, kind: :waived } }
 
 // Returns an instance that has run these events under the old definition.
 pub fn run(upgrade: Upgrade, events: Str) -> Instance {

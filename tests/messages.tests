@@ -15,3 +15,9 @@ test "a refusal names what's wrong" {
   expect "{illegal}" == "its own definition refuses ship at 3"
   expect "{Fault.waiver_outside_history(2)}" == "its history has no event at 2 to waive"
 }
+
+test "so does the refusal of an assumed step" {
+  unknown = UpgradeError.unknown_step("placed", "screen")
+  expect "{unknown}" == "the new definition has no screen in placed to assume"
+  expect "{UpgradeError.duplicate_step("paid")}" == "paid has two assumed steps"
+}
