@@ -8,6 +8,7 @@ import ./src/actions
 import ./src/assumptions
 import ./src/definition
 import ./src/detours
+import ./src/entries
 import ./src/instance as instances
 import ./src/ledger
 import ./src/outcome as outcomes
@@ -32,6 +33,7 @@ pub type Fault = instances.Fault
 
 pub type Outcome = outcomes.Outcome
 pub type Migration = outcomes.Migration
+pub type AssumedEvent = entries.AssumedEvent
 pub type CatchUp = actions.CatchUp
 pub type Mismatch = actions.Mismatch
 pub type TimerChange = timers.TimerChange

@@ -6,6 +6,7 @@ import ./replay { Replay, drops_only_detours, keeps_its_new_state }
 import ./upgrade { Upgrade }
 
 // An action that the new definition would have performed on a past event, and that never was.
+// For an assumed step, the cause is the old event that needed it.
 pub data CatchUp { action: Text, cause: PastEvent }
 
 // An action that was performed, but not as many times as the new definition would have required.

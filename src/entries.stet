@@ -1,15 +1,20 @@
 // The history that an instance would have under the new definition, and where each event came from.
 
+import ./assumptions { Assumption, StepKind }
 import ./definition { Transition }
-import ./instance { Instance }
+import ./instance { Instance, PastEvent }
 import ./replay { Step }
 import ./upgrade { Upgrade }
+
+// An event that this migration took as having happened, since an old one needed it.
+pub data AssumedEvent { event: Text, kind: StepKind, cause: PastEvent }
 
 // An event of the new history.
 pub data Entry {
   row: read Transition,
-  // Where its old event is in the old history.
+  // That of the old event which it translates, or was assumed for.
   position: Size,
+  is_assumed: Bool,
   is_waived: Bool,
 }
 
@@ -24,8 +29,16 @@ internal fn of(upgrade: Upgrade, instance: Instance, steps: [Step]) -> List<Entr
     Step { position, from } = step
     event = instance.history[position]
     if upgrade.ignores(event) { continue }
-    row = upgrade.target.legal_transition(from, upgrade.event_name(event))
-    entries.push(Entry { row, position, is_waived: waived.has(position) })
+    passage = assumptions.passage(upgrade, from, upgrade.event_name(event))
+      else panic("the replay isn't blocked")
+
+    for assumption in passage.assumed {
+      Assumption { row, kind } = assumption
+      entries.push(Entry { row, position, is_assumed: true, is_waived: kind is :waived })
+    }
+
+    is_waived = waived.has(position)
+    entries.push(Entry { row: passage.row, position, is_assumed: false, is_waived })
   }
 
   entries
@@ -38,4 +51,12 @@ pub fn waived_positions(entries: [Entry]) -> List<Int> {
   }
 
   positions
+}
+
+internal fn assumed_events(instance: Instance, entries: [Entry]) -> List<AssumedEvent> {
+  entries.filter(entry => entry.is_assumed).map(entry => AssumedEvent {
+    event: entry.row.event,
+    kind: if entry.is_waived { :waived } else { :owed },
+    cause: instance.event_at(entry.position),
+  })
 }

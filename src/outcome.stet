@@ -1,7 +1,7 @@
 // Decides what becomes of one instance.
 
 import ./actions { CatchUp, Mismatch }
-import ./entries
+import ./entries { AssumedEvent }
 import ./instance { Fault, Instance, PastEvent }
 import ./replay { Replay, drops_only_detours }
 import ./retry
@@ -27,6 +27,8 @@ pub data Migration {
   mismatches: List<Mismatch>,
   // The events of the detours that were left out of its history.
   dropped: List<PastEvent>,
+  // The events that were put into its history, in order.
+  assumed: List<AssumedEvent> = [],
 }
 
 pub data Deferral {
@@ -39,7 +41,8 @@ pub data Deferral {
 }
 
 pub type Reason =
-  // The replay reached this state of the new definition, which has no transition for the event.
+  // The replay reached this state of the new definition, which has no transition for the event,
+  // and no assumed steps that lead to one.
   | illegal_in(state: Text)
   // This action, by its new name, has been performed, and the new definition still has it ahead.
   | would_repeat(action: Text)
@@ -100,5 +103,6 @@ fn migration(replay: Replay, now: Moment) -> Migration {
     timer_changes,
     mismatches: actions.mismatches(replay),
     dropped: replay.dropped,
+    assumed: entries.assumed_events(instance, replay.entries),
   }
 }

@@ -139,12 +139,19 @@ internal fn Upgrade.action_names(self, actions: [Text]) -> List<Text> {
   actions.map(action => @action_name(action))
 }
 
-// Returns where an old event takes the new definition, or none if it's illegal there.
+internal fn Upgrade.assumption_in(self, state: Str) -> read Assumption? {
+  from self
+
+  @assumptions.get(state)
+}
+
+// Returns where an old event takes the new definition, or none if it's illegal there even with the
+// assumed steps.
 internal fn Upgrade.state_after(self, state: Str, event: Str) -> Str? {
   from self, state
 
   if @ignores(event) { return state }
-  (try @target.transition(state, @event_name(event))).to
+  (try assumptions.passage(self, state, @event_name(event))).row.to
 }
 
 // Returns the new names of what the old definition performs on an event that's legal in its state.
@@ -154,13 +161,21 @@ internal fn Upgrade.old_actions(self, state: Str, event: Str) -> List<Text> {
   @action_names(@source.legal_transition(state, event).actions)
 }
 
-// Returns what the new definition performs on an old event, which has to be legal in this state.
-internal fn Upgrade.new_actions(self, state: Str, event: Str) -> [Text] {
+// Returns what the new definition calls for on an old event and the steps that it needs, waived or
+// not. The event has to be legal in this state.
+internal fn Upgrade.new_actions(self, state: Str, event: Str) -> List<Str> {
   from self
   proved require @state_after(state, event) is not none
 
   if @ignores(event) { return [] }
-  @target.legal_transition(state, @event_name(event)).actions
+  passage = assumptions.passage(self, state, @event_name(event)) else panic("the event is legal")
+  var actions = List<Str>()
+  for step in passage.assumed {
+    for action in step.row.actions { actions.push(action) }
+  }
+
+  for action in passage.row.actions { actions.push(action) }
+  actions
 }
 
 // A whole history's translation, with no detour dropped.
