@@ -29,3 +29,9 @@ test "so does one that an earlier upgrade migrated" {
   set_time_limit(120s)
   for seed in 0..1000 { check_routes(worlds.generate_second(u32(seed))) }
 }
+
+test "so does one whose route has assumed steps, or whose history has waivers" {
+  set_time_limit(120s)
+  for seed in 0..3000 { check_routes(worlds.generate_assuming(u32(seed))) }
+  for seed in 0..1000 { check_routes(worlds.generate_after_waiving(u32(seed))) }
+}

@@ -1,6 +1,6 @@
 // What mustn't happen to an instance after it has moved. These don't use the model's rules.
-import inflight { Definition, Instance, Upgrade, plan }
-import ./helpers { migration_of, now }
+import inflight { CatchUp, Definition, Instance, Transition, Upgrade, plan }
+import ./helpers { caught_up, migration_of, now }
 import ./worlds { World }
 
 fn check_after_moving(generated: (World, Instance)) -> Bool {
@@ -44,4 +44,31 @@ test "so is one that has migrated twice" {
       .filled_by(600, seed => u32(seed))
       .count(seed => check_after_moving(worlds.generate_second(seed)))
     >= 300
+}
+
+// Returns whether the instance migrated with a waiver.
+fn check_waivers_last(generated: (World, Instance)) -> Bool {
+  (world, instance) = generated
+  upgrade = world.upgrade()
+  :migrated(first) = plan(upgrade, instance, now) else return false
+  moved = first.instance
+
+  // Every event gains an action, which is all that's left to issue, and only where it isn't waived.
+  audited = world.new_rows.map(row => Transition { ..row, actions: row.actions + ["audit"] })
+  second = migration_of(Upgrade(upgrade.target, Definition("audited", "a", audited)), moved)
+  var expected = List<CatchUp>()
+  for position, event in moved.history {
+    if not moved.waived.has(position) { expected.push(caught_up("audit", event, position)) }
+  }
+
+  expect second.catch_up == expected and second.assumed.is_empty()
+  expect second.instance.history == moved.history and second.instance.waived == moved.waived
+  not moved.waived.is_empty()
+}
+
+test "a waived event causes no catch-up in the next upgrade, and every other event still does" {
+  set_time_limit(120s)
+  seeds = List.filled_by(2000, seed => u32(seed))
+  expect seeds.count(seed => check_waivers_last(worlds.generate_assuming(seed))) >= 200
+  expect seeds.count(seed => check_waivers_last(worlds.generate_after_waiving(seed))) >= 200
 }

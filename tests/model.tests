@@ -1,38 +1,66 @@
 // A slow, plain version of the rules, which works on the raw tables and calls none of the package.
-import inflight { CatchUp, Instance, Migration, Mismatch, PastEvent, Timer, Transition, migrate }
+import inflight {
+  AssumedEvent, CatchUp, Changes, Instance, Migration, Mismatch, PastEvent, StepKind, Timer,
+  Transition, migrate,
+}
 import ./helpers { deferral_of, now }
 import ./worlds { World }
 
-// Each row that a table takes, with the event that caused it.
-data Run {
-  taken: List<(PastEvent, Transition)> = [],
-  state: Text = "a",
-  illegal: PastEvent? = none,
+// A row that a table takes, with the event that caused it. Only an assumed one has a kind.
+data Taken { cause: PastEvent, row: Transition, kind: StepKind? = none }
+
+data Run { taken: List<Taken> = [], state: Text = "a", illegal: PastEvent? = none }
+
+fn find_row(rows: [Transition], state: Str, event: Str) -> Transition? {
+  rows.first_where(each => each.from == state and each.event == event)
 }
 
-fn run_table(rows: [Transition], events: [PastEvent], names: Map<Text, Text>) -> Run {
+// Returns none if the event is illegal.
+fn take_event(rows: [Transition], changes: Changes, from: Str, cause: PastEvent) -> List<Taken>? {
+  name = changes.renamed_events.get(cause.name) else cause.name
+  var taken = List<Taken>(), state: Text = from
+
+  // To take more steps than are listed, they'd have to go round in a circle.
+  while taken.size <= changes.assumed_steps.size {
+    if find_row(rows, state, name) is some(row) { return taken + [Taken { cause, row }] }
+    step = try changes.assumed_steps.first_where(each => each.state == state)
+    row = find_row(rows, state, step.event) else panic("each step is a row")
+    taken.push(Taken { cause, row, kind: step.kind })
+    state = row.to
+  }
+
+  none
+}
+
+fn run_table(rows: [Transition], events: [PastEvent], changes: Changes) -> Run {
   var run = Run {}
   for event in events {
-    name = names.get(event.name) else event.name
-    row = rows.first_where(each => each.from == run.state and each.event == name)
-      else return Run { ..run, illegal: event }
-
-    run.taken.push((event, row))
-    run.state = row.to
+    taken = take_event(rows, changes, run.state, event) else return Run { ..run, illegal: event }
+    run.state = taken[taken.size - 1].row.to
+    run.taken.append(taken)
   }
 
   run
 }
 
 fn Run.count(self, action: Str) -> Int {
-  @taken.sum(((_, row)) => row.actions.count(each => each == action))
+  @taken.sum(each => each.row.actions.count(name => name == action))
 }
 
-fn old_run(world: World, events: [PastEvent]) -> Run { run_table(world.old_rows, events, Map()) }
+fn Taken.is_waived(self, instance: Instance) -> Bool {
+  match @kind {
+    some(kind) => kind is :waived
+    none => instance.waived.has(@cause.position)
+  }
+}
+
+fn old_run(world: World, events: [PastEvent]) -> Run {
+  run_table(world.old_rows, events, Changes {})
+}
 
 fn new_run(world: World, events: [PastEvent]) -> Run {
   heeded = events.filter(event => not world.changes.ignored_events.has(event.name))
-  run_table(world.new_rows, heeded, world.changes.renamed_events)
+  run_table(world.new_rows, heeded, world.changes)
 }
 
 fn past(instance: Instance) -> List<PastEvent> {
@@ -64,7 +92,7 @@ fn count_as(world: World, old_names: [Text], action: Str) -> Int {
 }
 
 fn old_count(world: World, events: [PastEvent], action: Str) -> Int {
-  count_as(world, old_run(world, events).taken.flat_map(((_, row)) => row.actions), action)
+  count_as(world, old_run(world, events).taken.flat_map(each => each.row.actions), action)
 }
 
 fn lies_ahead(rows: [Transition], state: Str, action: Str, moves: Int = 4) -> Bool {
@@ -102,22 +130,36 @@ fn can_migrate(world: World, instance: Instance) -> Bool {
     and not worlds.actions.any(action => is_early(world, instance, action))
 }
 
+fn check_history(instance: Instance, run: Run, migration: Migration) {
+  moved = migration.instance
+  expect moved.state == run.state and moved.history == run.taken.map(each => each.row.event)
+  positions = List.filled_by(run.taken.size, at => Int(at))
+  expect moved.waived == positions.filter(at => run.taken[at].is_waived(instance))
+  expect migration.assumed == run.taken.filter_map(each => {
+    each.kind.map(kind => AssumedEvent { event: each.row.event, kind, cause: each.cause })
+  })
+}
+
 fn check_actions(world: World, instance: Instance, run: Run, migration: Migration) {
-  missed = run.taken
-    .flat_map(((cause, row)) => row.actions.map(action => CatchUp { action, cause }))
+  unwaived = Run { ..run, taken: run.taken.filter(each => not each.is_waived(instance)) }
+  missed = unwaived.taken
+    .flat_map(each => each.row.actions.map(action => CatchUp { action, cause: each.cause }))
     .filter(each => count_as(world, instance.performed, each.action) == 0)
 
   expect migration.catch_up == missed
   expect migration.mismatches.size == Set.of(migration.mismatches.map(each => each.action)).size
   for action in worlds.actions {
     performed = count_as(world, instance.performed, action)
-    required = run.count(action)
+    least = unwaived.count(action)
+    most = run.count(action)
     counted = standing(world, instance, action)
+    required = if counted < least { least } else { most }
     is_reported = migration.mismatches.has(Mismatch { action, performed: counted, required })
     recorded = migration.instance.performed.count(each => each == action)
-    expect is_reported == (performed > 0 and counted != required)
+    expect is_reported == (performed > 0 and not least <= counted <= most)
+    expect is_reported == migration.mismatches.any(each => each.action == action)
     expect migration.instance.spent_on_detours.count(each => each == action) == performed - counted
-    expect recorded == if performed > 0 { performed } else { required }
+    expect recorded == if performed > 0 { performed } else { least }
   }
 }
 
@@ -173,8 +215,9 @@ fn check_outcome(generated: (World, Instance)) -> Str {
   match migrate(world.upgrade(), edit edited, now) {
     :migrated(migration) => {
       expect can_migrate(world, instance)
-      expect edited.state == run.state and edited.history == run.taken.map(((_, row)) => row.event)
+      expect edited == migration.instance
       expect migration.dropped == past(instance).filter(event => not kept.has(event))
+      check_history(instance, run, migration)
       check_actions(world, instance, run, migration)
       check_timers(world, instance, migration)
       if migration.dropped.is_empty() { "whole" } else { "detour" }
@@ -184,8 +227,8 @@ fn check_outcome(generated: (World, Instance)) -> Str {
       if deferral.reason is :would_repeat(action) {
         expect run.illegal is none and is_early(world, instance, action)
         causes =
-          old_run(world, kept).taken.filter(((_, row)) => count_as(world, row.actions, action) > 0)
-        expect deferral.blocking_event == causes.last()?.0
+          old_run(world, kept).taken.filter(each => count_as(world, each.row.actions, action) > 0)
+        expect deferral.blocking_event == causes.last()?.cause
         return "early"
       }
 
@@ -218,6 +261,39 @@ test "so do dozens of each kind in a second upgrade, with spent actions and with
   }
 
   expect kinds.size == 8 and kinds.all((_, count) => count >= 24)
+}
+
+test "an outcome with assumed steps or waivers agrees with the model" (seed: u32) {
+  _ = check_outcome(worlds.generate_assuming(seed))
+  _ = check_outcome(worlds.generate_after_waiving(seed))
+}
+
+test "so do dozens of each kind, and of migrations that take each number of steps at once" {
+  set_time_limit(120s)
+  var kinds = Map<Text, Int>()
+  for seed in 0..14_000 {
+    (world, instance) = worlds.generate_assuming(u32(seed))
+    kind = check_outcome((world, instance))
+    kinds.increment(kind)
+    if can_migrate(world, instance) {
+      taken = new_run(world, without_detours(world, past(instance))).taken
+      for passage in taken.chunks_by(each => each.cause.position) {
+        kinds.increment("{kind}, with {min(passage.size - 1, 2)} steps")
+      }
+    }
+  }
+
+  expect kinds.size == 10 and kinds.all((_, count) => count >= 24)
+}
+
+test "so do dozens of each kind in the upgrade after one that waived a step" {
+  set_time_limit(120s)
+  var kinds = Map<Text, Int>()
+  for seed in 0..1500 {
+    kinds.increment(check_outcome(worlds.generate_after_waiving(u32(seed))))
+  }
+
+  expect kinds.size == 4 and kinds.all((_, count) => count >= 24)
 }
 
 // Tries every run of up to this many events.
@@ -262,4 +338,16 @@ test "so are those of an instance whose actions have all failed" {
     (world, instance) = worlds.generate(seed)
     check_retry_states((world, Instance { ..instance, performed: [] }))
   }) >= 500
+}
+
+test "so are those of an upgrade with assumed steps" {
+  set_time_limit(120s)
+  seeds = List.filled_by(2000, seed => u32(seed))
+  expect seeds.count(seed => check_retry_states(worlds.generate_assuming(seed))) >= 300
+}
+
+test "so are those of an instance that had a step waived" {
+  set_time_limit(120s)
+  seeds = List.filled_by(600, seed => u32(seed))
+  expect seeds.count(seed => check_retry_states(worlds.generate_after_waiving(seed))) >= 100
 }

@@ -1,6 +1,8 @@
 // Makes small random upgrades, each with an instance. The new table is a damaged copy of the old
 // one, since two unrelated tables would block nearly every history at its first event.
-import inflight { Changes, Definition, Instance, Timer, Transition, Upgrade, migrate }
+import inflight {
+  AssumedStep, Changes, Definition, Instance, StepKind, Timer, Transition, Upgrade, migrate,
+}
 import random
 import ./helpers { advance, now, renames, run }
 
@@ -39,6 +41,54 @@ pub fn generate_second(seed: u32) -> (World, Instance) {
 
     second = next_world(edit rng, first)
     return (second, run_on(edit rng, second, instance))
+  }
+}
+
+// Returns an upgrade with assumed steps. For every other seed, its instance has waivers at random.
+pub fn generate_assuming(seed: u32) -> (World, Instance) {
+  var rng = random.new(seed)
+  var world = random_world(edit rng)
+  assume_steps(edit rng, edit world)
+  var instance = run_on(edit rng, world, run(world.upgrade(), ""))
+  if seed % 2 == 0 {
+    size = instance.history.size
+    instance.waived = List.filled_by(size / 2, _ => rng.below(size))
+  }
+
+  (world, instance)
+}
+
+// Returns a second upgrade, with an instance that the first one waived a step for. For every other
+// seed, the second has assumed steps too.
+pub fn generate_after_waiving(seed: u32) -> (World, Instance) {
+  var rng = random.new(seed)
+  loop {
+    var first = random_world(edit rng)
+    assume_steps(edit rng, edit first)
+    upgrade = first.upgrade()
+    var instance = run_on(edit rng, first, run(upgrade, ""))
+    _ = migrate(upgrade, edit instance, now)
+    if instance.waived.is_empty() { continue }
+
+    var second = next_world(edit rng, first)
+    if seed % 2 == 0 { assume_steps(edit rng, edit second) }
+    return (second, run_on(edit rng, second, instance))
+  }
+}
+
+// Also takes some rows out of the new table, so that more events need a step, and leads most steps
+// on to the next state, so that more need several.
+fn assume_steps(edit rng: random.Rng, edit world: World) {
+  unreached = unreached_rows()
+  world.new_rows.retain(row => unreached.has(row) or rng.below(3) > 0)
+  for at, state in states {
+    if rng.below(5) == 0 { continue }
+    event = pick(edit rng, events)
+    var step = random_row(edit rng, state, event)
+    if rng.below(4) > 0 { step.to = states[(at + 1) % states.size] }
+    world.new_rows.retain(row => row.from != state or row.event != event)
+    world.new_rows.push(step)
+    world.changes.assumed_steps.push(AssumedStep { state, event, kind: StepKind.all[rng.below(2)] })
   }
 }
 
