@@ -1,5 +1,5 @@
 // Runs large inputs through a built program, and prints how long each took.
-import inflight { Changes, Definition, Instance, Transition, Upgrade, plan }
+import inflight { AssumedStep, Changes, Definition, Instance, Transition, Upgrade, plan }
 
 fn row(from: Str, event: Str, to: Str, actions: [Text] = []) -> Transition {
   Transition { from, event, to, actions }
@@ -90,6 +90,36 @@ fn many_routes() -> Bool {
   plan(upgrade, at_step(1), Moment.epoch()) is :deferred(deferral) and deferral.retry_at == ["done"]
 }
 
+// Each event needs a waived step, and the next upgrade carries all of those over.
+fn many_waivers() -> Bool {
+  rows = [row("open", "screen", "cleared", ["check"]), row("cleared", "pay", "open")]
+  changes = Changes {
+    assumed_steps: [AssumedStep { state: "open", event: "screen", kind: :waived }],
+  }
+
+  source = Definition("v1", "open", [row("open", "pay", "open")])
+  first = Upgrade(source, Definition("v2", "open", rows), changes)
+  second = Upgrade(first.target, Definition("v3", "open", rows))
+  history: List<Text> = List.filled(1_000_000, "pay")
+  instance = Instance { version: "v1", state: "open", history, performed: [], timers: [] }
+  plan(first, instance, Moment.epoch()) is :migrated(once)
+    and plan(second, once.instance, Moment.epoch()) is :migrated(twice)
+    and twice.instance.waived.size == 1_000_000
+    and twice.catch_up.is_empty()
+}
+
+// The first event needs all but one step of a circle, and the second goes all the way round it.
+fn many_steps() -> Bool {
+  circle = List.filled_by(5000, n => row("s{n}", "step", "s{(n + 1) % 5000}", ["check"]))
+  assumed_steps = circle.map(each => AssumedStep { state: each.from, event: "step", kind: :owed })
+  target = Definition("v2", "s0", circle + [row("s4999", "e0", "s0")])
+  upgrade = Upgrade(pipeline(2).source, target, Changes { assumed_steps })
+  plan(upgrade, at_step(1), Moment.epoch()) is :migrated(migration)
+    and migration.catch_up.size == 4999
+    and plan(upgrade, at_step(2), Moment.epoch()) is :deferred(deferral)
+    and deferral.reason == :illegal_in("s0")
+}
+
 fn timed<E>(title: Str, is_right: fn() -> Bool fails E) fails E {
   start = Clock.monotonic()
   if not is_right() { panic("the outcome is wrong") }
@@ -103,4 +133,6 @@ fn main() {
   timed("a million events", () => long_history())
   timed("a million early actions", () => long_deferral())
   timed("2^100 routes", () => many_routes())
+  timed("a million waivers", () => many_waivers())
+  timed("5,000 assumed steps", () => many_steps())
 }
