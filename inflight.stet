@@ -16,6 +16,8 @@ import ./src/retry
 import ./src/timers
 import ./src/upgrade as upgrades
 
+pub type Assumption = assumptions.Assumption
+
 pub type Transition = definition.Transition
 pub type Definition = definition.Definition
 pub type DefinitionError = definition.DefinitionError
@@ -55,8 +57,9 @@ pub fn plan(upgrade: Upgrade, instance: Instance, now: Moment) -> Outcome {
     upgrade.target.state_after(done.instance.history) == done.instance.state
   }
 
-  // Its history is the translation of the events that weren't dropped. Only detours are, so the old
-  // definition would have taken what's left to the same state.
+  // Its history is the translation of the events that weren't dropped, with the steps that they
+  // need. Only detours are dropped, so the old definition would have taken what's left to the same
+  // state.
   claim if result is :migrated(done) {
     kept = detours.without(instance.history, done.dropped)
     done.instance.history == upgrade.translated(kept)
@@ -68,6 +71,18 @@ pub fn plan(upgrade: Upgrade, instance: Instance, now: Moment) -> Outcome {
   claim if result is :migrated(done)
       and (upgrade.allows(instance.history) or upgrade.has_no_safe_points()) {
     done.instance.history == upgrade.translated(instance.history)
+  }
+
+  // Nobody skips a step that's still ahead of them. Each event of the new history is an old one,
+  // with its own waiver and no other, or else a listed step on the way to an old event that needed
+  // it. The migration lists just those steps, and the instance stores just those waivers.
+  claim if result is :migrated(done) {
+    taken = entries.before(upgrade, instance, done.dropped, instance.history.size)
+    done.instance.history == entries.events_of(taken)
+      and entries.are_a_run_of(upgrade.target, taken)
+      and entries.are_justified(upgrade, instance, taken)
+      and entries.are_the_assumed(done.assumed, instance, taken)
+      and entries.are_the_waived(done.instance.waived, taken)
   }
 
   // A legal history is never refused as an illegal one.
@@ -90,13 +105,13 @@ pub fn plan(upgrade: Upgrade, instance: Instance, now: Moment) -> Outcome {
     }
   }
 
-  // The catch-ups are just what its new history calls for and it never performed, in order. They're
-  // added to its record, and nothing else is.
+  // The catch-ups are just what its new history calls for, other than on waived events, and it
+  // never performed, in order. They're added to its record, and nothing else is.
   claim if result is :migrated(done) {
     performed = upgrade.renamed(instance.performed)
-    required = upgrade.target.actions_of(done.instance.history)
+    owed = upgrade.target.owed_actions(done.instance.history, done.instance.waived)
     issued = done.catch_up.map(each => each.action)
-    issued == required.filter(action => not performed.has(action))
+    issued == owed.filter(action => not performed.has(action))
       and done.instance.performed == performed + issued
   }
 

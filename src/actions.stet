@@ -1,8 +1,9 @@
 // Compares the actions that the new definition would have required with those already performed.
 
+import ./entries
 import ./instance { Instance, PastEvent }
 import ./ledger { times }
-import ./replay { Replay, drops_only_detours, keeps_its_new_state }
+import ./replay { Replay, drops_only_detours, has_the_new_history, keeps_its_new_state }
 import ./upgrade { Upgrade }
 
 // An action that the new definition would have performed on a past event, and that never was.
@@ -88,7 +89,18 @@ fn Counts.cover(self, actions: [Text]) -> List<Text> {
 internal fn catch_up(replay: Replay) -> List<CatchUp> {
   proved require not replay.is_blocked
   claim every each in result { not replay.performed().has(each.action) }
-  claim result.map(each => each.action) == unperformed(replay, replay.required(replay.steps.size))
+  claim result.map(each => each.action) == unperformed(replay, entries.owed_actions(replay.entries))
+  claim every action: Text {
+    record = replay.upgrade.renamed(replay.instance.performed)
+    times(record + result.map(each => each.action), action)
+        <= max(times(record, action), times(replay.required(replay.steps.size), action))
+      and (times(result.map(each => each.action), action) == 0 or times(record, action) == 0)
+  } by {
+    has_the_new_history(replay)
+    entries.are_owed_or_waived(replay.entries, action)
+    prove times(unperformed(replay, entries.owed_actions(replay.entries)), action)
+      <= times(entries.owed_actions(replay.entries), action)
+  }
 
   // Nothing that was owed is left both unperformed and unissued.
   claim every entry in replay.entries {
@@ -101,9 +113,16 @@ internal fn catch_up(replay: Replay) -> List<CatchUp> {
 
   performed = Set.of(replay.performed())
   var missed = List<CatchUp>()
-  for entry in replay.entries {
+  for at, entry in replay.entries {
+    invariant missed.map(each => each.action)
+      == unperformed(replay, entries.owed_actions(replay.entries[..at]))
+
     if entry.is_waived { continue }
-    for action in entry.row.actions {
+    for next, action in entry.row.actions {
+      invariant missed.map(each => each.action)
+        == unperformed(replay, entries.owed_actions(replay.entries[..at]))
+          + unperformed(replay, entry.row.actions[..next])
+
       if not performed.has(action) {
         missed.push(CatchUp { action, cause: replay.instance.event_at(entry.position) })
       }
@@ -122,6 +141,15 @@ internal fn mismatches(replay: Replay) -> List<Mismatch> {
   claim are_mismatches(replay.upgrade, replay.instance, replay.dropped, result)
 
   proof drops_only_detours(replay)
+  proof has_the_new_history(replay)
+  prove every action: Text {
+    times(entries.actions_of(replay.entries), action)
+        - times(entries.waived_actions(replay.entries), action)
+      == ledger.owed(replay.upgrade, replay.instance, replay.dropped, action)
+  } by {
+    entries.are_owed_or_waived(replay.entries, action)
+  }
+
   required = Counts(required_actions(replay))
   optional = Counts(waived_actions(replay))
   standing(replay).by_action
@@ -141,13 +169,13 @@ pub spec fn are_mismatches(
   listed.all_distinct(each => each.action)
     and (every each in listed {
       each.performed == ledger.standing(upgrade, instance, dropped, each.action)
-        and each.required == ledger.required(upgrade, instance, dropped, each.action)
+        and each.required == ledger.nearest_allowed(upgrade, instance, dropped, each.action)
     })
     and every action: Text {
       listed.any(each => each.action == action)
         == (upgrade.renamed(instance.performed).has(action)
           and ledger.standing(upgrade, instance, dropped, action)
-            != ledger.required(upgrade, instance, dropped, action))
+            != ledger.nearest_allowed(upgrade, instance, dropped, action))
     }
 }
 
@@ -253,6 +281,7 @@ fn required_actions(replay: Replay) -> List<Text> {
   proved require not replay.is_blocked
   claim result == replay.required(replay.steps.size)
 
+  proof has_the_new_history(replay)
   var actions = List<Text>()
   for entry in replay.entries { actions.extend(entry.row.actions) }
 
@@ -260,5 +289,7 @@ fn required_actions(replay: Replay) -> List<Text> {
 }
 
 fn waived_actions(replay: Replay) -> List<Text> {
+  claim result == entries.waived_actions(replay.entries)
+
   replay.entries.filter(entry => entry.is_waived).flat_map(entry => entry.row.actions)
 }

@@ -125,6 +125,11 @@ internal fn Definition.timed_events(self, state: Str) -> List<Text> {
   @events_in(state).filter(event => @delay(state, event) is not none)
 }
 
+// This is `transition` for a proof's names, which have no limit on their length.
+pub spec fn Definition.row(self, state: Str, event: Str) -> Transition? {
+  (try @rows.get(state)).get(event)
+}
+
 // Where a history ends, or none if it's illegal.
 pub spec fn Definition.state_after(self, history: [Text]) -> Text? {
   event = history.last() else return @initial
@@ -148,6 +153,14 @@ pub spec fn Definition.actions_of(self, history: [Text]) -> [Text] {
   event = history.last() else return []
   earlier = history[..history.size - 1]
   @actions_of(earlier) + @actions_after(earlier, event)
+}
+
+// The same, apart from the events at these positions.
+pub spec fn Definition.owed_actions(self, history: [Text], waived: [Int]) -> [Text] {
+  event = history.last() else return []
+  earlier = history[..history.size - 1]
+  if waived.has(earlier.size) { return @owed_actions(earlier, waived) }
+  @owed_actions(earlier, waived) + @actions_after(earlier, event)
 }
 
 pub spec fn Definition.actions_after(self, history: [Text], event: Str) -> [Text] {

@@ -2,6 +2,7 @@
 // dropped from its history. Only claims use this. Actions go by their new names.
 
 import ./detours
+import ./entries
 import ./instance { Instance, PastEvent }
 import ./upgrade { Upgrade }
 
@@ -19,7 +20,7 @@ pub spec fn is_early(
     and upgrade.target.can_perform(state, action)
 }
 
-// How often the new definition calls for it on the events that were kept.
+// How often the new definition calls for it on the events that were kept or assumed, waived or not.
 pub spec fn required(
   upgrade: Upgrade,
   instance: Instance,
@@ -28,6 +29,24 @@ pub spec fn required(
 ) -> Int {
   history = upgrade.translated(detours.without(instance.history, dropped))
   times(upgrade.target.actions_of(history), action)
+}
+
+// The same, without the waived events.
+pub spec fn owed(upgrade: Upgrade, instance: Instance, dropped: [PastEvent], action: Str) -> Int {
+  taken = entries.before(upgrade, instance, dropped, instance.history.size)
+  times(entries.owed_actions(taken), action)
+}
+
+// Of the counts that are no mismatch, the one that's nearest to how often it was performed.
+pub spec fn nearest_allowed(
+  upgrade: Upgrade,
+  instance: Instance,
+  dropped: [PastEvent],
+  action: Str,
+) -> Int {
+  count = standing(upgrade, instance, dropped, action)
+  least = owed(upgrade, instance, dropped, action)
+  max(least, min(count, required(upgrade, instance, dropped, action)))
 }
 
 // How often it was performed, other than on detours.

@@ -3,7 +3,7 @@
 import ./actions { CatchUp, Mismatch }
 import ./entries { AssumedEvent }
 import ./instance { Fault, Instance, PastEvent }
-import ./replay { Replay, drops_only_detours }
+import ./replay { Replay, drops_only_detours, has_the_new_history }
 import ./retry
 import ./timers { TimerChange }
 import ./upgrade { Upgrade }
@@ -86,6 +86,9 @@ fn migration(replay: Replay, now: Moment) -> Migration {
 
   Replay { upgrade, instance, state, .. } = replay
   catch_up = actions.catch_up(replay)
+  waived = entries.waived_positions(replay.entries)
+  proof has_the_new_history(replay)
+  proof entries.run_owes(upgrade.target, replay.entries, waived)
   moved = Instance {
     version: upgrade.target.version,
     state,
@@ -93,7 +96,7 @@ fn migration(replay: Replay, now: Moment) -> Migration {
     performed: replay.performed() + catch_up.map(each => each.action),
     timers: timers.translated(upgrade, instance.timers, state, now),
     spent_on_detours: actions.spent_on_detours(replay),
-    waived: entries.waived_positions(replay.entries),
+    waived,
   }
 
   timer_changes = timers.changes(upgrade, instance, moved)

@@ -2,6 +2,7 @@
 
 part proofs/replay
 
+import ./assumptions
 import ./detours
 import ./entries { Entry }
 import ./instance { Fault, Instance, PastEvent }
@@ -32,11 +33,13 @@ pub type Replay {
     @upgrade.source.state_after(@instance.history[..at]) == state
   }
   claim every step in @steps { step.position < @instance.history.size }
+  claim every entry in @entries { entry.position < @instance.history.size }
   claim are_in_order(@steps)
   claim if @is_blocked {
     @steps.last() is some(last) and @upgrade.is_stuck_at(@instance.history, last.position, @state)
   }
   claim @is_blocked or are_the_gaps(@dropped, @instance.history, @steps, @instance.history.size)
+  claim @is_blocked or @entries == entries.of_steps(@upgrade, @instance, @steps)
   claim every at, step in @steps {
     follows(@upgrade, @instance.history, @old_states, @steps, at, step.position, step.from)
   }
@@ -66,7 +69,7 @@ spec fn follows(
     else return state == upgrade.target.initial and may_skip(upgrade, old_states, 0, position)
 
   history.get(previous.position) is some(event)
-    and upgrade.state_after(previous.from, event) == state
+    and upgrade.leads_to(previous.from, event) == state
     and may_skip(upgrade, old_states, previous.position + 1, position)
 }
 
@@ -158,6 +161,11 @@ pub fn Replay.new(upgrade: Upgrade, instance: Instance) -> Replay fails Fault {
     invariant is_blocked
       or follows(upgrade, instance.history, old_states, steps, steps.size, position, state)
 
+    proof assumptions.stays_illegal(upgrade, instance.history[..position], event)
+    proof if upgrade.allows(instance.history[..position]) {
+      assumptions.translates_in_turn(upgrade, instance.history[..position], state, event)
+    }
+
     if not is_blocked {
       steps.push(Step { position, from: state })
       if upgrade.is_safe_point(old_states[position]) { visits.increment(old_states[position]) }
@@ -215,11 +223,16 @@ fn gaps(instance: Instance, steps: [Step]) -> List<PastEvent> {
   events
 }
 
-pub fn Replay.translated_history(self) -> List<Text> {
-  claim @is_blocked or @upgrade.target.state_after(result) == @state
+internal fn Replay.translated_history(self) -> List<Text> {
+  proved require not @is_blocked
+  claim result == entries.events_of(@entries)
+  claim @upgrade.target.state_after(result) == @state
   claim result == @upgrade.translated(@kept(@steps.size))
   claim if @is_whole() { result == @upgrade.translated(@instance.history) }
 
+  proof has_the_new_history(self)
+  proof keeps_its_new_state(self, @steps.size)
+  proof if @is_whole() { keeps_everything(self, @steps.size) }
   @entries.map(entry => entry.row.event)
 }
 

@@ -34,6 +34,13 @@ pub type Upgrade {
   inherited_actions: Set<Text>,
 }
   claim @target_outlook.describes(@target)
+  claim are_rows_of(@target, @assumptions)
+
+spec fn are_rows_of(target: Definition, steps: Map<Text, Assumption>) -> Bool {
+  every state, step in steps {
+    step.row.from == state and target.transition(state, step.row.event) == step.row
+  }
+}
 
 pub type UpgradeError =
   | same_version(Text)
@@ -77,6 +84,12 @@ pub fn Upgrade.new(
     }
   }
 
+  claim if succeeds {
+    every listed: AssumedStep {
+      changes.assumed_steps.has(listed) == is_listed_as(result.assumption_in(listed.state), listed)
+    }
+  }
+
   // An instance's version is all that keeps it from being translated twice.
   if source.version == target.version { fail :same_version(source.version) }
 
@@ -114,8 +127,20 @@ fn check_names(names: [Text], known: Set<Text>, version: Str) {
 }
 
 fn index_steps(target: Definition, steps: [AssumedStep]) -> Map<Text, Assumption> {
+  claim if succeeds { are_rows_of(target, result) }
+  claim if succeeds {
+    every listed: AssumedStep {
+      steps.has(listed) == is_listed_as(result.get(listed.state), listed)
+    }
+  }
+
   var by_state = Map<Text, Assumption>()
-  for step in steps {
+  for at, step in steps {
+    invariant are_rows_of(target, by_state)
+    invariant every listed: AssumedStep {
+      steps[..at].has(listed) == is_listed_as(by_state.get(listed.state), listed)
+    }
+
     AssumedStep { state, event, kind } = step
     row = target.transition(state, event) else fail UpgradeError.unknown_step(state, event)
     if by_state.has(state) { fail UpgradeError.duplicate_step(state) }
@@ -123,6 +148,10 @@ fn index_steps(target: Definition, steps: [AssumedStep]) -> Map<Text, Assumption
   }
 
   by_state
+}
+
+pub spec fn is_listed_as(found: Assumption?, listed: AssumedStep) -> Bool {
+  found is some(step) and step.row.event == listed.event and step.kind == listed.kind
 }
 
 internal fn Upgrade.is_safe_point(self, state: Str) -> Bool { @safe_points.has(state) }
@@ -149,6 +178,7 @@ internal fn Upgrade.assumption_in(self, state: Str) -> read Assumption? {
 // assumed steps.
 internal fn Upgrade.state_after(self, state: Str, event: Str) -> Str? {
   from self, state
+  claim result == @leads_to(state, event)
 
   if @ignores(event) { return state }
   (try assumptions.passage(self, state, @event_name(event))).row.to
@@ -165,7 +195,7 @@ internal fn Upgrade.old_actions(self, state: Str, event: Str) -> List<Text> {
 // not. The event has to be legal in this state.
 internal fn Upgrade.new_actions(self, state: Str, event: Str) -> List<Str> {
   from self
-  proved require @state_after(state, event) is not none
+  proved require @leads_to(state, event) is not none
 
   if @ignores(event) { return [] }
   passage = assumptions.passage(self, state, @event_name(event)) else panic("the event is legal")
@@ -178,11 +208,28 @@ internal fn Upgrade.new_actions(self, state: Str, event: Str) -> List<Str> {
   actions
 }
 
-// A whole history's translation, with no detour dropped.
+// This is `assumption_in` for a proof's names, which have no limit on their length.
+pub spec fn Upgrade.step_in(self, state: Str) -> Assumption? { @assumptions.get(state) }
+
+pub spec fn Upgrade.states_with_steps(self) -> [Text] {
+  @assumptions.entry_list().map(each => each.key)
+}
+
+pub spec fn Upgrade.step_count(self) -> Int { @assumptions.size }
+
+pub spec fn Upgrade.leads_to(self, state: Str, event: Str) -> Text? {
+  if @ignores(event) { return state }
+  (try assumptions.row_for(self, state, @event_name(event))).to
+}
+
+// A whole history's translation, with the steps that its events need and no detour dropped.
 pub spec fn Upgrade.translated(self, history: [Text]) -> [Text] {
   event = history.last() else return []
   earlier = @translated(history[..history.size - 1])
-  if @ignores(event) { earlier } else { earlier + [@event_name(event)] }
+  if @ignores(event) { return earlier }
+  name = @event_name(event)
+  state = @target.state_after(earlier) else return earlier + [name]
+  earlier + assumptions.events_of(assumptions.steps_for(self, state, name)) + [name]
 }
 
 pub spec fn Upgrade.renamed(self, actions: [Text]) -> [Text] {
@@ -199,7 +246,7 @@ pub spec fn Upgrade.has_no_safe_points(self) -> Bool {
 
 pub spec fn Upgrade.is_stuck_at(self, history: [Text], position: Int, state: Str) -> Bool {
   history.get(position) is some(event)
-    and @state_after(state, event) is none
+    and @leads_to(state, event) is none
     and if @has_no_safe_points() {
       @target.state_after(@translated(history[..position])) == state
     }
