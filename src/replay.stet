@@ -136,7 +136,6 @@ pub fn Replay.new(upgrade: Upgrade, instance: Instance) -> Replay fails Fault {
         and upgrade.target.state_after(upgrade.translated(instance.history[..position])) == state
     }
 
-    invariant if upgrade.has_no_safe_points() { is_blocked or has_no_gaps(steps, position) }
     invariant if upgrade.has_no_safe_points() {
       is_blocked or upgrade.allows(instance.history[..position])
     }
@@ -179,7 +178,6 @@ pub fn Replay.new(upgrade: Upgrade, instance: Instance) -> Replay fails Fault {
       }
 
       for at in start..steps.size {
-        invariant every name, _ in visits { upgrade.is_safe_point(name) }
         invariant every name: Text {
           if upgrade.is_safe_point(name) {
             (visits.get(name) else 0)

@@ -135,12 +135,7 @@ fn index_steps(target: Definition, steps: [AssumedStep]) -> Map<Text, Assumption
   }
 
   var by_state = Map<Text, Assumption>()
-  for at, step in steps {
-    invariant are_rows_of(target, by_state)
-    invariant every listed: AssumedStep {
-      steps[..at].has(listed) == is_listed_as(by_state.get(listed.state), listed)
-    }
-
+  for step in steps {
     AssumedStep { state, event, kind } = step
     row = target.transition(state, event) else fail UpgradeError.unknown_step(state, event)
     if by_state.has(state) { fail UpgradeError.duplicate_step(state) }

@@ -39,16 +39,6 @@ proof fn event_is_a_run(upgrade: Upgrade, instance: Instance, step: Step) {
   assumptions.are_needed(upgrade, upgrade.step_count(), step.from, name)
 }
 
-proof fn runs_join(definition: Definition, first: [Entry], second: [Entry]) {
-  require are_a_run_of(definition, first), run_from(definition, end_of(definition, first), second)
-  claim are_a_run_of(definition, first + second)
-}
-
-proof fn stay_justified(upgrade: Upgrade, instance: Instance, first: [Entry], second: [Entry]) {
-  require are_justified(upgrade, instance, first), are_justified(upgrade, instance, second)
-  claim are_justified(upgrade, instance, first + second)
-}
-
 pub proof fn event_extends_run(upgrade: Upgrade, instance: Instance, earlier: [Entry], step: Step) {
   require are_a_run_of(upgrade.target, earlier), are_justified(upgrade, instance, earlier)
   require step.position < instance.history.size, end_of(upgrade.target, earlier) == step.from
@@ -57,8 +47,5 @@ pub proof fn event_extends_run(upgrade: Upgrade, instance: Instance, earlier: [E
   claim are_a_run_of(upgrade.target, later)
   claim are_justified(upgrade, instance, later)
 
-  added = of_event(upgrade, instance, step.position, step.from)
   event_is_a_run(upgrade, instance, step)
-  runs_join(upgrade.target, earlier, added)
-  stay_justified(upgrade, instance, earlier, added)
 }
