@@ -42,6 +42,33 @@ fn main() {
 
 Make one `Upgrade`, and call `migrate` for each instance, or `plan` for a dry run. Don't let an instance take an event between reading it and saving it. demo/main.stet is a longer example.
 
+## Adding a step that instances are already past
+If orders now have to be screened before they're packed, a packed order's history is illegal. List `screen` as an *assumed step*, and it's taken as having happened wherever a later event needs it.
+
+```stet
+import local/inflight { AssumedStep, Changes, Definition, Instance, Transition, Upgrade }
+
+fn main() {
+  first = Definition("v1", "paid", [Transition { from: "paid", event: "pack", to: "packed" }])
+  second = Definition("v2", "paid", [
+    Transition { from: "paid", event: "screen", to: "cleared", actions: ["fraud_check"] },
+    Transition { from: "cleared", event: "pack", to: "packed" },
+  ])
+
+  screen = AssumedStep { state: "paid", event: "screen", kind: :owed }
+  upgrade = Upgrade(first, second, Changes { assumed_steps: [screen] })
+  order = Instance { version: "v1", state: "packed", history: ["pack"], performed: [], timers: [] }
+  if inflight.plan(upgrade, order, Clock.now()) is :migrated(migration) {
+    Console.print(migration.instance.history.join(" "))  // "screen pack"
+    for each in migration.catch_up {
+      Console.print("{each.action} for {each.cause.name}")  // "fraud_check for pack"
+    }
+  }
+}
+```
+
+An `:owed` step's actions are required like any others. With `kind: :waived`, there's no `fraud_check` to catch up on, now or in any later upgrade. The instance's `waived` is then `[0]`, the position of that one event, **so store it with the instance.** An order that isn't packed yet has nothing assumed, and is screened for real.
+
 ## What you supply
 - **Two definitions,** with different versions. A row with `after` is fired by a timer, which runs in the row's `from` state and is named by its event.
 - **Each instance's** history, running timers, and the actions that it has performed or queued.
@@ -53,15 +80,17 @@ Make one `Upgrade`, and call `migrate` for each instance, or `plan` for a dry ru
 | `ignored_events` | Always left out of a history. If you ignore `hold`, held orders are released. |
 | `renamed_actions` | Old names to new ones. **A renamed action that you don't list looks new, and is issued.** To rename one that's only in instances' records, give the old table an unreachable row with it. |
 | `safe_points` | Old states where coming back undoes all that happened since the instance was last there, actions included. Such a detour is dropped if it has an illegal event. With `placed` as one, a held order is deferred until it's released. |
+| `assumed_steps` | Rows of the new table, at most one for each state, each `:owed` or `:waived`. When a state refuses an event, its step is taken, and so on up to the first state that accepts it. If none does, none is taken. This is tried before a detour is dropped. |
 
 ## What you get
 | Outcome | Field | What it holds |
 |-|-|-|
 | `:migrated` | `instance` | The instance under the new definition. Store all its fields. Its `performed` already has the catch-up actions. |
-| | `catch_up` | The required actions that were never performed, in order, each with its event. |
+| | `catch_up` | The required actions that were never performed, in order, each with its old event, or the one that needed its step. A waived event's own actions are left out. |
 | | `timer_changes` | Timers to cancel, and then to schedule. A deadline may already have passed. |
-| | `mismatches` | Actions that were performed, but more or less often than required. They're neither repeated nor undone. |
+| | `mismatches` | Actions that were performed, but more or less often than required. They're neither repeated nor undone. A waived event's actions are optional, so `required` is the nearest count that would have done. |
 | | `dropped` | The events of dropped detours. |
+| | `assumed` | The events that this upgrade assumed, in order, each with its kind and the old event that needed it. |
 | `:deferred` | `reason` | `:illegal_in(state)`, or `:would_repeat(action)` if the new definition still has ahead of it an action that the instance performed early. |
 | | `blocking_event` | Its old name and position, or none if no event called for the early action. |
 | | `retry_at` | Old states where some run of events would let it migrate, nearest first. Another route to one may still be deferred, and in a large or tangled table a state may be missed (NOTES.md has the limits). If it's empty, expect to finish on the old definition. |
@@ -69,13 +98,15 @@ Make one `Upgrade`, and call `migrate` for each instance, or `plan` for a dry ru
 An instance that's already on the new version is `:already_current`, so a batch is safe to run twice. One that contradicts the old definition is `:invalid`.
 
 ## What's proved
-These are claims of `plan`, in inflight.stet, and `migrate` is proved to give the same answer. Its terms are tied to the rows and changes that you passed in.
+These are claims of `plan`, in inflight.stet, and `migrate` is proved to give the same answer. Its terms are tied to the rows and changes that you passed in. A history counts as legal if the assumed steps make it so.
 
 - **Who moves.** A valid instance whose history is legal migrates, unless it performed an action early. It gets the new version, so a second run leaves it alone. An instance is `:invalid` just when it isn't current and contradicts the old definition. One that doesn't migrate is left entirely unchanged.
-- **Histories.** A migrated history is legal under the new table, and ends in the instance's new state. It's the old one, renamed, without its ignored events and those in `dropped`. Only detours from a safe point and back are dropped, and none from a legal history.
-- **Blocking events.** An event that's called illegal is refused by the state that's named. Without safe points, it's the first illegal one.
-- **Catch-ups** are just the actions that the new history calls for and that were never performed, in order. The new record is the old one, renamed, and then those. The mismatches are complete, and have the right counts.
-- **Early actions.** Nobody is moved to where some run could repeat an action that they performed early, and a `:would_repeat` names one that is early. Actions of dropped detours are let off, but no more than the old table called for there, plus those in `spent_on_detours`. None is let off that the old table called for on an event that was kept.
+- **Histories.** A migrated history is legal under the new table, and ends in the instance's new state. It's the old one, renamed, without its ignored events and those in `dropped`, and with the assumed ones. Only detours from a safe point and back are dropped, and none from a legal history.
+- **Assumed steps.** An event is assumed only if you listed it for that state, and the state refuses an old event that's kept and comes straight after its steps. `assumed` lists just those, with their kinds and old events.
+- **Waivers.** An event of the new history is waived just if it was assumed as waived, or is an old event that was waived.
+- **Blocking events.** An event that's called illegal is refused by the state that's named, and no number of assumed steps would help. Without safe points, it's the first illegal one.
+- **Catch-ups** are just the actions that the new history calls for, other than on waived events, and that were never performed, in order. The new record is the old one, renamed, and then those. The mismatches are complete, and have the right counts, with waived actions as optional.
+- **Early actions.** Nobody is moved to where some run could repeat an action that they performed early, and a `:would_repeat` names one that is early. Here a waived event counts like any other. Actions of dropped detours are let off, but no more than the old table called for there, plus those in `spent_on_detours`. None is let off that the old table called for on an event that was kept.
 - **Timers.** A migrated instance has one for each timed event of its state. A survivor keeps its start (the oldest, if several merge), and a new one starts at `now`. A scheduler that had the old deadlines, and obeys `timer_changes` in order, is left with just the new ones: each start plus its new delay. Each `Deadline` has its timer's real start and old name.
 - **No call hangs or panics,** including those that make a `Definition` or an `Upgrade`. The exceptions are running out of memory, and a route in the retry search with 2^63 actions. How long a call takes isn't proved.
 
@@ -87,6 +118,6 @@ These are claims of `plan`, in inflight.stet, and `migrate` is proved to give th
 - **Smaller things:** the event that's blamed for a catch-up or an early action, and that an unchanged timer gets no instruction.
 - **Refusals.** Which tables and changes are refused, and which fault an invalid instance gets, are tested by examples.
 
-All but the refusals are tested on thousands of random upgrades, mostly against a plain model. That includes second upgrades, of instances that have migrated and run on. test/importer.sh runs the example above from a new project.
+All but the refusals are tested on thousands of random upgrades, mostly against a plain model. That includes second upgrades, of instances that have migrated and run on, with assumed steps and waivers and without. test/importer.sh runs the examples above from a new project.
 
-test/scale.stet runs 100,000 instances, a history of a million events and a table of 5,000 rows, each in about a second or less. An `Upgrade` keeps a byte for each pair of a new state and a new action. Deferring an instance may replay its history 16 times for each safe point, and keeps a count for each action that's early on each route. So postponing 5,000 different actions to the end of a table takes over 2 GB.
+test/scale.stet runs 100,000 instances, a history of a million events, a million waivers, a table of 5,000 rows and a circle of 5,000 assumed steps, each in about a second or less. An `Upgrade` keeps a byte for each pair of a new state and a new action. Each refused event takes time for every assumed step that it tries, even if it stays illegal. Deferring an instance may replay its history 16 times for each safe point, and keeps a count for each action that's early on each route. So postponing 5,000 different actions to the end of a table takes over 2 GB.
