@@ -90,6 +90,8 @@ internal fn catch_up(replay: Replay) -> List<CatchUp> {
   proved require not replay.is_blocked
   claim every each in result { not replay.performed().has(each.action) }
   claim result.map(each => each.action) == unperformed(replay, entries.owed_actions(replay.entries))
+
+  // No catch-up takes a count past what's required.
   claim every action: Text {
     record = replay.upgrade.renamed(replay.instance.performed)
     times(record + result.map(each => each.action), action)

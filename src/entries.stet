@@ -147,6 +147,7 @@ spec fn run_from(definition: Definition, start: Str, entries: [Entry]) -> Bool {
   }
 }
 
+// Each assumed entry is followed by another for the same old event, so they end with that event.
 pub spec fn are_justified(upgrade: Upgrade, instance: Instance, entries: [Entry]) -> Bool {
   every at, entry in entries {
     entry.is_justified(upgrade, instance)
