@@ -9,6 +9,7 @@ part proofs/retry
 
 import bitset { BitSet }
 import ./actions
+import ./assumptions { Passage }
 import ./definition { Definition, starts_legally }
 import ./instance { Instance }
 import ./replay { Replay, ends_in_real_states }
@@ -260,18 +261,29 @@ fn Search.extended(self, replay: Replay, index: Size, event: Str) -> Route {
     if @lacking.has(action) { route.made_up.increment(action) }
   }
 
-  if place.new_state is some(state) and upgrade.state_after(state, event) is some(new_state) {
-    var balance = copy surplus
-    for action in performed { balance.increment(action) }
-    for action in upgrade.new_actions(state, event) {
-      edit count = balance.get_or_insert(action, 0)
-      count = count.checked_sub(1) else count_overflowed()
-    }
-
-    route.arrive(upgrade, new_state, balance)
+  state = place.new_state else return route
+  var passage: Passage? = none
+  if not upgrade.ignores(event) {
+    passage = assumptions.passage(upgrade, state, upgrade.event_name(event)) else return route
   }
 
+  var balance = copy surplus
+  for action in performed { balance.increment(action) }
+  if passage is some(taken) {
+    // In deciding what's early, a waived step counts like any other.
+    for step in taken.assumed { deduct(edit balance, step.row.actions) }
+    deduct(edit balance, taken.row.actions)
+  }
+
+  route.arrive(upgrade, passage?.row.to else state, balance)
   route
+}
+
+fn deduct(edit balance: Map<Text, Int>, required: [Text]) {
+  for action in required {
+    edit count = balance.get_or_insert(action, 0)
+    count = count.checked_sub(1) else count_overflowed()
+  }
 }
 
 // Returns the longer route once it has ended a detour. That depends on the whole history, so that's

@@ -186,23 +186,6 @@ internal fn Upgrade.old_actions(self, state: Str, event: Str) -> List<Text> {
   @action_names(@source.legal_transition(state, event).actions)
 }
 
-// Returns what the new definition calls for on an old event and the steps that it needs, waived or
-// not. The event has to be legal in this state.
-internal fn Upgrade.new_actions(self, state: Str, event: Str) -> List<Str> {
-  from self
-  proved require @leads_to(state, event) is not none
-
-  if @ignores(event) { return [] }
-  passage = assumptions.passage(self, state, @event_name(event)) else panic("the event is legal")
-  var actions = List<Str>()
-  for step in passage.assumed {
-    for action in step.row.actions { actions.push(action) }
-  }
-
-  for action in passage.row.actions { actions.push(action) }
-  actions
-}
-
 // This is `assumption_in` for a proof's names, which have no limit on their length.
 pub spec fn Upgrade.step_in(self, state: Str) -> Assumption? { @assumptions.get(state) }
 
