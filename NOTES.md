@@ -1,7 +1,9 @@
 # Notes
 
 ## Open questions about the spec
-- **May an event that an earlier upgrade waived need an assumed step?** Here it may, like any event of the stored history, since the instance is past it. Otherwise a step that's added before a waived `screen` would strand every order that has one. If that step is owed, its catch-ups are issued, and name the waived event as the one that needed it. They're the step's actions, and never the waived event's own.
+- **Should an undo be issued if the instance has already performed the undoing action?** The ticket on undos makes no exception, but SPEC.md and rule 2 say that a performed action is never issued again. Here the rule wins: with a `repay` on record, for whatever reason, none is issued, and the mismatch on `deposit` is reported in full. Otherwise a deposit that was repaid by hand, or by an earlier upgrade, would be repaid twice.
+- **Should one be issued if the new definition still has the undoing action ahead?** It would then have been performed early, which rule 3 forbids, and undos may not change who migrates. So if a later `cancel` would `repay` too, the booking migrates with nothing undone, and its mismatch is reported.
+- **Should a later upgrade know what was undone?** Here it doesn't, since the record just has both actions. So it reports `deposit` and `repay` as mismatches, or defers the instance if either lies ahead. If it lists a different undo for `deposit`, and a kept event called for one, the same deposits are undone again.
 
 ## Rules that must always hold
 1. An instance migrates only if its translated history is legal under the new definition, and it lands in the state where that history ends.
@@ -14,7 +16,9 @@
 8. A scheduler that obeys the timer changes ends up with just the migrated instance's deadlines.
 9. No instance makes a call panic or hang, since that would stop its whole batch.
 10. No instance skips a step that's still ahead of it: an event is assumed only if the changes list it, and a later event of the instance's own history needed it.
-11. A waived event never causes a catch-up, in this upgrade or any later one.
+11. A waived event never causes a catch-up, in this upgrade or any later one. A waiver covers only that event's own actions.
+12. Only a listed action is undone, and no more often than it was performed beyond what's required.
+13. A mismatch goes unreported only if its undos were issued.
 
 ## Other rules
 - No state is a safe point unless the user says so. Without any, an illegal history has no retry states, and finishes on the old definition.
@@ -43,3 +47,8 @@
 - A count is no mismatch if it's anywhere from what's required without the waived events to what's required with them. Otherwise the nearer end is reported as required.
 - In deciding what's early or spent on detours, a waived event counts like any other.
 - A waiver follows its one event through every later upgrade, and ends when that event is ignored or dropped.
+- An event that was waived may itself need an assumed step, and an owed step's catch-ups then name it.
+- The event that an undo names may be an ignored or a waived one, since neither is dropped.
+- A mismatch gets all of its undos or none.
+- Only the record that was passed in, after renames, says whether an undoing action was already performed. So one migration may issue it for several undone actions, and as an ordinary catch-up too.
+- An undoing action that lies ahead isn't early so long as waived events account for it. If they can't account for every mismatch's undos, the earlier mismatches come first.
