@@ -4,8 +4,8 @@ import ./assumptions { AssumedStep, Assumption }
 import ./definition { Definition }
 import ./outlook { Outlook }
 
-// What the two tables can't say for themselves. Maps go from an old name to a new one, and lists of
-// names hold old ones. A name that isn't mentioned stays as it is.
+// What the two tables can't say for themselves. Renames go from an old name to a new one, and lists
+// of names hold old ones. A name that isn't mentioned stays as it is.
 pub data Changes {
   // A timer is named by the event that it fires, so this renames timers too.
   renamed_events: Map<Text, Text> = Map(),
@@ -18,6 +18,9 @@ pub data Changes {
   safe_points: List<Text> = [],
   // New steps that an instance which is already past them is taken to have gone through.
   assumed_steps: List<AssumedStep> = [],
+  // For an old action, by its name after any rename, the action that undoes it. That may have any
+  // name, and isn't renamed.
+  undos: Map<Text, Text> = Map(),
 }
 
 pub type Upgrade {
@@ -32,6 +35,7 @@ pub type Upgrade {
   assumptions: Map<Text, Assumption>,
   // The old definition's actions, by their new names.
   inherited_actions: Set<Text>,
+  undos: Map<Text, Text>,
 }
   claim @target_outlook.describes(@target)
   claim are_rows_of(@target, @assumptions)
@@ -48,6 +52,7 @@ pub type UpgradeError =
   | renamed_and_ignored(event: Text)
   | unknown_step(state: Text, event: Text)
   | duplicate_step(state: Text)
+  | nothing_to_undo(action: Text)
 
 pub UpgradeError is Shown {
   fn text(self) -> Text {
@@ -57,6 +62,7 @@ pub UpgradeError is Shown {
       :renamed_and_ignored(event) => "{event} is both renamed and ignored"
       :unknown_step(state, event) => "the new definition has no {event} in {state} to assume"
       :duplicate_step(state) => "{state} has two assumed steps"
+      :nothing_to_undo(action) => "{action} has an undo, but no old action ends up with that name"
     }
   }
 }
@@ -81,6 +87,7 @@ pub fn Upgrade.new(
         and result.action_name(name) == (changes.renamed_actions.get(name) else name)
         and result.ignores(name) == changes.ignored_events.has(name)
         and result.is_safe_point(name) == changes.safe_points.has(name)
+        and result.undo_of(name) == changes.undos.get(name)
     }
   }
 
@@ -104,8 +111,13 @@ pub fn Upgrade.new(
   }
 
   steps_by_state = index_steps(target, changes.assumed_steps)
-  target_outlook = Outlook(target)
   inherited = source.actions().keys().map(name => changes.renamed_actions.get(name) else name)
+  inherited_actions = Set.of(inherited)
+  for action, _ in changes.undos {
+    if not inherited_actions.has(action) { fail :nothing_to_undo(action) }
+  }
+
+  target_outlook = Outlook(target)
   Upgrade {
     source,
     target,
@@ -115,7 +127,8 @@ pub fn Upgrade.new(
     renamed_actions: changes.renamed_actions,
     safe_points: Set.of(changes.safe_points),
     assumptions: steps_by_state,
-    inherited_actions: Set.of(inherited),
+    inherited_actions,
+    undos: changes.undos,
   }
 }
 
@@ -161,6 +174,12 @@ internal fn Upgrade.action_name(self, action: Str) -> Str {
 
 internal fn Upgrade.action_names(self, actions: [Text]) -> List<Text> {
   actions.map(action => @action_name(action))
+}
+
+internal fn Upgrade.undo_of(self, action: Str) -> read Text? {
+  from self
+
+  @undos.get(action)
 }
 
 internal fn Upgrade.assumption_in(self, state: Str) -> read Assumption? {

@@ -21,3 +21,8 @@ test "so does the refusal of an assumed step" {
   expect "{unknown}" == "the new definition has no screen in placed to assume"
   expect "{UpgradeError.duplicate_step("paid")}" == "paid has two assumed steps"
 }
+
+test "so does the refusal of an undo" {
+  expect "{UpgradeError.nothing_to_undo("depsoit")}"
+    == "depsoit has an undo, but no old action ends up with that name"
+}
