@@ -7,12 +7,14 @@ import ./replay { Replay, drops_only_detours, has_the_new_history, keeps_its_new
 import ./upgrade { Upgrade }
 
 // An action that the new definition would have performed on a past event, and that never was.
-// For an assumed step, the cause is the old event that needed it.
+// For an assumed step, the cause is the old event that needed it. An undo is a catch-up too, and
+// its cause is the last kept event that called for the undone action.
 pub data CatchUp { action: Text, cause: PastEvent }
 
 // An action that was performed, but not as many times as the new definition would have required.
-// It's neither issued again nor undone. The times that were spent on dropped detours don't count.
-// A waived event's actions are optional, so `required` is the nearest count that would have done.
+// One that's reported was neither issued again nor undone. The times that were spent on dropped
+// detours don't count. A waived event's actions are optional, so `required` is the nearest count
+// that would have done.
 pub data Mismatch { action: Text, performed: Int, required: Int }
 
 pub Mismatch is Shown {
@@ -138,6 +140,7 @@ spec fn unperformed(replay: Replay, actions: [Text]) -> [Text] {
   actions.filter(action => not replay.upgrade.renamed(replay.instance.performed).has(action))
 }
 
+// Returns them in the order in which their actions first appear in the record.
 internal fn mismatches(replay: Replay) -> List<Mismatch> {
   proved require not replay.is_blocked
   claim are_mismatches(replay.upgrade, replay.instance, replay.dropped, result)

@@ -6,6 +6,7 @@ import ./instance { Fault, Instance, PastEvent }
 import ./replay { Replay, drops_only_detours, has_the_new_history }
 import ./retry
 import ./timers { TimerChange }
+import ./undos
 import ./upgrade { Upgrade }
 
 pub type Outcome =
@@ -20,10 +21,11 @@ pub data Migration {
   // The instance as it is under the new definition. Its `performed` already has the catch-up
   // actions, so save it and queue them in one transaction.
   instance: Instance,
-  // What to perform now, in order.
+  // What to perform now, in order. Any undos come last.
   catch_up: List<CatchUp>,
   // What to tell the scheduler, in order.
   timer_changes: List<TimerChange>,
+  // One that was undone isn't listed.
   mismatches: List<Mismatch>,
   // The events of the detours that were left out of its history.
   dropped: List<PastEvent>,
@@ -85,7 +87,8 @@ fn migration(replay: Replay, now: Moment) -> Migration {
   proved require replay.instance.has_timers_of(replay.upgrade.source)
 
   Replay { upgrade, instance, state, .. } = replay
-  catch_up = actions.catch_up(replay)
+  var catch_up = actions.catch_up(replay), mismatches = actions.mismatches(replay)
+  undos.issue(replay, edit catch_up, edit mismatches)
   waived = entries.waived_positions(replay.entries)
   proof has_the_new_history(replay)
   proof entries.run_owes(upgrade.target, replay.entries, waived)
@@ -104,7 +107,7 @@ fn migration(replay: Replay, now: Moment) -> Migration {
     instance: moved,
     catch_up,
     timer_changes,
-    mismatches: actions.mismatches(replay),
+    mismatches,
     dropped: replay.dropped,
     assumed: entries.assumed_events(instance, replay.entries),
   }

@@ -1,6 +1,6 @@
 // A booking office stops taking deposits.
-import inflight { Changes, Definition, Upgrade }
-import ./helpers { machine, renames, row }
+import inflight { Changes, Definition, Instance, Migration, Mismatch, Upgrade }
+import ./helpers { caught_up, deferral_of, machine, migration_of, names, renames, row, run }
 
 // The arguments are the actions of those events.
 fn bookings(version: Str, book: Str = "", extend: Str = "", confirm: Str = "ticket") -> Definition {
@@ -16,9 +16,23 @@ fn with_deposits() -> Definition { bookings("v1", book: "deposit hold_seat", ext
 // Reads pairs such as "deposit=repay", which has `repay` undo `deposit`.
 fn undoing(undos: Str) -> Changes { Changes { undos: renames(undos) } }
 
+fn repaying(target: Definition) -> Upgrade {
+  Upgrade(with_deposits(), target, undoing("deposit=repay"))
+}
+
 fn prepaying(undos: Str) -> Upgrade {
   changes = Changes { ..undoing(undos), renamed_actions: renames("deposit=prepay") }
   Upgrade(with_deposits(), bookings("v2", book: "prepay"), changes)
+}
+
+fn after(upgrade: Upgrade, events: Str) -> Migration { migration_of(upgrade, run(upgrade, events)) }
+
+fn having_performed(upgrade: Upgrade, events: Str, performed: Str) -> Migration {
+  migration_of(upgrade, Instance { ..run(upgrade, events), performed: names(performed) })
+}
+
+fn mismatch(action: Str, performed: Int, required: Int) -> Mismatch {
+  Mismatch { action, performed, required }
 }
 
 test "an undone action has to be one of the old definition's" {
@@ -32,4 +46,106 @@ test "an undone action has to be one of the old definition's" {
 test "an undone action is listed by its name after any rename" {
   _ = prepaying("prepay=repay")
   expect prepaying("deposit=repay") fails :nothing_to_undo("deposit")
+}
+
+test "a deposit that's no longer called for is repaid, and isn't reported" {
+  migration = after(repaying(bookings("v2")), "book")
+  expect migration.catch_up == [caught_up("repay", "book", 0)]
+  expect migration.instance.performed == names("deposit hold_seat repay")
+  expect migration.mismatches == [mismatch("hold_seat", 1, 0)]
+}
+
+test "nothing is undone unless it's listed" {
+  migration = after(Upgrade(with_deposits(), bookings("v2")), "book")
+  expect migration.catch_up.is_empty()
+  expect migration.mismatches == [mismatch("deposit", 1, 0), mismatch("hold_seat", 1, 0)]
+}
+
+test "only the extra times are undone, and each names the last event" {
+  (book, count) = each(("", 3), ("deposit", 2))
+  migration = after(repaying(bookings("v2", book)), "book extend extend confirm")
+  expect migration.catch_up == List.filled(count, caught_up("repay", "extend", 2))
+  expect migration.mismatches == [mismatch("hold_seat", 1, 0)]
+}
+
+test "undos come after the other catch-ups, in the record's order" {
+  target = bookings("v2", confirm: "ticket receipt")
+  upgrade = Upgrade(with_deposits(), target, undoing("hold_seat=free_seat deposit=repay"))
+  receipt = caught_up("receipt", "confirm", 2)
+  repay = caught_up("repay", "extend", 1)
+  free_seat = caught_up("free_seat", "book", 0)
+  migration = after(upgrade, "book extend confirm")
+  expect migration.catch_up == [receipt, repay, repay, free_seat]
+  expect migration.mismatches.is_empty()
+
+  reordered = having_performed(upgrade, "book extend confirm", "hold_seat deposit deposit ticket")
+  expect reordered.catch_up == [receipt, free_seat, repay, repay]
+}
+
+test "an action that has only moved still defers the instance" {
+  upgrade = repaying(bookings("v2", confirm: "ticket deposit"))
+  deferral = deferral_of(upgrade, run(upgrade, "book"))
+  expect deferral.reason == :would_repeat("deposit") and deferral.retry_at == ["confirmed"]
+}
+
+test "an action that was performed too seldom isn't undone" {
+  upgrade = repaying(bookings("v2", book: "deposit", confirm: "ticket deposit"))
+  migration = after(upgrade, "book confirm")
+  expect migration.catch_up.is_empty()
+  expect migration.mismatches == [mismatch("deposit", 1, 2), mismatch("hold_seat", 1, 0)]
+}
+
+fn ending_trials() -> Upgrade {
+  source = machine("v1", [
+    "open book booked deposit hold_seat",
+    "booked extend booked deposit",
+    "booked confirm confirmed ticket",
+    "open try trying deposit",
+    "trying quit open",
+  ])
+
+  Upgrade(source, bookings("v2"), Changes { ..undoing("deposit=repay"), safe_points: ["open"] })
+}
+
+test "a dropped detour's action isn't undone" {
+  migration = after(ending_trials(), "try quit")
+  expect migration.dropped.map(event => event.name) == names("try quit")
+  expect migration.catch_up.is_empty() and migration.mismatches.is_empty()
+  expect after(ending_trials(), "try quit book").catch_up == [caught_up("repay", "book", 2)]
+}
+
+test "an action that no kept event called for is only reported" {
+  migration = each(
+    having_performed(repaying(bookings("v2")), "", "deposit"),
+    having_performed(ending_trials(), "try quit", "deposit deposit"),
+  )
+
+  expect migration.catch_up.is_empty() and migration.mismatches == [mismatch("deposit", 1, 0)]
+}
+
+test "an action that was called for but never performed isn't undone" {
+  expect having_performed(repaying(bookings("v2")), "book", "hold_seat").catch_up.is_empty()
+}
+
+test "a renamed action is undone under its new name" {
+  migration = after(prepaying("prepay=repay"), "book extend")
+  expect migration.catch_up == [caught_up("repay", "extend", 1)]
+  expect migration.instance.performed == names("prepay hold_seat prepay repay")
+}
+
+test "an undoing action isn't renamed" {
+  migration = after(prepaying("prepay=deposit"), "book extend")
+  expect migration.instance.performed == names("prepay hold_seat prepay deposit")
+}
+
+test "an undo may name an ignored event" {
+  changes = Changes { ..undoing("deposit=repay"), ignored_events: ["extend"] }
+  upgrade = Upgrade(with_deposits(), bookings("v2", book: "deposit"), changes)
+  expect after(upgrade, "book extend").catch_up == [caught_up("repay", "extend", 1)]
+}
+
+test "a waived event's action is undone only beyond what's optional" {
+  upgrade = repaying(bookings("v2", extend: "deposit"))
+  booking = Instance { ..run(upgrade, "book extend confirm"), waived: [1] }
+  expect migration_of(upgrade, booking).catch_up == [caught_up("repay", "extend", 1)]
 }

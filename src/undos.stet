@@ -1,0 +1,36 @@
+// Undoes the actions that were performed more often than the new definition calls for.
+
+import ./actions { CatchUp, Mismatch }
+import ./replay { Replay }
+
+// Takes out each mismatch that can be undone, and adds its undos to the catch-ups.
+internal fn issue(replay: Replay, edit catch_up: List<CatchUp>, edit mismatches: List<Mismatch>) {
+  Replay { upgrade, instance, .. } = replay
+  if mismatches.all(each => upgrade.undo_of(each.action) is none) { return }
+
+  causes = last_causes(replay)
+  var reported = List<Mismatch>()
+  for mismatch in mismatches {
+    extra = mismatch.performed - mismatch.required
+    if extra > 0
+        and upgrade.undo_of(mismatch.action) is some(undo)
+        and causes.get(mismatch.action) is some(position) {
+      catch_up.grow_by(extra, CatchUp { action: undo, cause: instance.event_at(position) })
+    } else {
+      reported.push(mismatch)
+    }
+  }
+
+  mismatches = reported
+}
+
+// Returns, for each action, the position of the last kept event on which the old definition called
+// for it. A search for each action would be slow for a long history with many undos.
+fn last_causes(replay: Replay) -> Map<Text, Size> {
+  var causes = Map<Text, Size>()
+  for step in replay.steps {
+    for action in replay.old_actions(step.position) { causes[action] = step.position }
+  }
+
+  causes
+}
