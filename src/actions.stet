@@ -22,9 +22,9 @@ pub Mismatch is Shown {
 }
 
 // How many times each action occurs in a list.
-type Counts { by_action: Map<Text, Int> }
+internal type Counts { by_action: Map<Text, Int> }
 
-fn Counts.new(actions: [Text]) -> Counts {
+internal fn Counts.new(actions: [Text]) -> Counts {
   claim every action: Text { result.of(action) == times(actions, action) }
   claim every action: Text { result.by_action.has(action) == actions.has(action) }
 
@@ -34,9 +34,9 @@ fn Counts.new(actions: [Text]) -> Counts {
   Counts { by_action }
 }
 
-fn Counts.of(self, action: Str) -> Int { @by_action.get(action) else 0 }
+internal fn Counts.of(self, action: Str) -> Int { @by_action.get(action) else 0 }
 
-fn Counts.subtract(edit self, actions: [Text]) {
+internal fn Counts.subtract(edit self, actions: [Text]) {
   proved require every action in actions { @of(action) - actions.size >= Int.min_value() }
   claim never panics
   claim every action: Text {
@@ -293,7 +293,7 @@ fn required_actions(replay: Replay) -> List<Text> {
   actions
 }
 
-fn waived_actions(replay: Replay) -> List<Text> {
+internal fn waived_actions(replay: Replay) -> List<Text> {
   claim result == entries.waived_actions(replay.entries)
 
   replay.entries.filter(entry => entry.is_waived).flat_map(entry => entry.row.actions)

@@ -149,3 +149,54 @@ test "a waived event's action is undone only beyond what's optional" {
   booking = Instance { ..run(upgrade, "book extend confirm"), waived: [1] }
   expect migration_of(upgrade, booking).catch_up == [caught_up("repay", "extend", 1)]
 }
+
+test "a deposit that was repaid by hand isn't repaid again" {
+  upgrade = Upgrade(with_deposits(), bookings("v2"), undoing("deposit=repay hold_seat=free_seat"))
+  migration = having_performed(upgrade, "book extend", "deposit hold_seat deposit repay")
+  expect migration.catch_up == [caught_up("free_seat", "book", 0)]
+  expect migration.mismatches == [mismatch("deposit", 2, 0), mismatch("repay", 1, 0)]
+}
+
+test "nor is one that an earlier upgrade repaid" {
+  first = repaying(bookings("v2", book: "deposit hold_seat"))
+  third = bookings("v3", book: "deposit hold_seat")
+  second = Upgrade(first.target, third, undoing("deposit=repay"))
+  migration = migration_of(second, after(first, "book extend").instance)
+  expect migration.catch_up.is_empty()
+  expect migration.mismatches == [mismatch("deposit", 2, 1), mismatch("repay", 1, 0)]
+}
+
+test "an action that's listed as its own undo isn't repeated" {
+  migration = after(Upgrade(with_deposits(), bookings("v2"), undoing("deposit=deposit")), "book")
+  expect migration.catch_up.is_empty() and migration.mismatches.has(mismatch("deposit", 1, 0))
+}
+
+test "a deposit isn't repaid while the new definition could repay it again" {
+  upgrade = repaying(machine("v2", [
+    "open book booked hold_seat",
+    "booked confirm confirmed ticket",
+    "booked cancel canceled repay",
+  ]))
+
+  booked = after(upgrade, "book")
+  expect booked.catch_up.is_empty() and booked.mismatches == [mismatch("deposit", 1, 0)]
+  confirmed = after(upgrade, "book confirm")
+  expect confirmed.catch_up == [caught_up("repay", "book", 0)] and confirmed.mismatches.is_empty()
+}
+
+test "an undoing action that lies ahead is issued as far as waived events account for it" {
+  target = bookings("v2", book: "repay", confirm: "repay")
+  upgrade = Upgrade(with_deposits(), target, undoing("hold_seat=repay deposit=repay"))
+  migration = migration_of(upgrade, Instance { ..run(upgrade, "book"), waived: [0] })
+  expect migration.catch_up == [caught_up("repay", "book", 0)]
+  expect migration.mismatches == [mismatch("hold_seat", 1, 0)]
+}
+
+test "one action may undo several, and be an ordinary catch-up too" {
+  target = bookings("v2", confirm: "ticket repay")
+  upgrade = Upgrade(with_deposits(), target, undoing("deposit=repay hold_seat=repay"))
+  migration = after(upgrade, "book confirm")
+  undo = caught_up("repay", "book", 0)
+  expect migration.catch_up == [caught_up("repay", "confirm", 1), undo, undo]
+  expect migration.mismatches.is_empty()
+}
