@@ -1,5 +1,5 @@
 // What mustn't happen to an instance after it has moved. These don't use the model's rules.
-import inflight { CatchUp, Definition, Instance, Transition, Upgrade, plan }
+import inflight { CatchUp, Changes, Definition, Instance, Transition, Upgrade, plan }
 import ./helpers { caught_up, migration_of, now }
 import ./worlds { World }
 
@@ -71,4 +71,37 @@ test "a waived event causes no catch-up in the next upgrade, and every other eve
   seeds = List.filled_by(2000, seed => u32(seed))
   expect seeds.count(seed => check_waivers_last(worlds.generate_assuming(seed))) >= 200
   expect seeds.count(seed => check_waivers_last(worlds.generate_after_waiving(seed))) >= 200
+}
+
+// Returns whether anything was undone.
+fn check_undos_are_safe(generated: (World, Instance)) -> Bool {
+  (world, instance) = generated
+  upgrade = world.upgrade()
+  plain = World { ..world, changes: Changes { ..world.changes, undos: Map() } }.upgrade()
+  :migrated(without) = plan(plain, instance, now) else {
+    expect plan(upgrade, instance, now) == plan(plain, instance, now)
+    return false
+  }
+
+  // Undos only add to the catch-ups and the record, and take from the mismatches.
+  first = migration_of(upgrade, instance)
+  undos = first.catch_up[without.catch_up.size..]
+  var expected = copy without
+  expected.catch_up.extend(undos)
+  expected.instance.performed.append(undos.map(each => each.action))
+  expected.mismatches.retain(each => first.mismatches.has(each))
+  expect first == expected
+
+  // The same table with the same undos finds nothing early, and repeats none of them.
+  again = Definition("again", "a", world.new_rows)
+  same_again = Upgrade(upgrade.target, again, Changes { undos: world.changes.undos })
+  second = migration_of(same_again, first.instance)
+  expect not second.catch_up.any(each => undos.any(undo => undo.action == each.action))
+  not undos.is_empty()
+}
+
+test "undos don't change who migrates, and aren't repeated by the next upgrade" {
+  set_time_limit(120s)
+  seeds = List.filled_by(4000, seed => u32(seed))
+  expect seeds.count(seed => check_undos_are_safe(worlds.generate_undoing(seed))) >= 200
 }

@@ -140,26 +140,73 @@ fn check_history(instance: Instance, run: Run, migration: Migration) {
   })
 }
 
+fn Run.without_waived(self, instance: Instance) -> Run {
+  Run { ..self, taken: @taken.filter(each => not each.is_waived(instance)) }
+}
+
+fn new_names(world: World, old_names: [Text]) -> List<Text> {
+  old_names.map(name => world.changes.renamed_actions.get(name) else name)
+}
+
+fn last_cause(world: World, instance: Instance, action: Str) -> PastEvent? {
+  taken = old_run(world, without_detours(world, past(instance))).taken
+  taken.last_where(each => count_as(world, each.row.actions, action) > 0)?.cause
+}
+
+// Returns them before any is undone, in the order of the record.
+fn all_mismatches(world: World, instance: Instance, run: Run) -> List<Mismatch> {
+  var mismatches = List<Mismatch>()
+  for action in Set.of(new_names(world, instance.performed)) {
+    least = run.without_waived(instance).count(action)
+    most = run.count(action)
+    performed = standing(world, instance, action)
+    if performed < least {
+      mismatches.push(Mismatch { action, performed, required: least })
+    }
+
+    if performed > most {
+      mismatches.push(Mismatch { action, performed, required: most })
+    }
+  }
+
+  mismatches
+}
+
+// Returns the undos of a mismatch, or an empty list if it's to be reported.
+fn undos_for(
+  world: World,
+  instance: Instance,
+  run: Run,
+  mismatch: Mismatch,
+  issued: [CatchUp],
+) -> List<CatchUp> {
+  action = world.changes.undos.get(mismatch.action) else return []
+  cause = last_cause(world, instance, mismatch.action) else return []
+  extra = mismatch.performed - mismatch.required
+  would_be_early = lies_ahead(world.new_rows, run.state, action)
+    and issued.count(each => each.action == action) + extra > run.count(action)
+
+  if extra < 0 or would_be_early or count_as(world, instance.performed, action) > 0 { return [] }
+  List.filled(extra, CatchUp { action, cause })
+}
+
 fn check_actions(world: World, instance: Instance, run: Run, migration: Migration) {
-  unwaived = Run { ..run, taken: run.taken.filter(each => not each.is_waived(instance)) }
-  missed = unwaived.taken
+  var issued = run.without_waived(instance).taken
     .flat_map(each => each.row.actions.map(action => CatchUp { action, cause: each.cause }))
     .filter(each => count_as(world, instance.performed, each.action) == 0)
 
-  expect migration.catch_up == missed
-  expect migration.mismatches.size == Set.of(migration.mismatches.map(each => each.action)).size
+  var reported = List<Mismatch>()
+  for mismatch in all_mismatches(world, instance, run) {
+    undos = undos_for(world, instance, run, mismatch, issued)
+    if undos.is_empty() { reported.push(mismatch) } else { issued.append(undos) }
+  }
+
+  moved = migration.instance
+  expect migration.catch_up == issued and migration.mismatches == reported
+  expect moved.performed == new_names(world, instance.performed) + issued.map(each => each.action)
   for action in worlds.actions {
-    performed = count_as(world, instance.performed, action)
-    least = unwaived.count(action)
-    most = run.count(action)
-    counted = standing(world, instance, action)
-    required = if counted < least { least } else { most }
-    is_reported = migration.mismatches.has(Mismatch { action, performed: counted, required })
-    recorded = migration.instance.performed.count(each => each == action)
-    expect is_reported == (performed > 0 and not least <= counted <= most)
-    expect is_reported == migration.mismatches.any(each => each.action == action)
-    expect migration.instance.spent_on_detours.count(each => each == action) == performed - counted
-    expect recorded == if performed > 0 { performed } else { least }
+    expect moved.spent_on_detours.count(each => each == action)
+      == count_as(world, instance.performed, action) - standing(world, instance, action)
   }
 }
 
@@ -226,9 +273,7 @@ fn check_outcome(generated: (World, Instance)) -> Str {
       expect edited == instance
       if deferral.reason is :would_repeat(action) {
         expect run.illegal is none and is_early(world, instance, action)
-        causes =
-          old_run(world, kept).taken.filter(each => count_as(world, each.row.actions, action) > 0)
-        expect deferral.blocking_event == causes.last()?.cause
+        expect deferral.blocking_event == last_cause(world, instance, action)
         return "early"
       }
 
@@ -291,6 +336,20 @@ test "so do dozens of each kind in the upgrade after one that waived a step" {
   var kinds = Map<Text, Int>()
   for seed in 0..1500 {
     kinds.increment(check_outcome(worlds.generate_after_waiving(u32(seed))))
+  }
+
+  expect kinds.size == 4 and kinds.all((_, count) => count >= 24)
+}
+
+test "an outcome with undos agrees with the model" (seed: u32) {
+  _ = check_outcome(worlds.generate_undoing(seed))
+}
+
+test "so do dozens of each kind with undos" {
+  set_time_limit(120s)
+  var kinds = Map<Text, Int>()
+  for seed in 0..4000 {
+    kinds.increment(check_outcome(worlds.generate_undoing(u32(seed))))
   }
 
   expect kinds.size == 4 and kinds.all((_, count) => count >= 24)

@@ -92,6 +92,37 @@ fn assume_steps(edit rng: random.Rng, edit world: World) {
   }
 }
 
+// Returns an upgrade with undos, which is by turns a plain one, one with assumed steps and waivers,
+// and a second one.
+pub fn generate_undoing(seed: u32) -> (World, Instance) {
+  (world, instance) = match seed % 4 {
+    0 | 2 => generate_assuming(seed)
+    1 => generate(seed)
+    else => generate_second(seed / 4)
+  }
+
+  // The seed has been used already, and the undos shouldn't depend on the world's choices.
+  var rng = random.new(~seed)
+  (with_undos(edit rng, world), instance)
+}
+
+// Also takes most undone actions out of the new table, since they'd usually lie ahead and defer the
+// instance. An undoing action is one of the tables' own, or else "undo".
+fn with_undos(edit rng: random.Rng, take world: World) -> World {
+  unreached = unreached_rows()
+  for old_name in actions {
+    if rng.below(3) == 0 { continue }
+    action: Text = world.changes.renamed_actions.get(old_name) else old_name
+    world.changes.undos[action] = pick(edit rng, actions + ["undo"])
+    if rng.below(4) == 0 { continue }
+    for edit row in world.new_rows {
+      if not unreached.has(row) { row.actions.retain(name => name != action) }
+    }
+  }
+
+  world
+}
+
 // Returns an instance that has taken up to this many events. Both tables allow them, so that it's
 // what they performed that holds it up.
 pub fn generate_long(seed: u32, size: Int) -> (World, Instance) {
