@@ -120,6 +120,22 @@ fn many_steps() -> Bool {
     and deferral.reason == :illegal_in("s0")
 }
 
+// The first event called for 5,000 actions, and a million deposits came after it. All are undone.
+fn many_undos() -> Bool {
+  holds = List.filled_by(5000, n => "hold{n}")
+  old_rows = [row("open", "book", "booked", holds), row("booked", "extend", "booked", ["deposit"])]
+  new_rows = old_rows.map(each => Transition { ..each, actions: [] })
+  changes = Changes { undos: Map.of(holds + ["deposit"], name => (copy name, "undo_{name}")) }
+  upgrade = Upgrade(Definition("v1", "open", old_rows), Definition("v2", "open", new_rows), changes)
+  var history: List<Text> = ["book"], performed = copy holds
+  history.grow_by(1_000_000, "extend")
+  performed.grow_by(1_000_000, "deposit")
+  instance = Instance { version: "v1", state: "booked", history, performed, timers: [] }
+  plan(upgrade, instance, Moment.epoch()) is :migrated(migration)
+    and migration.catch_up.size == 1_005_000
+    and migration.mismatches.is_empty()
+}
+
 fn timed<E>(title: Str, is_right: fn() -> Bool fails E) fails E {
   start = Clock.monotonic()
   if not is_right() { panic("the outcome is wrong") }
@@ -135,4 +151,5 @@ fn main() {
   timed("2^100 routes", () => many_routes())
   timed("a million waivers", () => many_waivers())
   timed("5,000 assumed steps", () => many_steps())
+  timed("a million undos", () => many_undos())
 }
