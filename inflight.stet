@@ -14,6 +14,7 @@ import ./src/ledger
 import ./src/outcome as outcomes
 import ./src/retry
 import ./src/timers
+import ./src/undos
 import ./src/upgrade as upgrades
 
 pub type Assumption = assumptions.Assumption
@@ -106,12 +107,22 @@ pub fn plan(upgrade: Upgrade, instance: Instance, now: Moment) -> Outcome {
   }
 
   // The catch-ups are just what its new history calls for, other than on waived events, and it
-  // never performed, in order. They're added to its record, and nothing else is.
+  // never performed, in order, and then the undos. They're added to its record, and nothing else
+  // is. The mismatches are just the performed actions whose counts differ from what's required,
+  // apart from those whose listed undo is issued once for each extra time.
   claim if result is :migrated(done) {
     performed = upgrade.renamed(instance.performed)
     owed = upgrade.target.owed_actions(done.instance.history, done.instance.waived)
     issued = done.catch_up.map(each => each.action)
-    issued == owed.filter(action => not performed.has(action))
+    missed = owed.filter(action => not performed.has(action))
+    issued.first_items(missed.size) == missed
+      and undos.settle_the_rest(
+        upgrade,
+        instance,
+        done.dropped,
+        issued[missed.size..],
+        done.mismatches,
+      )
       and done.instance.performed == performed + issued
   }
 
@@ -158,9 +169,11 @@ pub fn plan(upgrade: Upgrade, instance: Instance, now: Moment) -> Outcome {
     }
   }
 
-  // The mismatches are just the performed actions whose counts differ from what's required.
+  // No listed undo is held back without a reason.
   claim if result is :migrated(done) {
-    actions.are_mismatches(upgrade, instance, done.dropped, done.mismatches)
+    every each in done.mismatches {
+      undos.may_be_left(upgrade, instance, done.dropped, done.instance.state, each)
+    }
   }
 
   // It has one timer for each timed event of its new state, and each survivor keeps its start.

@@ -93,12 +93,15 @@ internal fn catch_up(replay: Replay) -> List<CatchUp> {
   claim every each in result { not replay.performed().has(each.action) }
   claim result.map(each => each.action) == unperformed(replay, entries.owed_actions(replay.entries))
 
-  // No catch-up takes a count past what's required.
+  // No catch-up takes a count past what's required, or uses up the share of the waived events.
   claim every action: Text {
     record = replay.upgrade.renamed(replay.instance.performed)
     times(record + result.map(each => each.action), action)
         <= max(times(record, action), times(replay.required(replay.steps.size), action))
       and (times(result.map(each => each.action), action) == 0 or times(record, action) == 0)
+      and times(result.map(each => each.action), action)
+          + times(entries.waived_actions(replay.entries), action)
+        <= times(replay.required(replay.steps.size), action)
   } by {
     has_the_new_history(replay)
     entries.are_owed_or_waived(replay.entries, action)

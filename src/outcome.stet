@@ -3,6 +3,7 @@
 import ./actions { CatchUp, Mismatch }
 import ./entries { AssumedEvent }
 import ./instance { Fault, Instance, PastEvent }
+import ./ledger { times }
 import ./replay { Replay, drops_only_detours, has_the_new_history }
 import ./retry
 import ./timers { TimerChange }
@@ -87,8 +88,19 @@ fn migration(replay: Replay, now: Moment) -> Migration {
   proved require replay.instance.has_timers_of(replay.upgrade.source)
 
   Replay { upgrade, instance, state, .. } = replay
-  var catch_up = actions.catch_up(replay), mismatches = actions.mismatches(replay)
-  undos.issue(replay, edit catch_up, edit mismatches)
+  var mismatches = actions.mismatches(replay)
+  catch_up = actions.catch_up(replay) + undos.issue(replay, edit mismatches)
+
+  // The undos fit in what the other catch-ups leave, so nothing that's issued becomes early.
+  prove every action: Text {
+    record = upgrade.renamed(instance.performed)
+    issued = times(catch_up.map(each => each.action), action)
+    (issued == 0 or times(record, action) == 0)
+      and if upgrade.target.can_perform(state, action) {
+        issued <= times(replay.required(replay.steps.size), action)
+      }
+  }
+
   waived = entries.waived_positions(replay.entries)
   proof has_the_new_history(replay)
   proof entries.run_owes(upgrade.target, replay.entries, waived)

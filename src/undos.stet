@@ -1,20 +1,62 @@
 // Undoes the actions that were performed more often than the new definition calls for.
 
 import ./actions { CatchUp, Counts, Mismatch }
-import ./replay { Replay }
+import ./detours
+import ./entries
+import ./instance { Instance, PastEvent }
+import ./ledger { times }
+import ./replay { Replay, drops_only_detours, keeps_its_old_state }
+import ./upgrade { Upgrade }
 
-// Takes out each mismatch that can be undone, and adds its undos to the catch-ups.
-internal fn issue(replay: Replay, edit catch_up: List<CatchUp>, edit mismatches: List<Mismatch>) {
+// Takes out each mismatch that can be undone, and returns their undos.
+internal fn issue(replay: Replay, edit mismatches: List<Mismatch>) -> List<CatchUp> {
+  proved require not replay.is_blocked
+  proved require actions.are_mismatches(replay.upgrade, replay.instance, replay.dropped, mismatches)
+
+  spec issued = result.map(each => each.action)
+  claim settle_the_rest(replay.upgrade, replay.instance, replay.dropped, issued, mismatches)
+  claim every each in mismatches {
+    may_be_left(replay.upgrade, replay.instance, replay.dropped, replay.state, each)
+  }
+
+  claim every each in result { not replay.performed().has(each.action) }
+  claim every action: Text {
+    times(issued, action) == 0
+      or times(replay.upgrade.renamed(replay.instance.performed), action) == 0
+  }
+
+  claim every action: Text {
+    if replay.upgrade.target.can_perform(replay.state, action) {
+      times(issued, action) <= times(entries.waived_actions(replay.entries), action)
+    }
+  }
+
   Replay { upgrade, instance, state, .. } = replay
-  if mismatches.all(each => upgrade.undo_of(each.action) is none) { return }
+  spec var undone = List<Mismatch>()
+  if mismatches.all(each => upgrade.undo_of(each.action) is none) {
+    prove are_those_of(upgrade, undone, [])
+    return []
+  }
 
+  proof drops_only_detours(replay)
   causes = last_causes(replay)
   performed = Set.of(replay.performed())
 
   // How many more times each action that's new to the record could be issued without being early.
   var room = Counts(actions.waived_actions(replay))
-  var reported = List<Mismatch>()
-  for mismatch in mismatches {
+  var undos = List<CatchUp>(), reported = List<Mismatch>()
+  for at, mismatch in mismatches {
+    invariant is_permutation(reported + undone, mismatches[..at])
+    invariant are_those_of(upgrade, undone, undos.map(each => each.action))
+    invariant every each in reported { may_be_left(upgrade, instance, replay.dropped, state, each) }
+    invariant every each in undos { not performed.has(each.action) }
+    invariant every action: Text {
+      room.of(action)
+          == times(entries.waived_actions(replay.entries), action)
+            - times(undos.map(each => each.action), action)
+        and if upgrade.target.can_perform(state, action) { room.of(action) >= 0 }
+    }
+
     extra = mismatch.performed - mismatch.required
     if extra > 0
         and upgrade.undo_of(mismatch.action) is some(undo)
@@ -22,23 +64,95 @@ internal fn issue(replay: Replay, edit catch_up: List<CatchUp>, edit mismatches:
         // Like any catch-up, it mustn't repeat an action, or be repeated after the move.
         and not performed.has(undo)
         and (extra <= room.of(undo) or not upgrade.target_outlook.may_perform(state, undo)) {
-      catch_up.grow_by(extra, CatchUp { action: undo, cause: instance.event_at(position) })
+      undos.grow_by(extra, CatchUp { action: undo, cause: instance.event_at(position) })
       room.subtract(List.filled(extra, undo))
+      spec undone += [mismatch]
     } else {
       reported.push(mismatch)
     }
   }
 
+  proof permutation_distinct(reported + undone, mismatches, each => each.action)
+  prove actions.are_mismatches(upgrade, instance, replay.dropped, reported + undone)
   mismatches = reported
+  undos
 }
 
 // Returns, for each action, the position of the last kept event on which the old definition called
 // for it. A search for each action would be slow for a long history with many undos.
 fn last_causes(replay: Replay) -> Map<Text, Size> {
+  proved require not replay.is_blocked
+  claim every _, position in result { position < replay.instance.history.size }
+  claim every action: Text {
+    result.has(action) == was_called_for(replay.upgrade, replay.kept(replay.steps.size), action)
+  }
+
   var causes = Map<Text, Size>()
-  for step in replay.steps {
-    for action in replay.old_actions(step.position) { causes[action] = step.position }
+  for at, step in replay.steps {
+    invariant every name: Text {
+      causes.has(name) == was_called_for(replay.upgrade, replay.kept(at), name)
+    }
+
+    proof keeps_its_old_state(replay, at)
+    called_for = replay.old_actions(step.position)
+    for next, action in called_for {
+      invariant every name: Text {
+        causes.has(name)
+          == (was_called_for(replay.upgrade, replay.kept(at), name) or called_for[..next].has(name))
+      }
+
+      causes[action] = step.position
+    }
   }
 
   causes
+}
+
+// Whether these actions are the undos of just those mismatches that aren't reported.
+pub spec fn settle_the_rest(
+  upgrade: Upgrade,
+  instance: Instance,
+  dropped: [PastEvent],
+  issued: [Text],
+  reported: [Mismatch],
+) -> Bool {
+  any undone: List<Mismatch> {
+    are_those_of(upgrade, undone, issued)
+      and actions.are_mismatches(upgrade, instance, dropped, reported + undone)
+  }
+}
+
+// Whether each mismatch is an excess of a listed action, and has its undo once for each extra time.
+spec fn are_those_of(upgrade: Upgrade, undone: [Mismatch], issued: [Text]) -> Bool {
+  (every each in undone { is_listed_excess(upgrade, each) })
+    and issued == undone.flat_map(each => due_for(upgrade, each))
+}
+
+spec fn is_listed_excess(upgrade: Upgrade, mismatch: Mismatch) -> Bool {
+  mismatch.performed > mismatch.required and upgrade.undo_of(mismatch.action) is not none
+}
+
+spec fn due_for(upgrade: Upgrade, mismatch: Mismatch) -> [Text] {
+  undo = upgrade.undo_of(mismatch.action) else return []
+  range_list(mismatch.required, mismatch.performed).map(_ => undo)
+}
+
+// A listed excess is only left if no kept event called for it, or its undoing action is on record
+// or lies ahead of the new state.
+pub spec fn may_be_left(
+  upgrade: Upgrade,
+  instance: Instance,
+  dropped: [PastEvent],
+  state: Str,
+  mismatch: Mismatch,
+) -> Bool {
+  undo = upgrade.undo_of(mismatch.action) else return true
+  mismatch.performed <= mismatch.required
+    or not was_called_for(upgrade, detours.without(instance.history, dropped), mismatch.action)
+    or upgrade.renamed(instance.performed).has(undo)
+    or upgrade.target.can_perform(state, undo)
+}
+
+spec fn was_called_for(upgrade: Upgrade, history: [Text], action: Str) -> Bool {
+  upgrade.renamed(upgrade.source.actions_of(history)).has(action)
 }

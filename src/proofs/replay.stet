@@ -32,7 +32,7 @@ proof fn keeps_its_steps(replay: Replay, count: Int) {
   if count > 0 { keeps_its_steps(replay, count - 1) }
 }
 
-proof fn keeps_its_old_state(replay: Replay, count: Int) {
+pub proof fn keeps_its_old_state(replay: Replay, count: Int) {
   require not replay.is_blocked, 0 <= count <= replay.steps.size
   claim replay.upgrade.source.state_after(replay.kept(count))
     == replay.old_states[replay.position_after(count)]
