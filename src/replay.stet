@@ -160,7 +160,6 @@ pub fn Replay.new(upgrade: Upgrade, instance: Instance) -> Replay fails Fault {
     invariant is_blocked
       or follows(upgrade, instance.history, old_states, steps, steps.size, position, state)
 
-    proof assumptions.stays_illegal(upgrade, instance.history[..position], event)
     proof if upgrade.allows(instance.history[..position]) {
       assumptions.translates_in_turn(upgrade, instance.history[..position], state, event)
     }

@@ -71,11 +71,6 @@ pub proof fn translates_in_turn(upgrade: Upgrade, history: [Text], state: Str, e
   )
 }
 
-// Nor does any step help a history that's already illegal.
-pub proof fn stays_illegal(upgrade: Upgrade, history: [Text], event: Text) {
-  claim upgrade.allows(history) or not upgrade.allows(history + [event])
-}
-
 pub proof fn are_needed(upgrade: Upgrade, limit: Int, state: Str, event: Str) {
   spec steps = tried(upgrade, limit, state, event)
   claim every at, step in steps {
