@@ -69,6 +69,43 @@ fn main() {
 
 An `:owed` step's actions are required like any others. With `kind: :waived`, there's no `fraud_check` to catch up on, now or in any later upgrade. The instance's `waived` is then `[0]`, the position of that one event, **so store it with the instance.** An order that isn't packed yet has nothing assumed, and is screened for real.
 
+## Undoing what's no longer called for
+If you stop taking deposits, each booking migrates with a mismatch on `deposit`. List `repay` as its *undo*, and the migration issues that instead.
+
+```stet
+import local/inflight { Changes, Definition, Instance, Transition, Upgrade }
+
+fn main() {
+  book = Transition { from: "open", event: "book", to: "booked" }
+  first = Definition("v1", "open", [Transition { ..book, actions: ["deposit"] }])
+  second = Definition("v2", "open", [book])
+  upgrade = Upgrade(first, second, Changes { undos: Map.of_pairs([("deposit", "repay")]) })
+  booking = Instance {
+    version: "v1",
+    state: "booked",
+    history: ["book"],
+    performed: ["deposit"],
+    timers: [],
+  }
+
+  if inflight.plan(upgrade, booking, Clock.now()) is :migrated(migration) {
+    Console.print(migration.instance.performed.join(" "))  // "deposit repay"
+    for each in migration.catch_up {
+      Console.print("{each.action} for {each.cause.name}")  // "repay for book"
+    }
+  }
+}
+```
+
+An undo is issued once for each time that its action was performed beyond what's required, and that mismatch is no longer reported. Undos come after the other catch-ups, in the order in which the undone actions first appear in `performed`. Each names the last old event that called for the undone action and wasn't dropped. They don't change who migrates, or any retry states.
+
+**Keep reviewing mismatches.** Nothing is undone, and the mismatch is reported in full, if:
+- no event that was kept called for the action.
+- the instance has already performed the undoing action, even once. So nobody who was repaid by hand is repaid again.
+- the undoing action would be early, as when the new definition could still `repay` on a later `cancel`.
+
+Both actions stay in `performed`, and a later upgrade doesn't know that one undid the other. It reports them as mismatches, or defers the instance if either lies ahead. If it lists an undo for the same action, keep the undoing action's name, since a new one would be issued.
+
 ## What you supply
 - **Two definitions,** with different versions. A row with `after` is fired by a timer, which runs in the row's `from` state and is named by its event.
 - **Each instance's** history, running timers, and the actions that it has performed or queued.
@@ -81,14 +118,15 @@ An `:owed` step's actions are required like any others. With `kind: :waived`, th
 | `renamed_actions` | Old names to new ones. **A renamed action that you don't list looks new, and is issued.** To rename one that's only in instances' records, give the old table an unreachable row with it. |
 | `safe_points` | Old states where coming back undoes all that happened since the instance was last there, actions included. Such a detour is dropped if it has an illegal event. With `placed` as one, a held order is deferred until it's released. |
 | `assumed_steps` | Rows of the new table, at most one for each state, each `:owed` or `:waived`. When a state refuses an event, its step is taken, and so on up to the first state that accepts it. If none does, none is taken. This is tried before a detour is dropped. |
+| `undos` | For an action of the old table, by its name after any rename, the action that undoes it. That may have any name, and isn't renamed. |
 
 ## What you get
 | Outcome | Field | What it holds |
 |-|-|-|
 | `:migrated` | `instance` | The instance under the new definition. Store all its fields. Its `performed` already has the catch-up actions. |
-| | `catch_up` | The required actions that were never performed, in order, each with its old event, or the one that needed its step. A waived event's own actions are left out. |
+| | `catch_up` | The required actions that were never performed, in order, each with its old event, or the one that needed its step. A waived event's own actions are left out. Then come any undos. |
 | | `timer_changes` | Timers to cancel, and then to schedule. A deadline may already have passed. |
-| | `mismatches` | Actions that were performed, but more or less often than required. They're neither repeated nor undone. A waived event's actions are optional, so `required` is the nearest count that would have done. |
+| | `mismatches` | Actions that were performed, but more or less often than required. Those that were undone aren't listed, and none is repeated. A waived event's actions are optional, so `required` is the nearest count that would have done. |
 | | `dropped` | The events of dropped detours. |
 | | `assumed` | The events that this upgrade assumed, in order, each with its kind and the old event that needed it. |
 | `:deferred` | `reason` | `:illegal_in(state)`, or `:would_repeat(action)` if the new definition still has ahead of it an action that the instance performed early. |
@@ -105,8 +143,9 @@ These are claims of `plan`, in inflight.stet, and `migrate` is proved to give th
 - **Assumed steps.** An event is assumed only if you listed it for that state, and the state refuses an old event that's kept and comes straight after its steps. `assumed` lists just those, with their kinds and old events.
 - **Waivers.** An event of the new history is waived just if it was assumed as waived, or is an old event that was waived.
 - **Blocking events.** An event that's called illegal is refused by the state that's named, and no number of assumed steps would help. Without safe points, it's the first illegal one.
-- **Catch-ups** are just the actions that the new history calls for, other than on waived events, and that were never performed, in order. The new record is the old one, renamed, and then those. The mismatches are complete, and have the right counts, with waived actions as optional.
-- **Early actions.** Nobody is moved to where some run could repeat an action that they performed early, and a `:would_repeat` names one that is early. Here a waived event counts like any other. Actions of dropped detours are let off, but no more than the old table called for there, plus those in `spent_on_detours`. None is let off that the old table called for on an event that was kept.
+- **Catch-ups** are just the actions that the new history calls for, other than on waived events, and that were never performed, in order, and then the undos. No catch-up of either kind was already performed. The new record is the old one, renamed, and then those. The mismatches are complete, apart from those undone, and have the right counts, with waived actions as optional.
+- **Undos.** Only an action that you listed is undone, by the action that you gave, once for each time that it was performed beyond what's required. A mismatch goes unreported just if its undos were issued. They're always issued if a kept event called for the action, and the undoing action is neither on record nor still ahead.
+- **Early actions.** Nobody is moved to where some run could repeat an action that they performed early, even counting catch-ups and undos, and a `:would_repeat` names one that is early. Here a waived event counts like any other. Actions of dropped detours are let off, but no more than the old table called for there, plus those in `spent_on_detours`. None is let off that the old table called for on an event that was kept.
 - **Timers.** A migrated instance has one for each timed event of its state. A survivor keeps its start (the oldest, if several merge), and a new one starts at `now`. A scheduler that had the old deadlines, and obeys `timer_changes` in order, is left with just the new ones: each start plus its new delay. Each `Deadline` has its timer's real start and old name.
 - **No call hangs or panics,** including those that make a `Definition` or an `Upgrade`. The exceptions are running out of memory, and a route in the retry search with 2^63 actions. How long a call takes isn't proved.
 
@@ -115,9 +154,9 @@ These are claims of `plan`, in inflight.stet, and `migrate` is proved to give th
 ## What's only tested
 - **Which detours are dropped.** The proofs would allow a history with an illegal event to lose a needless detour too, or to be deferred where dropping one would do. So with safe points, which event blocks is only tested, and an early action is only proved early for some choice of detours.
 - **Retry states.** Nothing is proved of `retry_at`. Each is tested by taking its route and migrating there, and so is their order. Those up to four events away are compared with brute force.
-- **Smaller things:** the event that's blamed for a catch-up or an early action, and that an unchanged timer gets no instruction.
+- **Smaller things:** the event that's blamed for a catch-up or an early action, the order of the undos among themselves, that one which lies ahead is still issued if waived events account for it, and that an unchanged timer gets no instruction.
 - **Refusals.** Which tables and changes are refused, and which fault an invalid instance gets, are tested by examples.
 
 All but the refusals are tested on thousands of random upgrades, mostly against a plain model. That includes second upgrades, of instances that have migrated and run on, with assumed steps and waivers and without. test/importer.sh runs the examples above from a new project.
 
-test/scale.stet runs 100,000 instances, a history of a million events, a million waivers, a table of 5,000 rows and a circle of 5,000 assumed steps, each in about a second or less. An `Upgrade` keeps a byte for each pair of a new state and a new action. Each refused event takes time for every assumed step that it tries, even if it stays illegal. Deferring an instance may replay its history 16 times for each safe point, and keeps a count for each action that's early on each route. So postponing 5,000 different actions to the end of a table takes over 2 GB.
+test/scale.stet runs 100,000 instances, a history of a million events, a million waivers, a million undos, a table of 5,000 rows and a circle of 5,000 assumed steps, each in about a second or less. An `Upgrade` keeps a byte for each pair of a new state and a new action. Each refused event takes time for every assumed step that it tries, even if it stays illegal. Deferring an instance may replay its history 16 times for each safe point, and keeps a count for each action that's early on each route. So postponing 5,000 different actions to the end of a table takes over 2 GB.

@@ -25,3 +25,7 @@ grep -qx 'perform receipt' output
 run_example 2
 grep -qx 'screen pack' output
 grep -qx 'fraud_check for pack' output
+
+run_example 3
+grep -qx 'deposit repay' output
+grep -qx 'repay for book' output
