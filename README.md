@@ -104,7 +104,7 @@ An undo is issued once for each time that its action was performed beyond what's
 - the instance has already performed the undoing action, even once. So nobody who was repaid by hand is repaid again.
 - the undoing action would be early, as when the new definition could still `repay` on a later `cancel`.
 
-Both actions stay in `performed`, and a later upgrade doesn't know that one undid the other. It reports them as mismatches, or defers the instance if either lies ahead. If it lists an undo for the same action, keep the undoing action's name, since a new one would be issued.
+Both actions stay in `performed`, and a later upgrade doesn't know that one undid the other. It reports them as mismatches, or defers the instance if either lies ahead. If it requires the undone action again, that counts as performed, and isn't issued or reported. If it lists an undo for the same action, keep the undoing action's name, since a new one would be issued.
 
 ## What you supply
 - **Two definitions,** with different versions. A row with `after` is fired by a timer, which runs in the row's `from` state and is named by its event.
@@ -136,27 +136,33 @@ Both actions stay in `performed`, and a later upgrade doesn't know that one undi
 An instance that's already on the new version is `:already_current`, so a batch is safe to run twice. One that contradicts the old definition is `:invalid`.
 
 ## What's proved
-These are claims of `plan`, in inflight.stet, and `migrate` is proved to give the same answer. Its terms are tied to the rows and changes that you passed in. A history counts as legal if the assumed steps make it so.
+These rules are proved of `plan`, for the tables and changes that you pass in, and `migrate` is proved to give the same answer. The claims are in inflight.stet. A history counts as legal if the assumed steps make it so. Actions go by their names after any rename, so once `repay` is renamed to `refund`, an undo named `repay` looks new, and is issued.
 
 - **Who moves.** A valid instance whose history is legal migrates, unless it performed an action early. It gets the new version, so a second run leaves it alone. An instance is `:invalid` just when it isn't current and contradicts the old definition. One that doesn't migrate is left entirely unchanged.
-- **Histories.** A migrated history is legal under the new table, and ends in the instance's new state. It's the old one, renamed, without its ignored events and those in `dropped`, and with the assumed ones. Only detours from a safe point and back are dropped, and none from a legal history.
-- **Assumed steps.** An event is assumed only if you listed it for that state, and the state refuses an old event that's kept and comes straight after its steps. `assumed` lists just those, with their kinds and old events.
+- **Histories.** A migrated history is legal under the new table, and ends in the instance's new state. It's the old one, renamed, with the assumed events added, and the ignored and dropped ones left out. Only detours from a safe point and back are dropped, and none from a legal history.
+- **Assumed steps.** A step is assumed only if you listed it, and only on the way to an old event that its state refuses and that stays in the history. `assumed` lists just those steps, with their kinds and old events.
 - **Waivers.** An event of the new history is waived just if it was assumed as waived, or is an old event that was waived.
 - **Blocking events.** An event that's called illegal is refused by the state that's named, and no number of assumed steps would help. Without safe points, it's the first illegal one.
-- **Catch-ups** are just the actions that the new history calls for, other than on waived events, and that were never performed, in order, and then the undos. No catch-up of either kind was already performed. The new record is the old one, renamed, and then those. The mismatches are complete, apart from those undone, and have the right counts, with waived actions as optional.
-- **Undos.** Only an action that you listed is undone, by the action that you gave, once for each time that it was performed beyond what's required. A mismatch goes unreported just if its undos were issued. They're always issued if a kept event called for the action, and the undoing action is neither on record nor still ahead.
-- **Early actions.** Nobody is moved to where some run could repeat an action that they performed early, even counting catch-ups and undos, and a `:would_repeat` names one that is early. Here a waived event counts like any other. Actions of dropped detours are let off, but no more than the old table called for there, plus those in `spent_on_detours`. None is let off that the old table called for on an event that was kept.
+- **Catch-ups** are just the actions that the new history calls for and that were never performed, in order, and then the undos. A waived event's own actions are left out. No catch-up, not even an undo, was already in `performed`. The new `performed` is the old one, renamed, and then the catch-ups.
+- **Mismatches.** An action that was performed, but more or less often than required, is reported, with both counts, unless its undos were issued. A waived event's actions are optional.
+- **Undos.** Only an action that you listed is undone, by the action that you gave, once for each time that it was performed beyond what's required. It's always undone if the old table called for it on an event that wasn't dropped, and the undoing action is neither in `performed` nor still ahead.
+- **Early actions.** An action is early if it was performed more often than the new history calls for, and some run from the instance's new state would perform it again. Nobody migrates with one, even counting catch-ups and undos, and a `:would_repeat` names one. Here a waived event's actions count as called for, so a waived `charge` lets an instance that was charged once move to where it's charged again.
 - **Timers.** A migrated instance has one for each timed event of its state. A survivor keeps its start (the oldest, if several merge), and a new one starts at `now`. A scheduler that had the old deadlines, and obeys `timer_changes` in order, is left with just the new ones: each start plus its new delay. Each `Deadline` has its timer's real start and old name.
 - **No call hangs or panics,** including those that make a `Definition` or an `Upgrade`. The exceptions are running out of memory, and a route in the retry search with 2^63 actions. How long a call takes isn't proved.
+
+**The counts may include a detour's actions.** Mismatches, undos and early actions leave out what was spent on dropped detours, in this upgrade or an earlier one. It's proved that no more is left out than those detours account for. But an entry of `performed` is matched first to any event that's still in the history and that called for that action in the old table, even one that was waived or never performed it. The detour's action then counts as a real one. **So an undo can repay a deposit that a detour already gave back, and a waived event can be the cause** (REVIEWS.md, bug 1).
+
+**These rules allow two repayments of one deposit in other ways too.** One migration may issue `repay` both as an ordinary catch-up and as an undo, and a later upgrade may undo the same deposit under another name.
 
 `stet add` still counts the package's panics, guards and loops, since it doesn't look at these claims. `stet prove deps` checks them in your project. A claim of your own can't build on them yet: the prover then loses the limit on a name's length, and stops.
 
 ## What's only tested
-- **Which detours are dropped.** The proofs would allow a history with an illegal event to lose a needless detour too, or to be deferred where dropping one would do. So with safe points, which event blocks is only tested, and an early action is only proved early for some choice of detours.
+- **Which detours are dropped.** The proofs would allow a history with an illegal event to lose a needless detour too, or to be deferred where dropping one would do. So with safe points, which event blocks and in which state are only tested, and an early action is only proved early for some choice of detours.
 - **Retry states.** Nothing is proved of `retry_at`. Each is tested by taking its route and migrating there, and so is their order. Those up to four events away are compared with brute force.
-- **Smaller things:** the event that's blamed for a catch-up or an early action, the order of the undos among themselves, that one which lies ahead is still issued if waived events account for it, and that an unchanged timer gets no instruction.
+- **The rest of the rules for undos:** that an action isn't undone unless an event that wasn't dropped called for it; that an undo which lies ahead is still issued if waived events account for it; the order of the undos; and that listing them changes no deferral.
+- **Smaller things:** the event that's named for a catch-up, an undo or an early action, and that an unchanged timer gets no instruction.
 - **Refusals.** Which tables and changes are refused, and which fault an invalid instance gets, are tested by examples.
 
 All but the refusals are tested on thousands of random upgrades, mostly against a plain model. That includes second upgrades, of instances that have migrated and run on, with assumed steps and waivers and without. test/importer.sh runs the examples above from a new project.
 
-test/scale.stet runs 100,000 instances, a history of a million events, a million waivers, a million undos, a table of 5,000 rows and a circle of 5,000 assumed steps, each in about a second or less. An `Upgrade` keeps a byte for each pair of a new state and a new action. Each refused event takes time for every assumed step that it tries, even if it stays illegal. Deferring an instance may replay its history 16 times for each safe point, and keeps a count for each action that's early on each route. So postponing 5,000 different actions to the end of a table takes over 2 GB.
+test/scale.stet runs 100,000 instances, a history of a million events, a million waivers, a million undos, a table of 5,000 rows and a circle of 5,000 assumed steps, each in about a second or less. An `Upgrade` keeps a byte for each pair of a new state and a new action. Each refused event takes time for every assumed step that it tries, even if it stays illegal. Deferring an instance may replay its history 16 times for each safe point, and keeps a count for each action that's early on each route. So postponing 5,000 different actions to the end of a table takes over 2 GB. If a loop uses up an early action, a deferral's time and memory grow with that action's count times the table's size. With 50 states, 10,000 instances that each have 100 early fees take about a minute (REVIEWS.md, bug 2).
