@@ -161,6 +161,17 @@ pub fn plan(upgrade: Upgrade, instance: Instance, now: Moment) -> Outcome {
     }
   }
 
+  // Nor is a real charge written off on account of a step that never happened. Nothing counts as
+  // given back unless it did before, or a dropped event that wasn't waived called for it.
+  claim if result is :migrated(done) {
+    happened = done.dropped.filter(event => not instance.waived.has(event.position))
+    earlier = upgrade.renamed(ledger.among(instance.spent_on_detours, instance.performed))
+    every action: Text {
+      ledger.times(done.instance.spent_on_detours, action)
+        <= ledger.times(earlier + ledger.called_for(upgrade, instance.history, happened), action)
+    }
+  }
+
   // And nobody is deferred for an action that isn't early. For a legal history, `dropped` is empty.
   claim if result is :deferred(deferral) and deferral.reason is :would_repeat(action) {
     any dropped: List<PastEvent> {
