@@ -19,6 +19,7 @@
 11. A waived event never causes a catch-up, in this upgrade or any later one. A waiver covers only that event's own actions.
 12. Only a listed action is undone, and no more often than it was performed beyond what's required.
 13. A mismatch goes unreported only if its undos were issued.
+14. Dropping a waived event never makes an action count as given back.
 
 ## Other rules
 - No state is a safe point unless the user says so. Without any, an illegal history has no retry states, and finishes on the old definition.
@@ -45,7 +46,7 @@
 - An assumed step goes by the new table's names, so the upgrade that lists it neither renames nor ignores it.
 - A detour is dropped only for an event that's still illegal with the assumed steps. Steps that were assumed for a dropped event go with it.
 - A count is no mismatch if it's anywhere from what's required without the waived events to what's required with them. Otherwise the nearer end is reported as required.
-- In deciding what's early or spent on detours, a waived event counts like any other.
+- In deciding what's early, a waived event that's kept counts like any other.
 - A waiver follows its one event through every later upgrade, and ends when that event is ignored or dropped.
 - An event that was waived may itself need an assumed step, and an owed step's catch-ups then name it.
 - The event that an undo names may be an ignored or a waived one, since neither is dropped.

@@ -202,7 +202,9 @@ internal fn spent_on_detours(replay: Replay) -> List<Text> {
 
   var spare = Counts(replay.performed())
   spare.subtract(replay.kept_actions())
-  spare.cover(earlier + replay.dropped_actions())
+  waived = Set.of(replay.instance.waived)
+  happened = replay.dropped.filter(event => not waived.has(event.position))
+  spare.cover(earlier + replay.called_for(happened))
 }
 
 // An entry that's no longer in `performed`, as when a queued action failed, would otherwise excuse

@@ -60,13 +60,15 @@ pub spec fn standing(
 }
 
 // How often it was performed on detours. They're only credited with what's left after the kept
-// events, and with no more than earlier upgrades stored and the dropped events called for.
+// events, and with no more than earlier upgrades stored and the dropped events called for. A waived
+// event never happened, so it isn't one of those.
 pub spec fn spent(upgrade: Upgrade, instance: Instance, dropped: [PastEvent], action: Str) -> Int {
   performed = times(upgrade.renamed(instance.performed), action)
   earlier = times(upgrade.renamed(among(instance.spent_on_detours, instance.performed)), action)
   kept = detours.without(instance.history, dropped)
   on_kept = times(upgrade.renamed(upgrade.source.actions_of(kept)), action)
-  on_dropped = times(called_for(upgrade, instance.history, dropped), action)
+  happened = dropped.filter(event => not instance.waived.has(event.position))
+  on_dropped = times(called_for(upgrade, instance.history, happened), action)
   max(0, min(performed - on_kept, earlier + on_dropped))
 }
 

@@ -262,12 +262,12 @@ internal fn Replay.kept_actions(self) -> List<Text> {
   actions
 }
 
-internal fn Replay.dropped_actions(self) -> List<Text> {
-  proved require not @is_blocked
-  claim result == ledger.called_for(@upgrade, @instance.history, @dropped)
+internal fn Replay.called_for(self, events: [PastEvent]) -> List<Text> {
+  proved require every event in events { @instance.history.get(event.position) == event.name }
+  claim result == ledger.called_for(@upgrade, @instance.history, events)
 
   var actions = List<Text>()
-  for event in @dropped { actions.append(@old_actions(event.position)) }
+  for event in events { actions.append(@old_actions(event.position)) }
 
   actions
 }

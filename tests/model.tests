@@ -111,11 +111,21 @@ fn spent_earlier(world: World, instance: Instance, action: Str) -> Int {
   })
 }
 
+// The rows that the old table took on the events which are dropped.
+fn dropped_run(world: World, instance: Instance) -> Run {
+  kept = without_detours(world, past(instance))
+  Run { taken: old_run(world, past(instance)).taken.filter(each => not kept.has(each.cause)) }
+}
+
+fn Run.count_as(self, world: World, action: Str) -> Int {
+  @taken.sum(each => count_as(world, each.row.actions, action))
+}
+
 // How often an action was performed, other than on dropped detours.
 fn standing(world: World, instance: Instance, action: Str) -> Int {
   performed = count_as(world, instance.performed, action)
   on_kept = old_count(world, without_detours(world, past(instance)), action)
-  on_detours = old_count(world, past(instance), action) - on_kept
+  on_detours = dropped_run(world, instance).without_waived(instance).count_as(world, action)
   max(performed - on_detours - spent_earlier(world, instance, action), min(performed, on_kept))
 }
 

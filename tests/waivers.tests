@@ -71,10 +71,13 @@ test "an action that a waived event accounts for isn't early" {
   expect deferral_of(reissue(), twice).reason == :would_repeat("fraud_check")
 }
 
-test "a waived event's action can be spent on a detour" {
+test "a waived event's action isn't spent on its detour, so it can be early" {
   upgrade = Upgrade(reissue().source, shop("v3", screening), Changes { safe_points: ["paid"] })
   order = with_waiver(upgrade, "pay screen pack unpack", 1, "charge fraud_check label")
-  expect migration_of(upgrade, order).instance.spent_on_detours == names("fraud_check label")
+  expect deferral_of(upgrade, order).reason == :would_repeat("fraud_check")
+
+  unchecked = Instance { ..order, performed: names("charge label") }
+  expect migration_of(upgrade, unchecked).instance.spent_on_detours == ["label"]
 }
 
 test "a waiver outside the history makes an instance invalid" {
