@@ -1,5 +1,5 @@
 // What mustn't happen to an instance after it has moved. These don't use the model's rules.
-import inflight { CatchUp, Changes, Definition, Instance, Transition, Upgrade, plan }
+import inflight { CatchUp, Changes, Definition, Instance, Migration, Transition, Upgrade, plan }
 import ./helpers { caught_up, migration_of, now }
 import ./worlds { World }
 
@@ -104,4 +104,48 @@ test "undos don't change who migrates, and aren't repeated by the next upgrade" 
   set_time_limit(120s)
   seeds = List.filled_by(4000, seed => u32(seed))
   expect seeds.count(seed => check_undos_are_safe(worlds.generate_undoing(seed))) >= 200
+}
+
+// What a bookkeeper who watched every upgrade would know of one action.
+data Account { given_back: Int = 0 }
+
+fn Account.add(edit self, other: Account) { @given_back += other.given_back }
+
+// Returns how many times each action is undone, going by the mismatches that the undos replace.
+fn undone_in(world: World, instance: Instance, migration: Migration) -> Map<Text, Int> {
+  plain = World { ..world, changes: Changes { ..world.changes, undos: Map() } }
+  replaced = migration_of(plain.upgrade(), instance).mismatches
+    .filter(each => not migration.mismatches.has(each))
+
+  Map.of(replaced, each => (copy each.action, each.performed - each.required))
+}
+
+// Returns whether anything was undone that had come back before.
+fn check_nothing_comes_back_twice(seed: u32) -> Bool {
+  var accounts = Map<Text, Account>(), came_close = false
+  for (world, instance) in worlds.generate_lifetime(seed, false) {
+    :migrated(migration) = plan(world.upgrade(), instance, now) else continue
+    for name, account in replace(edit accounts, Map()) {
+      accounts.get_or_insert(world.changes.renamed_actions.get(name) else name, Account {})
+        .add(account)
+    }
+
+    undone = undone_in(world, instance, migration)
+    Instance { performed, spent_on_detours, .. } = migration.instance
+    for action in Set.of(performed) {
+      edit account = accounts.get_or_insert(action, Account {})
+      account.given_back = max(account.given_back, spent_on_detours.count(each => each == action))
+      count = undone.get(action) else continue
+      came_close = came_close or account != Account {}
+      expect account.given_back + count <= performed.count(each => each == action)
+    }
+  }
+
+  came_close
+}
+
+test "however many upgrades there are, no more comes back than was performed" {
+  set_time_limit(120s)
+  seeds = List.filled_by(1000, seed => u32(seed))
+  expect seeds.count(seed => check_nothing_comes_back_twice(seed)) >= 24
 }

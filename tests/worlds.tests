@@ -107,13 +107,13 @@ pub fn generate_undoing(seed: u32) -> (World, Instance) {
 }
 
 // Also takes most undone actions out of the new table, since they'd usually lie ahead and defer the
-// instance. An undoing action is one of the tables' own, or else "undo".
-fn with_undos(edit rng: random.Rng, take world: World) -> World {
+// instance. An undoing action is one of the tables' own, or else `undo`.
+fn with_undos(edit rng: random.Rng, take world: World, undo: Text = "undo") -> World {
   unreached = unreached_rows()
   for old_name in actions {
     if rng.below(3) == 0 { continue }
     action: Text = world.changes.renamed_actions.get(old_name) else old_name
-    world.changes.undos[action] = pick(edit rng, actions + ["undo"])
+    world.changes.undos[action] = pick(edit rng, actions + [undo])
     if rng.below(4) == 0 { continue }
     for edit row in world.new_rows {
       if not unreached.has(row) { row.actions.retain(name => name != action) }
@@ -121,6 +121,34 @@ fn with_undos(edit rng: random.Rng, take world: World) -> World {
   }
 
   world
+}
+
+// Returns upgrades in turn, each with the instance as it goes into it. One that defers it is given
+// up for another. Unless `is_tampered`, the record has just what was called for and issued.
+pub fn generate_lifetime(seed: u32, is_tampered: Bool) -> List<(World, Instance)> {
+  var rng = random.new(seed)
+  var previous = random_world(edit rng), lifetime = List<(World, Instance)>()
+  previous.new_rows = previous.old_rows
+  previous.old_version = 0
+  var instance = run(next_world(edit rng, previous).upgrade(), "")
+  for _ in 0..12 {
+    var world = next_world(edit rng, previous)
+    if rng.below(2) == 0 { assume_steps(edit rng, edit world) }
+    if rng.below(2) == 0 { world = with_undos(edit rng, world, "undo{world.old_version}") }
+    for edit row in world.new_rows {
+      if rng.below(4) == 0 and not unreached_rows().has(row) { row.actions = [pick(edit rng, actions)] }
+    }
+
+    var next = take_events(edit rng, world, instance)
+    if is_tampered and not next.performed.is_empty() and rng.below(3) == 0 {
+      _ = next.performed.remove(rng.below(next.performed.size))
+    }
+
+    lifetime.push((world, next))
+    if migrate(world.upgrade(), edit next, now) is :migrated(_) { (previous, instance) = (world, next) }
+  }
+
+  lifetime
 }
 
 // Returns an instance that has taken up to this many events. Both tables allow them, so that it's
@@ -235,7 +263,7 @@ fn add_row(edit rng: random.Rng, edit world: World, row: Transition) {
 }
 
 // Takes some events under the old definition. If there are any, the timers start again.
-fn run_on(edit rng: random.Rng, world: World, take instance: Instance) -> Instance {
+fn take_events(edit rng: random.Rng, world: World, take instance: Instance) -> Instance {
   upgrade = world.upgrade()
   for _ in 0..rng.below(16) {
     event = pick(edit rng, events)
@@ -244,6 +272,12 @@ fn run_on(edit rng: random.Rng, world: World, take instance: Instance) -> Instan
       instance.timers = []
     }
   }
+
+  instance
+}
+
+fn run_on(edit rng: random.Rng, world: World, start: Instance) -> Instance {
+  var instance = take_events(edit rng, world, start)
 
   // An action may have failed, or have been performed by hand.
   if rng.below(6) == 0 { _ = instance.performed.pop() }
