@@ -20,6 +20,7 @@
 12. Only a listed action is undone, and no more often than it was performed beyond what's required.
 13. A mismatch goes unreported only if its undos were issued.
 14. Dropping a waived event never makes an action count as given back.
+15. No upgrade undoes what an earlier one counted as given back by a detour.
 
 ## Other rules
 - No state is a safe point unless the user says so. Without any, an illegal history has no retry states, and finishes on the old definition.
@@ -29,7 +30,8 @@
 - An action that was never performed, and was required several times, is issued once for each.
 - An action is early if it was performed more often than the replay requires, and any run from the new state could perform it. So a name that many transitions share, such as `notify`, defers instances when one of those transitions loses it.
 - An action of a dropped detour isn't early, so the new definition may perform it on a later event, as the old one could have. If the record has fewer than the old table called for, the detour is taken to have gone without.
-- An entry of `spent_on_detours` is forgotten unless `performed` still has it, over and above what the old table called for on the kept events.
+- An entry of `spent_on_detours` is forgotten unless `performed` still has it. If it isn't over and above what the old table called for on the kept events, it's real and in doubt.
+- A doubt is about an action's name, so it holds back the undos of all its entries. It follows renames, spreads to an action that's merged with its own, and outlasts the entry's being struck.
 - A detour ends at the first return to a safe point that was visited before the illegal event, and begins at the last such visit.
 - The search for retry states follows 16 different routes to each pair of an old and a new state, and more only if they have less performed early. It rewinds the history to each safe point in at most 16 different ways. A state that takes more of either may be missed.
 - A rename is applied once, and isn't chained, so two names can be swapped or merged.

@@ -165,7 +165,7 @@ pub fn plan(upgrade: Upgrade, instance: Instance, now: Moment) -> Outcome {
   // given back unless it did before, or a dropped event that wasn't waived called for it.
   claim if result is :migrated(done) {
     happened = done.dropped.filter(event => not instance.waived.has(event.position))
-    earlier = upgrade.renamed(ledger.among(instance.spent_on_detours, instance.performed))
+    earlier = upgrade.renamed(ledger.spent_earlier(instance))
     every action: Text {
       ledger.times(done.instance.spent_on_detours, action)
         <= ledger.times(earlier + ledger.called_for(upgrade, instance.history, happened), action)

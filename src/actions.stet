@@ -210,10 +210,29 @@ internal fn spent_on_detours(replay: Replay) -> List<Text> {
 // An entry that's no longer in `performed`, as when a queued action failed, would otherwise excuse
 // another action that's renamed to the same name.
 fn spent_earlier(instance: Instance) -> List<Text> {
-  claim result == ledger.among(instance.spent_on_detours, instance.performed)
+  claim result == ledger.spent_earlier(instance)
 
   if instance.spent_on_detours.is_empty() { return [] }
   Counts(instance.performed).cover(instance.spent_on_detours)
+}
+
+// Returns the actions that count as real, although a dropped detour may have given one back.
+internal fn in_doubt(replay: Replay) -> Set<Text> {
+  proved require not replay.is_blocked
+  claim every action: Text {
+    result.has(action)
+      == ledger.is_in_doubt(replay.upgrade, replay.instance, replay.dropped, action)
+  }
+
+  Replay { upgrade, instance, dropped, .. } = replay
+  earlier = upgrade.action_names(instance.in_doubt)
+  possible = upgrade.action_names(spent_earlier(instance)) + replay.called_for(dropped)
+  if possible.is_empty() { return Set.of(earlier) }
+
+  var uncredited = Counts(possible)
+  uncredited.subtract(spent_on_detours(replay))
+  real = standing(replay)
+  Set.of(earlier + possible.filter(action => uncredited.of(action) > 0 and real.of(action) > 0))
 }
 
 // Counts what was performed, other than on dropped detours.

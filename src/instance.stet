@@ -17,6 +17,9 @@ pub data Instance {
   // The positions in `history` of the events that were waived, counting from 0. Store this for
   // later upgrades, which would otherwise issue those events' actions.
   waived: List<Int> = [],
+  // The actions that count as real, although a dropped detour may have given one back. Store this
+  // for later upgrades, which would otherwise undo them.
+  in_doubt: List<Text> = [],
 }
 
 // A running timer, named by the event that it will fire. Its delay is in the definition.

@@ -64,12 +64,32 @@ pub spec fn standing(
 // event never happened, so it isn't one of those.
 pub spec fn spent(upgrade: Upgrade, instance: Instance, dropped: [PastEvent], action: Str) -> Int {
   performed = times(upgrade.renamed(instance.performed), action)
-  earlier = times(upgrade.renamed(among(instance.spent_on_detours, instance.performed)), action)
+  earlier = times(upgrade.renamed(spent_earlier(instance)), action)
   kept = detours.without(instance.history, dropped)
   on_kept = times(upgrade.renamed(upgrade.source.actions_of(kept)), action)
   happened = dropped.filter(event => not instance.waived.has(event.position))
   on_dropped = times(called_for(upgrade, instance.history, happened), action)
   max(0, min(performed - on_kept, earlier + on_dropped))
+}
+
+// What earlier upgrades stored as spent, and the record still has. It goes by the old names.
+pub spec fn spent_earlier(instance: Instance) -> [Text] {
+  among(instance.spent_on_detours, instance.performed)
+}
+
+// Whether the detours could account for more than they're credited with, and some of it counts as
+// real. An action that was ever in doubt stays so.
+pub spec fn is_in_doubt(
+  upgrade: Upgrade,
+  instance: Instance,
+  dropped: [PastEvent],
+  action: Str,
+) -> Bool {
+  possible =
+    upgrade.renamed(spent_earlier(instance)) + called_for(upgrade, instance.history, dropped)
+  upgrade.renamed(instance.in_doubt).has(action)
+    or (times(possible, action) > spent(upgrade, instance, dropped, action)
+      and standing(upgrade, instance, dropped, action) > 0)
 }
 
 // What the old definition called for on some of a history's events.

@@ -112,6 +112,7 @@ fn migration(replay: Replay, now: Moment) -> Migration {
     timers: timers.translated(upgrade, instance.timers, state, now),
     spent_on_detours: actions.spent_on_detours(replay),
     waived,
+    in_doubt: actions.in_doubt(replay).keys(),
   }
 
   timer_changes = timers.changes(upgrade, instance, moved)

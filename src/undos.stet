@@ -40,6 +40,7 @@ internal fn issue(replay: Replay, edit mismatches: List<Mismatch>) -> List<Catch
 
   proof drops_only_detours(replay)
   causes = last_causes(replay)
+  in_doubt = actions.in_doubt(replay)
   performed = Set.of(replay.performed())
 
   // How many more times each action that's new to the record could be issued without being early.
@@ -61,6 +62,7 @@ internal fn issue(replay: Replay, edit mismatches: List<Mismatch>) -> List<Catch
     if extra > 0
         and upgrade.undo_of(mismatch.action) is some(undo)
         and causes.get(mismatch.action) is some(position)
+        and not in_doubt.has(mismatch.action)
         // Like any catch-up, it mustn't repeat an action, or be repeated after the move.
         and not performed.has(undo)
         and (extra <= room.of(undo) or not upgrade.target_outlook.may_perform(state, undo)) {
@@ -137,8 +139,8 @@ spec fn due_for(upgrade: Upgrade, mismatch: Mismatch) -> [Text] {
   range_list(mismatch.required, mismatch.performed).map(_ => undo)
 }
 
-// A listed excess is only left if no kept event called for it, or its undoing action is on record
-// or lies ahead of the new state.
+// A listed excess is only left if no kept event called for it, it's in doubt, or its undoing action
+// is on record or lies ahead of the new state.
 pub spec fn may_be_left(
   upgrade: Upgrade,
   instance: Instance,
@@ -149,6 +151,7 @@ pub spec fn may_be_left(
   undo = upgrade.undo_of(mismatch.action) else return true
   mismatch.performed <= mismatch.required
     or not was_called_for(upgrade, detours.without(instance.history, dropped), mismatch.action)
+    or ledger.is_in_doubt(upgrade, instance, dropped, mismatch.action)
     or upgrade.renamed(instance.performed).has(undo)
     or upgrade.target.can_perform(state, undo)
 }

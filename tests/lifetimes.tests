@@ -16,17 +16,19 @@ fn check_after_moving(generated: (World, Instance)) -> Bool {
     and second.timer_changes.is_empty()
     and second.dropped.is_empty()
 
-  // But where an action fell short, a detour's one is now taken to be real.
+  // But where an action fell short, a detour's one is now taken to be real, and is in doubt.
   var expected = Instance { ..first.instance, version: "again" }, mismatches = first.mismatches
   for edit each in mismatches {
     while each.performed < each.required
         and expected.spent_on_detours.find_last_where(name => name == each.action) is some(at) {
       expected.spent_on_detours.remove(at)
+      expected.in_doubt.push_unique(each.action)
       each.performed += 1
     }
   }
 
-  expect second.instance == expected
+  expected.in_doubt.sort()
+  expect Instance { ..second.instance, in_doubt: second.instance.in_doubt.sorted() } == expected
   expect second.mismatches == mismatches.filter(each => each.performed != each.required)
   true
 }

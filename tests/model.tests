@@ -129,6 +129,14 @@ fn standing(world: World, instance: Instance, action: Str) -> Int {
   max(performed - on_detours - spent_earlier(world, instance, action), min(performed, on_kept))
 }
 
+fn is_in_doubt(world: World, instance: Instance, action: Str) -> Bool {
+  performed = count_as(world, instance.performed, action)
+  on_detours = dropped_run(world, instance).count_as(world, action)
+  perhaps_given_back = min(performed, on_detours + spent_earlier(world, instance, action))
+  count_as(world, instance.in_doubt, action) > 0
+    or perhaps_given_back + standing(world, instance, action) > performed
+}
+
 fn is_early(world: World, instance: Instance, action: Str) -> Bool {
   run = new_run(world, without_detours(world, past(instance)))
   standing(world, instance, action) > run.count(action)
@@ -190,6 +198,7 @@ fn undos_for(
   mismatch: Mismatch,
   issued: [CatchUp],
 ) -> List<CatchUp> {
+  if is_in_doubt(world, instance, mismatch.action) { return [] }
   action = world.changes.undos.get(mismatch.action) else return []
   cause = last_cause(world, instance, mismatch.action) else return []
   extra = mismatch.performed - mismatch.required
@@ -215,6 +224,7 @@ fn check_actions(world: World, instance: Instance, run: Run, migration: Migratio
   expect migration.catch_up == issued and migration.mismatches == reported
   expect moved.performed == new_names(world, instance.performed) + issued.map(each => each.action)
   for action in worlds.actions {
+    expect moved.in_doubt.has(action) == is_in_doubt(world, instance, action)
     expect moved.spent_on_detours.count(each => each == action)
       == count_as(world, instance.performed, action) - standing(world, instance, action)
   }
@@ -363,6 +373,19 @@ test "so do dozens of each kind with undos" {
   }
 
   expect kinds.size == 4 and kinds.all((_, count) => count >= 24)
+}
+
+test "so does each upgrade of a long life, and dozens of those begin with a doubt" {
+  set_time_limit(120s)
+  var in_doubt = 0
+  for seed in 0..400 {
+    for (world, instance) in worlds.generate_lifetime(u32(seed), seed % 2 == 0) {
+      _ = check_outcome((world, instance))
+      if not instance.in_doubt.is_empty() { in_doubt += 1 }
+    }
+  }
+
+  expect in_doubt >= 24
 }
 
 // Tries every run of up to this many events.

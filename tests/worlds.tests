@@ -134,9 +134,14 @@ pub fn generate_lifetime(seed: u32, is_tampered: Bool) -> List<(World, Instance)
   for _ in 0..12 {
     var world = next_world(edit rng, previous)
     if rng.below(2) == 0 { assume_steps(edit rng, edit world) }
-    if rng.below(2) == 0 { world = with_undos(edit rng, world, "undo{world.old_version}") }
+    if rng.below(2) == 0 {
+      world = with_undos(edit rng, world, "undo{world.old_version}")
+    }
+
     for edit row in world.new_rows {
-      if rng.below(4) == 0 and not unreached_rows().has(row) { row.actions = [pick(edit rng, actions)] }
+      if rng.below(4) == 0 and not unreached_rows().has(row) {
+        row.actions = [pick(edit rng, actions)]
+      }
     }
 
     var next = take_events(edit rng, world, instance)
@@ -145,7 +150,9 @@ pub fn generate_lifetime(seed: u32, is_tampered: Bool) -> List<(World, Instance)
     }
 
     lifetime.push((world, next))
-    if migrate(world.upgrade(), edit next, now) is :migrated(_) { (previous, instance) = (world, next) }
+    if migrate(world.upgrade(), edit next, now) is :migrated(_) {
+      (previous, instance) = (world, next)
+    }
   }
 
   lifetime
