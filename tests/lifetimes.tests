@@ -99,6 +99,12 @@ fn check_undos_are_safe(generated: (World, Instance)) -> Bool {
   same_again = Upgrade(upgrade.target, again, Changes { undos: world.changes.undos })
   second = migration_of(same_again, first.instance)
   expect not second.catch_up.any(each => undos.any(undo => undo.action == each.action))
+
+  // Nor does it find a mismatch that wasn't reported the first time.
+  for mismatch in migration_of(Upgrade(upgrade.target, again), first.instance).mismatches {
+    expect first.mismatches.any(each => each.action == mismatch.action)
+  }
+
   not undos.is_empty()
 }
 
@@ -109,9 +115,12 @@ test "undos don't change who migrates, and aren't repeated by the next upgrade" 
 }
 
 // What a bookkeeper who watched every upgrade would know of one action.
-data Account { given_back: Int = 0 }
+data Account { given_back: Int = 0, undone: Int = 0 }
 
-fn Account.add(edit self, other: Account) { @given_back += other.given_back }
+fn Account.add(edit self, other: Account) {
+  @given_back += other.given_back
+  @undone += other.undone
+}
 
 // Returns how many times each action is undone, going by the mismatches that the undos replace.
 fn undone_in(world: World, instance: Instance, migration: Migration) -> Map<Text, Int> {
@@ -139,7 +148,8 @@ fn check_nothing_comes_back_twice(seed: u32) -> Bool {
       account.given_back = max(account.given_back, spent_on_detours.count(each => each == action))
       count = undone.get(action) else continue
       came_close = came_close or account != Account {}
-      expect account.given_back + count <= performed.count(each => each == action)
+      account.undone += count
+      expect account.given_back + account.undone <= performed.count(each => each == action)
     }
   }
 
