@@ -1,9 +1,7 @@
 # Notes
 
 ## Open questions about the spec
-- **Should an undo be issued if the instance has already performed the undoing action?** The ticket on undos makes no exception, but SPEC.md and rule 2 say that a performed action is never issued again. Here the rule wins: with a `repay` on record, for whatever reason, none is issued, and the mismatch on `deposit` is reported in full. Otherwise a deposit that was repaid by hand, or by an earlier upgrade, would be repaid twice.
-- **Should one be issued if the new definition still has the undoing action ahead?** It would then have been performed early, which rule 3 forbids, and undos may not change who migrates. So if a later `cancel` would `repay` too, the booking migrates with nothing undone, and its mismatch is reported.
-- **Should a later upgrade know what was undone?** Here it doesn't, since the record just has both actions. So it reports `deposit` and `repay` as mismatches, or defers the instance if either lies ahead. If it lists a different undo for `deposit`, and a kept event called for one, the same deposits are undone again.
+None.
 
 ## Rules that must always hold
 1. An instance migrates only if its translated history is legal under the new definition, and it lands in the state where that history ends.
@@ -20,7 +18,7 @@
 12. Only a listed action is undone, and no more often than it was performed beyond what's required.
 13. A mismatch goes unreported only if its undos were issued.
 14. Dropping a waived event never makes an action count as given back.
-15. No upgrade undoes what an earlier one counted as given back by a detour.
+15. No upgrade undoes what an earlier one counted as given back by a detour, or what an earlier one undid, unless that undo was struck from the record.
 
 ## Other rules
 - No state is a safe point unless the user says so. Without any, an illegal history has no retry states, and finishes on the old definition.
@@ -34,6 +32,7 @@
 - A doubt is about an action's name, so it holds back the undos of all its entries. It follows renames, spreads to an action that's merged with its own, and outlasts the entry's being struck.
 - A detour ends at the first return to a safe point that was visited before the illegal event, and begins at the last such visit.
 - The search for retry states follows 16 different routes to each pair of an old and a new state, and more only if they have less performed early. It rewinds the history to each safe point in at most 16 different ways. A state that takes more of either may be missed.
+- That search doesn't count on a struck half of a settlement being performed again, nor on a later settlement that this would displace. A state that needs either may be missed.
 - A rename is applied once, and isn't chained, so two names can be swapped or merged.
 - Ignoring an event doesn't affect its timer, which survives if the new state has a timer for that event.
 - A timer that's new to an instance starts at the migration.
@@ -52,6 +51,7 @@
 - A waiver follows its one event through every later upgrade, and ends when that event is ignored or dropped.
 - An event that was waived may itself need an assumed step, and an owed step's catch-ups then name it.
 - The event that an undo names may be an ignored or a waived one, since neither is dropped.
+- A settlement stands while `performed` has both of its names, whichever entries those are. So a struck entry is taken to be an unsettled one if it can be, and if settlements share a name that's short, the earlier ones stand. One that doesn't stand is forgotten when the instance migrates.
 - A mismatch gets all of its undos or none.
 - Only the record that was passed in, after renames, says whether an undoing action was already performed. So one migration may issue it for several undone actions, and as an ordinary catch-up too.
 - An undoing action that lies ahead isn't early so long as waived events account for it. If they can't account for every mismatch's undos, the earlier mismatches come first.

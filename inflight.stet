@@ -13,6 +13,7 @@ import ./src/instance as instances
 import ./src/ledger
 import ./src/outcome as outcomes
 import ./src/retry
+import ./src/settlements
 import ./src/timers
 import ./src/undos
 import ./src/upgrade as upgrades
@@ -32,6 +33,7 @@ pub type UpgradeError = upgrades.UpgradeError
 pub type Instance = instances.Instance
 pub type Timer = instances.Timer
 pub type PastEvent = instances.PastEvent
+pub type Settlement = settlements.Settlement
 pub type Fault = instances.Fault
 
 pub type Outcome = outcomes.Outcome
@@ -109,25 +111,29 @@ pub fn plan(upgrade: Upgrade, instance: Instance, now: Moment) -> Outcome {
   // The catch-ups are just what its new history calls for, other than on waived events, and it
   // never performed, in order, and then the undos. They're added to its record, and nothing else
   // is. The mismatches are just the performed actions whose counts differ from what's required,
-  // apart from those whose listed undo is issued once for each extra time.
+  // apart from those whose listed undo is issued once for each extra time. Each undo is stored as
+  // settled, after the earlier ones that the record still has.
   claim if result is :migrated(done) {
     performed = upgrade.renamed(instance.performed)
     owed = upgrade.target.owed_actions(done.instance.history, done.instance.waived)
     issued = done.catch_up.map(each => each.action)
     missed = owed.filter(action => not performed.has(action))
-    issued.first_items(missed.size) == missed
+    earlier = ledger.settled(instance)
+    ledger.halves(done.instance.settled.first_items(earlier.size))
+        == upgrade.renamed(ledger.halves(earlier))
+      and issued == missed + done.instance.settled[earlier.size..].map(each => each.undo)
       and undos.settle_the_rest(
         upgrade,
         instance,
         done.dropped,
-        issued[missed.size..],
+        done.instance.settled[earlier.size..],
         done.mismatches,
       )
       and done.instance.performed == performed + issued
   }
 
   // Nobody is moved to where an action that they performed early could be repeated. Only what was
-  // spent on detours is let off, and that's stored for the next upgrade.
+  // settled or spent on detours is let off, and that's stored for the next upgrade.
   claim if result is :migrated(done) {
     every action: Text {
       not ledger.is_early(upgrade, instance, done.dropped, action)
@@ -137,25 +143,27 @@ pub fn plan(upgrade: Upgrade, instance: Instance, now: Moment) -> Outcome {
   }
 
   // The harm, read off the stored instance alone: if it can still be charged, it hasn't been
-  // charged more often than its history calls for, even with the catch-ups, except on detours.
+  // charged more often than its history calls for, even with the catch-ups, except for what was
+  // spent on detours or is settled.
   claim if result is :migrated(done) {
-    Instance { state, history, performed, spent_on_detours, .. } = done.instance
+    Instance { state, history, performed, spent_on_detours, settled, .. } = done.instance
     every action: Text {
       if upgrade.target.can_perform(state, action) {
-        ledger.times(performed, action) - ledger.times(spent_on_detours, action)
+        ledger.times(performed, action)
+            - ledger.times(spent_on_detours + ledger.halves(settled), action)
           <= ledger.times(upgrade.target.actions_of(history), action)
       }
     }
   }
 
   // The harm again, whatever is said to be spent: a charge that the old definition made on an event
-  // which was kept is a real one, so it's never still to come.
+  // which was kept is a real one, so unless it was undone, it's never still to come.
   claim if result is :migrated(done) {
     kept = detours.without(instance.history, done.dropped)
     every action: Text {
       called_for = ledger.times(upgrade.renamed(upgrade.source.actions_of(kept)), action)
       if upgrade.target.can_perform(done.instance.state, action) {
-        min(called_for, ledger.times(upgrade.renamed(instance.performed), action))
+        min(called_for, ledger.unsettled(upgrade, instance, action))
           <= ledger.times(upgrade.target.actions_of(done.instance.history), action)
       }
     }

@@ -4,6 +4,7 @@ import ./entries
 import ./instance { Instance, PastEvent }
 import ./ledger { times }
 import ./replay { Replay, drops_only_detours, has_the_new_history, keeps_its_new_state }
+import ./settlements
 import ./upgrade { Upgrade }
 
 // An action that the new definition would have performed on a past event, and that never was.
@@ -13,8 +14,8 @@ pub data CatchUp { action: Text, cause: PastEvent }
 
 // An action that was performed, but not as many times as the new definition would have required.
 // One that's reported was neither issued again nor undone. The times that were spent on dropped
-// detours don't count. A waived event's actions are optional, so `required` is the nearest count
-// that would have done.
+// detours don't count, and nor do those that are settled. A waived event's actions are optional, so
+// `required` is the nearest count that would have done.
 pub data Mismatch { action: Text, performed: Int, required: Int }
 
 pub Mismatch is Shown {
@@ -66,9 +67,9 @@ fn Counts.cover(self, actions: [Text]) -> List<Text> {
     times(result, action) == max(0, min(@of(action), times(actions, action)))
   }
 
-  claim every record: List<Text> {
-    if every action: Text { @of(action) == times(record, action) } {
-      result == ledger.among(actions, record)
+  claim every record: List<Text>, taken: List<Text> {
+    if every action: Text { @of(action) == times(record, action) - times(taken, action) } {
+      result == ledger.among(actions, record, taken)
     }
   }
 
@@ -200,7 +201,7 @@ internal fn spent_on_detours(replay: Replay) -> List<Text> {
   earlier = replay.upgrade.action_names(spent_earlier(replay.instance))
   if earlier.is_empty() and replay.dropped.is_empty() { return [] }
 
-  var spare = Counts(replay.performed())
+  var spare = unsettled(replay)
   spare.subtract(replay.kept_actions())
   waived = Set.of(replay.instance.waived)
   happened = replay.dropped.filter(event => not waived.has(event.position))
@@ -213,7 +214,24 @@ fn spent_earlier(instance: Instance) -> List<Text> {
   claim result == ledger.spent_earlier(instance)
 
   if instance.spent_on_detours.is_empty() { return [] }
-  Counts(instance.performed).cover(instance.spent_on_detours)
+  var left = Counts(instance.performed)
+  left.subtract(settlements.entries(instance))
+  left.cover(instance.spent_on_detours)
+}
+
+// Counts what was performed, other than in settlements.
+fn unsettled(replay: Replay) -> Counts {
+  claim every action: Text {
+    result.of(action) == ledger.unsettled(replay.upgrade, replay.instance, action)
+  }
+
+  claim every action: Text {
+    result.by_action.has(action) == replay.upgrade.renamed(replay.instance.performed).has(action)
+  }
+
+  var counts = Counts(replay.performed())
+  counts.subtract(replay.upgrade.action_names(settlements.entries(replay.instance)))
+  counts
 }
 
 // Returns the actions that count as real, although a dropped detour may have given one back.
@@ -235,7 +253,7 @@ internal fn in_doubt(replay: Replay) -> Set<Text> {
   Set.of(earlier + possible.filter(action => uncredited.of(action) > 0 and real.of(action) > 0))
 }
 
-// Counts what was performed, other than on dropped detours.
+// Counts what was performed, other than on dropped detours or in settlements.
 fn standing(replay: Replay) -> Counts {
   proved require not replay.is_blocked
   claim every action: Text {
@@ -246,7 +264,7 @@ fn standing(replay: Replay) -> Counts {
     result.by_action.has(action) == replay.upgrade.renamed(replay.instance.performed).has(action)
   }
 
-  var counts = Counts(replay.performed())
+  var counts = unsettled(replay)
   counts.subtract(spent_on_detours(replay))
   counts
 }
@@ -295,7 +313,7 @@ internal fn first_early(replay: Replay) -> Text? {
 // Returns the actions that were performed less often than the old definition called for on the
 // replay's steps.
 pub fn lacking(replay: Replay) -> Set<Text> {
-  performed = Counts(replay.performed())
+  performed = unsettled(replay)
   called_for = Counts(replay.steps.flat_map(step => replay.old_actions(step.position)))
   Set.of(called_for.by_action.filter((action, count) => count > performed.of(action)).keys())
 }

@@ -1,6 +1,7 @@
 // A running instance, as its owner stores it.
 
 import ./definition { Definition, starts_legally }
+import ./settlements { Settlement }
 
 pub data Instance {
   // The version of the definition that it runs under.
@@ -20,6 +21,9 @@ pub data Instance {
   // The actions that count as real, although a dropped detour may have given one back. Store this
   // for later upgrades, which would otherwise undo them.
   in_doubt: List<Text> = [],
+  // Each undo that was issued, with the action that it undid. Store this for later upgrades, which
+  // would otherwise count both, and might undo the action again.
+  settled: List<Settlement> = [],
 }
 
 // A running timer, named by the event that it will fire. Its delay is in the definition.

@@ -4,6 +4,7 @@
 import ./detours
 import ./entries
 import ./instance { Instance, PastEvent }
+import ./settlements { Settlement }
 import ./upgrade { Upgrade }
 
 // Whether the action was performed more often than the new definition has required so far, and some
@@ -49,21 +50,49 @@ pub spec fn nearest_allowed(
   max(least, min(count, required(upgrade, instance, dropped, action)))
 }
 
-// How often it was performed, other than on detours.
+// How often it was performed, other than on detours or in settlements.
 pub spec fn standing(
   upgrade: Upgrade,
   instance: Instance,
   dropped: [PastEvent],
   action: Str,
 ) -> Int {
-  times(upgrade.renamed(instance.performed), action) - spent(upgrade, instance, dropped, action)
+  unsettled(upgrade, instance, action) - spent(upgrade, instance, dropped, action)
+}
+
+// How often it was performed, leaving out each earlier undo and the one action that it undid.
+pub spec fn unsettled(upgrade: Upgrade, instance: Instance, action: Str) -> Int {
+  times(upgrade.renamed(instance.performed), action)
+    - times(upgrade.renamed(halves(settled(instance))), action)
+}
+
+// The stored settlements of which neither half has been struck. They go by the old names.
+pub spec fn settled(instance: Instance) -> [Settlement] {
+  honored(instance.settled, instance.performed)
+}
+
+// Leaves out each settlement that the record can't cover along with the ones before it.
+pub spec fn honored(listed: [Settlement], record: [Text]) -> [Settlement] {
+  claim every name in halves(result) { record.has(name) }
+
+  last = listed.last() else return []
+  earlier = honored(listed[..listed.size - 1], record)
+  needed = halves(earlier) + [last.action, last.undo]
+  is_covered = times(needed, last.action) <= times(record, last.action)
+    and times(needed, last.undo) <= times(record, last.undo)
+
+  if is_covered { earlier + [last] } else { earlier }
+}
+
+pub spec fn halves(listed: [Settlement]) -> [Text] {
+  listed.flat_map(each => [each.action, each.undo])
 }
 
 // How often it was performed on detours. They're only credited with what's left after the kept
 // events, and with no more than earlier upgrades stored and the dropped events called for. A waived
 // event never happened, so it isn't one of those.
 pub spec fn spent(upgrade: Upgrade, instance: Instance, dropped: [PastEvent], action: Str) -> Int {
-  performed = times(upgrade.renamed(instance.performed), action)
+  performed = unsettled(upgrade, instance, action)
   earlier = times(upgrade.renamed(spent_earlier(instance)), action)
   kept = detours.without(instance.history, dropped)
   on_kept = times(upgrade.renamed(upgrade.source.actions_of(kept)), action)
@@ -72,9 +101,10 @@ pub spec fn spent(upgrade: Upgrade, instance: Instance, dropped: [PastEvent], ac
   max(0, min(performed - on_kept, earlier + on_dropped))
 }
 
-// What earlier upgrades stored as spent, and the record still has. It goes by the old names.
+// What earlier upgrades stored as spent, and the record still has besides what's settled. It goes
+// by the old names.
 pub spec fn spent_earlier(instance: Instance) -> [Text] {
-  among(instance.spent_on_detours, instance.performed)
+  among(instance.spent_on_detours, instance.performed, halves(settled(instance)))
 }
 
 // Whether the detours could account for more than they're credited with, and some of it counts as
@@ -100,11 +130,12 @@ pub spec fn called_for(upgrade: Upgrade, history: [Text], events: [PastEvent]) -
     + upgrade.renamed(upgrade.source.actions_after(history.first_items(event.position), event.name))
 }
 
-// Leaves out each entry that occurs more often than the record has it.
-pub spec fn among(entries: [Text], record: [Text]) -> [Text] {
+// Leaves out each entry that occurs more often than the record has it besides those that are taken.
+pub spec fn among(entries: [Text], record: [Text], taken: [Text]) -> [Text] {
   entry = entries.last() else return []
-  earlier = among(entries[..entries.size - 1], record)
-  if times(earlier, entry) < times(record, entry) { earlier + [entry] } else { earlier }
+  earlier = among(entries[..entries.size - 1], record, taken)
+  is_left = times(earlier, entry) < times(record, entry) - times(taken, entry)
+  if is_left { earlier + [entry] } else { earlier }
 }
 
 pub spec fn times(actions: [Text], action: Str) -> Int { actions.count(each => each == action) }

@@ -6,8 +6,9 @@ import ./instance { Fault, Instance, PastEvent }
 import ./ledger { times }
 import ./replay { Replay, drops_only_detours, has_the_new_history }
 import ./retry
+import ./settlements
 import ./timers { TimerChange }
-import ./undos
+import ./undos { Undos }
 import ./upgrade { Upgrade }
 
 pub type Outcome =
@@ -89,7 +90,8 @@ fn migration(replay: Replay, now: Moment) -> Migration {
 
   Replay { upgrade, instance, state, .. } = replay
   var mismatches = actions.mismatches(replay)
-  catch_up = actions.catch_up(replay) + undos.issue(replay, edit mismatches)
+  Undos { catch_up: undoing, settled } = undos.issue(replay, edit mismatches)
+  catch_up = actions.catch_up(replay) + undoing
 
   // The undos fit in what the other catch-ups leave, so nothing that's issued becomes early.
   prove every action: Text {
@@ -113,6 +115,7 @@ fn migration(replay: Replay, now: Moment) -> Migration {
     spent_on_detours: actions.spent_on_detours(replay),
     waived,
     in_doubt: actions.in_doubt(replay).keys(),
+    settled: settlements.carried_over(upgrade, instance) + settled,
   }
 
   timer_changes = timers.changes(upgrade, instance, moved)

@@ -13,6 +13,7 @@ import ./assumptions { Passage }
 import ./definition { Definition, starts_legally }
 import ./instance { Instance }
 import ./replay { Replay, ends_in_real_states }
+import ./settlements
 import ./upgrade { Upgrade }
 
 // Finding every state is NP-hard, since each choice of events can leave other actions early.
@@ -63,7 +64,15 @@ data Search {
 }
 
 // Returns them nearest first.
-pub fn states(replay: Replay) -> List<Text> { Search(replay).found.keys() }
+pub fn states(replay: Replay) -> List<Text> {
+  Replay { upgrade, instance, .. } = replay
+  settled = settlements.lasting(instance)
+  if settled.size == instance.settled.size { return Search(replay).found.keys() }
+
+  // A route only adds up actions, so it wouldn't notice a settlement's ceasing to stand.
+  cautious = Instance { ..instance, settled }
+  Search(Replay(upgrade, cautious) catch _ { panic("it has the same history") }).found.keys()
+}
 
 fn Search.new(replay: Replay) -> Search {
   claim never panics except [count_overflowed]

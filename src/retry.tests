@@ -5,7 +5,8 @@ import ../tests/worlds
 fn check_routes(generated: (worlds.World, Instance)) {
   (world, instance) = generated
   upgrade = world.upgrade()
-  search = Search(Replay(upgrade, instance))
+  cautious = Instance { ..instance, settled: settlements.lasting(instance) }
+  search = Search(Replay(upgrade, cautious))
   if plan(upgrade, instance, now) is :deferred(deferral) {
     expect deferral.retry_at == search.found.keys()
   }
@@ -34,4 +35,11 @@ test "so does one whose route has assumed steps, or whose history has waivers" {
   set_time_limit(120s)
   for seed in 0..3000 { check_routes(worlds.generate_assuming(u32(seed))) }
   for seed in 0..1000 { check_routes(worlds.generate_after_waiving(u32(seed))) }
+}
+
+test "so does one that has actions settled, in doubt or struck" {
+  set_time_limit(120s)
+  for seed in 0..300 {
+    for generated in worlds.generate_lifetime(u32(seed), true) { check_routes(generated) }
+  }
 }

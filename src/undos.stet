@@ -6,20 +6,25 @@ import ./entries
 import ./instance { Instance, PastEvent }
 import ./ledger { times }
 import ./replay { Replay, drops_only_detours, keeps_its_old_state }
+import ./settlements { Settlement }
 import ./upgrade { Upgrade }
 
+// The undos that a migration issues, and what each of them settles.
+internal data Undos { catch_up: List<CatchUp> = [], settled: List<Settlement> = [] }
+
 // Takes out each mismatch that can be undone, and returns their undos.
-internal fn issue(replay: Replay, edit mismatches: List<Mismatch>) -> List<CatchUp> {
+internal fn issue(replay: Replay, edit mismatches: List<Mismatch>) -> Undos {
   proved require not replay.is_blocked
   proved require actions.are_mismatches(replay.upgrade, replay.instance, replay.dropped, mismatches)
 
-  spec issued = result.map(each => each.action)
-  claim settle_the_rest(replay.upgrade, replay.instance, replay.dropped, issued, mismatches)
+  spec issued = result.catch_up.map(each => each.action)
+  claim issued == result.settled.map(each => each.undo)
+  claim settle_the_rest(replay.upgrade, replay.instance, replay.dropped, result.settled, mismatches)
   claim every each in mismatches {
     may_be_left(replay.upgrade, replay.instance, replay.dropped, replay.state, each)
   }
 
-  claim every each in result { not replay.performed().has(each.action) }
+  claim every each in result.catch_up { not replay.performed().has(each.action) }
   claim every action: Text {
     times(issued, action) == 0
       or times(replay.upgrade.renamed(replay.instance.performed), action) == 0
@@ -35,7 +40,7 @@ internal fn issue(replay: Replay, edit mismatches: List<Mismatch>) -> List<Catch
   spec var undone = List<Mismatch>()
   if mismatches.all(each => upgrade.undo_of(each.action) is none) {
     prove are_those_of(upgrade, undone, [])
-    return []
+    return Undos {}
   }
 
   proof drops_only_detours(replay)
@@ -45,10 +50,11 @@ internal fn issue(replay: Replay, edit mismatches: List<Mismatch>) -> List<Catch
 
   // How many more times each action that's new to the record could be issued without being early.
   var room = Counts(actions.waived_actions(replay))
-  var undos = List<CatchUp>(), reported = List<Mismatch>()
+  var undos = List<CatchUp>(), settled = List<Settlement>(), reported = List<Mismatch>()
   for at, mismatch in mismatches {
     invariant is_permutation(reported + undone, mismatches[..at])
-    invariant are_those_of(upgrade, undone, undos.map(each => each.action))
+    invariant are_those_of(upgrade, undone, settled)
+    invariant undos.map(each => each.action) == settled.map(each => each.undo)
     invariant every each in reported { may_be_left(upgrade, instance, replay.dropped, state, each) }
     invariant every each in undos { not performed.has(each.action) }
     invariant every action: Text {
@@ -67,6 +73,7 @@ internal fn issue(replay: Replay, edit mismatches: List<Mismatch>) -> List<Catch
         and not performed.has(undo)
         and (extra <= room.of(undo) or not upgrade.target_outlook.may_perform(state, undo)) {
       undos.grow_by(extra, CatchUp { action: undo, cause: instance.event_at(position) })
+      settled.grow_by(extra, Settlement { action: mismatch.action, undo })
       room.subtract(List.filled(extra, undo))
       spec undone += [mismatch]
     } else {
@@ -77,7 +84,7 @@ internal fn issue(replay: Replay, edit mismatches: List<Mismatch>) -> List<Catch
   proof permutation_distinct(reported + undone, mismatches, each => each.action)
   prove actions.are_mismatches(upgrade, instance, replay.dropped, reported + undone)
   mismatches = reported
-  undos
+  Undos { catch_up: undos, settled }
 }
 
 // Returns, for each action, the position of the last kept event on which the old definition called
@@ -110,33 +117,34 @@ fn last_causes(replay: Replay) -> Map<Text, Size> {
   causes
 }
 
-// Whether these actions are the undos of just those mismatches that aren't reported.
+// Whether these settle just those mismatches that aren't reported.
 pub spec fn settle_the_rest(
   upgrade: Upgrade,
   instance: Instance,
   dropped: [PastEvent],
-  issued: [Text],
+  settled: [Settlement],
   reported: [Mismatch],
 ) -> Bool {
   any undone: List<Mismatch> {
-    are_those_of(upgrade, undone, issued)
+    are_those_of(upgrade, undone, settled)
       and actions.are_mismatches(upgrade, instance, dropped, reported + undone)
   }
 }
 
 // Whether each mismatch is an excess of a listed action, and has its undo once for each extra time.
-spec fn are_those_of(upgrade: Upgrade, undone: [Mismatch], issued: [Text]) -> Bool {
+spec fn are_those_of(upgrade: Upgrade, undone: [Mismatch], settled: [Settlement]) -> Bool {
   (every each in undone { is_listed_excess(upgrade, each) })
-    and issued == undone.flat_map(each => due_for(upgrade, each))
+    and settled == undone.flat_map(each => due_for(upgrade, each))
 }
 
 spec fn is_listed_excess(upgrade: Upgrade, mismatch: Mismatch) -> Bool {
   mismatch.performed > mismatch.required and upgrade.undo_of(mismatch.action) is not none
 }
 
-spec fn due_for(upgrade: Upgrade, mismatch: Mismatch) -> [Text] {
+spec fn due_for(upgrade: Upgrade, mismatch: Mismatch) -> [Settlement] {
   undo = upgrade.undo_of(mismatch.action) else return []
-  range_list(mismatch.required, mismatch.performed).map(_ => undo)
+  range_list(mismatch.required, mismatch.performed)
+    .map(_ => Settlement { action: mismatch.action, undo })
 }
 
 // A listed excess is only left if no kept event called for it, it's in doubt, or its undoing action

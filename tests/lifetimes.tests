@@ -85,12 +85,15 @@ fn check_undos_are_safe(generated: (World, Instance)) -> Bool {
     return false
   }
 
-  // Undos only add to the catch-ups and the record, and take from the mismatches.
+  // Undos only add to the catch-ups, the record and what's settled, and take from the mismatches.
   first = migration_of(upgrade, instance)
   undos = first.catch_up[without.catch_up.size..]
   var expected = copy without
   expected.catch_up.extend(undos)
   expected.instance.performed.append(undos.map(each => each.action))
+  settled = first.instance.settled[without.instance.settled.size..]
+  expect settled.map(each => each.undo) == undos.map(each => each.action)
+  expected.instance.settled.extend(settled)
   expected.mismatches.retain(each => first.mismatches.has(each))
   expect first == expected
 

@@ -1,7 +1,7 @@
 // A slow, plain version of the rules, which works on the raw tables and calls none of the package.
 import inflight {
-  AssumedEvent, CatchUp, Changes, Instance, Migration, Mismatch, PastEvent, StepKind, Timer,
-  Transition, migrate,
+  AssumedEvent, CatchUp, Changes, Instance, Migration, Mismatch, PastEvent, Settlement, StepKind,
+  Timer, Transition, migrate,
 }
 import ./helpers { deferral_of, now }
 import ./worlds { World }
@@ -101,12 +101,29 @@ fn lies_ahead(rows: [Transition], state: Str, action: Str, moves: Int = 4) -> Bo
   })
 }
 
+// Crosses off each stored undo along with its action, if both are still on record. Returns those
+// settlements, and what's left.
+fn cross_off(instance: Instance) -> (List<Settlement>, List<Text>) {
+  var settled = List<Settlement>(), left = copy instance.performed
+  for each in instance.settled {
+    var rest = copy left
+    _ = rest.remove(rest.find(each.action) else continue)
+    _ = rest.remove(rest.find(each.undo) else continue)
+    settled.push(each)
+    left = rest
+  }
+
+  (settled, left)
+}
+
+fn unsettled(instance: Instance) -> List<Text> { cross_off(instance).1 }
+
 // How often an action was performed on detours that earlier upgrades dropped.
 fn spent_earlier(world: World, instance: Instance, action: Str) -> Int {
   worlds.actions.filter(name => count_as(world, [name], action) > 0).sum(name => {
     min(
       instance.spent_on_detours.count(each => each == name),
-      instance.performed.count(each => each == name),
+      unsettled(instance).count(each => each == name),
     )
   })
 }
@@ -121,16 +138,16 @@ fn Run.count_as(self, world: World, action: Str) -> Int {
   @taken.sum(each => count_as(world, each.row.actions, action))
 }
 
-// How often an action was performed, other than on dropped detours.
+// How often an action was performed, other than on dropped detours or in settlements.
 fn standing(world: World, instance: Instance, action: Str) -> Int {
-  performed = count_as(world, instance.performed, action)
+  performed = count_as(world, unsettled(instance), action)
   on_kept = old_count(world, without_detours(world, past(instance)), action)
   on_detours = dropped_run(world, instance).without_waived(instance).count_as(world, action)
   max(performed - on_detours - spent_earlier(world, instance, action), min(performed, on_kept))
 }
 
 fn is_in_doubt(world: World, instance: Instance, action: Str) -> Bool {
-  performed = count_as(world, instance.performed, action)
+  performed = count_as(world, unsettled(instance), action)
   on_detours = dropped_run(world, instance).count_as(world, action)
   perhaps_given_back = min(performed, on_detours + spent_earlier(world, instance, action))
   count_as(world, instance.in_doubt, action) > 0
@@ -214,19 +231,27 @@ fn check_actions(world: World, instance: Instance, run: Run, migration: Migratio
     .flat_map(each => each.row.actions.map(action => CatchUp { action, cause: each.cause }))
     .filter(each => count_as(world, instance.performed, each.action) == 0)
 
+  var settled = cross_off(instance).0.map(each => {
+    halves = new_names(world, [each.action, each.undo])
+    Settlement { action: halves[0], undo: halves[1] }
+  })
+
   var reported = List<Mismatch>()
   for mismatch in all_mismatches(world, instance, run) {
     undos = undos_for(world, instance, run, mismatch, issued)
+    settled.append(undos.map(each => Settlement { action: mismatch.action, undo: each.action }))
     if undos.is_empty() { reported.push(mismatch) } else { issued.append(undos) }
   }
 
   moved = migration.instance
-  expect migration.catch_up == issued and migration.mismatches == reported
+  expect migration.catch_up == issued
+    and migration.mismatches == reported
+    and moved.settled == settled
   expect moved.performed == new_names(world, instance.performed) + issued.map(each => each.action)
   for action in worlds.actions {
     expect moved.in_doubt.has(action) == is_in_doubt(world, instance, action)
     expect moved.spent_on_detours.count(each => each == action)
-      == count_as(world, instance.performed, action) - standing(world, instance, action)
+      == count_as(world, unsettled(instance), action) - standing(world, instance, action)
   }
 }
 
@@ -375,17 +400,19 @@ test "so do dozens of each kind with undos" {
   expect kinds.size == 4 and kinds.all((_, count) => count >= 24)
 }
 
-test "so does each upgrade of a long life, and dozens of those begin with a doubt" {
+test "so does each upgrade of a long life, and dozens of those begin with a doubt or a settlement" {
   set_time_limit(120s)
-  var in_doubt = 0
+  var in_doubt = 0, settled = 0, struck = 0
   for seed in 0..400 {
     for (world, instance) in worlds.generate_lifetime(u32(seed), seed % 2 == 0) {
       _ = check_outcome((world, instance))
       if not instance.in_doubt.is_empty() { in_doubt += 1 }
+      if not instance.settled.is_empty() { settled += 1 }
+      if cross_off(instance).0 != instance.settled { struck += 1 }
     }
   }
 
-  expect in_doubt >= 24
+  expect in_doubt >= 24 and settled >= 24 and struck >= 24
 }
 
 // Tries every run of up to this many events.

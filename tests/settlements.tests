@@ -1,7 +1,7 @@
 // A booking was repaid for one of its two deposits, and is upgraded again.
 import inflight { Changes, Definition, Instance, Migration, Mismatch, Upgrade }
 import json { Json }
-import ./helpers { caught_up, deferral_of, machine, migration_of, names, renames, run }
+import ./helpers { advance, caught_up, deferral_of, machine, migration_of, names, renames, run }
 
 // The arguments are the actions of those events.
 fn bookings(version: Str, book: Str = "", extend: Str = "", cancel: Str = "") -> Definition {
@@ -111,6 +111,23 @@ test "striking a deposit along with its undo leaves a later one settled" {
   third = Upgrade(second.target, bookings("v4", cancel: "deposit"))
   struck = Instance { ..booking, performed: names("deposit refund") }
   expect_nothing_to_do(migration_of(third, struck))
+}
+
+test "a retry state isn't given if getting there would pass a settlement to another undo" {
+  second = from_v2(bookings("v3", cancel: "repay"), undoing("deposit=refund"))
+  booking = migration_of(second, repaid_once()).instance
+  target = machine("v4", [
+    "open book booked",
+    "booked extend booked",
+    "booked cancel canceled repay fee",
+    "canceled dispute closed refund",
+  ])
+
+  upgrade = Upgrade(second.target, target)
+  var struck = Instance { ..booking, performed: names("deposit refund fee") }
+  expect deferral_of(upgrade, struck).retry_at.is_empty()
+  advance(upgrade.source, edit struck, "cancel")
+  expect deferral_of(upgrade, struck).reason == :would_repeat("refund")
 }
 
 data Saved { booking: Instance }

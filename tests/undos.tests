@@ -162,8 +162,7 @@ test "nor is one that an earlier upgrade repaid" {
   third = bookings("v3", book: "deposit hold_seat")
   second = Upgrade(first.target, third, undoing("deposit=repay"))
   migration = migration_of(second, after(first, "book extend").instance)
-  expect migration.catch_up.is_empty()
-  expect migration.mismatches == [mismatch("deposit", 2, 1), mismatch("repay", 1, 0)]
+  expect migration.catch_up.is_empty() and migration.mismatches.is_empty()
 }
 
 test "an action that's listed as its own undo isn't repeated" {
