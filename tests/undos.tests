@@ -199,3 +199,11 @@ test "one action may undo several, and be an ordinary catch-up too" {
   expect migration.catch_up == [caught_up("repay", "confirm", 1), undo, undo]
   expect migration.mismatches.is_empty()
 }
+
+test "a canceled booking isn't repaid both for canceling and as an undo" {
+  source = machine("v1", ["open book booked deposit", "booked cancel canceled"])
+  target = machine("v2", ["open book booked", "booked cancel canceled repay"])
+  migration = after(Upgrade(source, target, undoing("deposit=repay")), "book cancel")
+  expect migration.catch_up == [caught_up("repay", "cancel", 1)]
+  expect migration.mismatches == [mismatch("deposit", 1, 0)]
+}
