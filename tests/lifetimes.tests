@@ -97,6 +97,9 @@ fn check_undos_are_safe(generated: (World, Instance)) -> Bool {
   expected.mismatches.retain(each => first.mismatches.has(each))
   expect first == expected
 
+  // Nobody gets as an undo what they've had, or would get anyway.
+  for undo in undos { expect not without.instance.performed.has(undo.action) }
+
   // The same table with the same undos finds nothing early, and repeats none of them.
   again = Definition("again", "a", world.new_rows)
   same_again = Upgrade(upgrade.target, again, Changes { undos: world.changes.undos })
