@@ -53,5 +53,5 @@ None.
 - The event that an undo names may be an ignored or a waived one, since neither is dropped.
 - A settlement stands while `performed` has both of its names, whichever entries those are. So a struck entry is taken to be an unsettled one if it can be, and if settlements share a name that's short, the earlier ones stand. One that doesn't stand is forgotten when the instance migrates.
 - A mismatch gets all of its undos or none.
-- Only the record that was passed in, after renames, says whether an undoing action was already performed. So one migration may issue it for several undone actions, and as an ordinary catch-up too.
+- One migration may issue the same undoing action for several undone actions.
 - An undoing action that lies ahead isn't early so long as waived events account for it. If they can't account for every mismatch's undos, the earlier mismatches come first.

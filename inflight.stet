@@ -190,8 +190,10 @@ pub fn plan(upgrade: Upgrade, instance: Instance, now: Moment) -> Outcome {
 
   // No listed undo is held back without a reason.
   claim if result is :migrated(done) {
+    owed = upgrade.target.owed_actions(done.instance.history, done.instance.waived)
+    missed = owed.filter(action => not upgrade.renamed(instance.performed).has(action))
     every each in done.mismatches {
-      undos.may_be_left(upgrade, instance, done.dropped, done.instance.state, each)
+      undos.may_be_left(upgrade, instance, done.dropped, done.instance.state, missed, each)
     }
   }
 

@@ -8,7 +8,7 @@ import ./replay { Replay, drops_only_detours, has_the_new_history }
 import ./retry
 import ./settlements
 import ./timers { TimerChange }
-import ./undos { Undos }
+import ./undos
 import ./upgrade { Upgrade }
 
 pub type Outcome =
@@ -90,8 +90,9 @@ fn migration(replay: Replay, now: Moment) -> Migration {
 
   Replay { upgrade, instance, state, .. } = replay
   var mismatches = actions.mismatches(replay)
-  Undos { catch_up: undoing, settled } = undos.issue(replay, edit mismatches)
-  catch_up = actions.catch_up(replay) + undoing
+  missed = actions.catch_up(replay)
+  undone = undos.issue(replay, missed.map(each => each.action), edit mismatches)
+  catch_up = missed + undone.catch_up
 
   // The undos fit in what the other catch-ups leave, so nothing that's issued becomes early.
   prove every action: Text {
@@ -115,7 +116,7 @@ fn migration(replay: Replay, now: Moment) -> Migration {
     spent_on_detours: actions.spent_on_detours(replay),
     waived,
     in_doubt: actions.in_doubt(replay).keys(),
-    settled: settlements.carried_over(upgrade, instance) + settled,
+    settled: settlements.carried_over(upgrade, instance) + undone.settled,
   }
 
   timer_changes = timers.changes(upgrade, instance, moved)

@@ -12,8 +12,9 @@ import ./upgrade { Upgrade }
 // The undos that a migration issues, and what each of them settles.
 internal data Undos { catch_up: List<CatchUp> = [], settled: List<Settlement> = [] }
 
-// Takes out each mismatch that can be undone, and returns their undos.
-internal fn issue(replay: Replay, edit mismatches: List<Mismatch>) -> Undos {
+// Takes out each mismatch that can be undone, and returns their undos. The migration's ordinary
+// catch-ups are `missed`.
+internal fn issue(replay: Replay, missed: [Text], edit mismatches: List<Mismatch>) -> Undos {
   proved require not replay.is_blocked
   proved require actions.are_mismatches(replay.upgrade, replay.instance, replay.dropped, mismatches)
 
@@ -21,10 +22,13 @@ internal fn issue(replay: Replay, edit mismatches: List<Mismatch>) -> Undos {
   claim issued == result.settled.map(each => each.undo)
   claim settle_the_rest(replay.upgrade, replay.instance, replay.dropped, result.settled, mismatches)
   claim every each in mismatches {
-    may_be_left(replay.upgrade, replay.instance, replay.dropped, replay.state, each)
+    may_be_left(replay.upgrade, replay.instance, replay.dropped, replay.state, missed, each)
   }
 
-  claim every each in result.catch_up { not replay.performed().has(each.action) }
+  claim every each in result.catch_up {
+    not replay.performed().has(each.action) and not missed.has(each.action)
+  }
+
   claim every action: Text {
     times(issued, action) == 0
       or times(replay.upgrade.renamed(replay.instance.performed), action) == 0
@@ -46,7 +50,7 @@ internal fn issue(replay: Replay, edit mismatches: List<Mismatch>) -> Undos {
   proof drops_only_detours(replay)
   causes = last_causes(replay)
   in_doubt = actions.in_doubt(replay)
-  performed = Set.of(replay.performed())
+  performed = Set.of(replay.performed() + missed)
 
   // How many more times each action that's new to the record could be issued without being early.
   var room = Counts(actions.waived_actions(replay))
@@ -55,7 +59,10 @@ internal fn issue(replay: Replay, edit mismatches: List<Mismatch>) -> Undos {
     invariant is_permutation(reported + undone, mismatches[..at])
     invariant are_those_of(upgrade, undone, settled)
     invariant undos.map(each => each.action) == settled.map(each => each.undo)
-    invariant every each in reported { may_be_left(upgrade, instance, replay.dropped, state, each) }
+    invariant every each in reported {
+      may_be_left(upgrade, instance, replay.dropped, state, missed, each)
+    }
+
     invariant every each in undos { not performed.has(each.action) }
     invariant every action: Text {
       room.of(action)
@@ -148,12 +155,13 @@ spec fn due_for(upgrade: Upgrade, mismatch: Mismatch) -> [Settlement] {
 }
 
 // A listed excess is only left if no kept event called for it, it's in doubt, or its undoing action
-// is on record or lies ahead of the new state.
+// is on record, is an ordinary catch-up or lies ahead of the new state.
 pub spec fn may_be_left(
   upgrade: Upgrade,
   instance: Instance,
   dropped: [PastEvent],
   state: Str,
+  missed: [Text],
   mismatch: Mismatch,
 ) -> Bool {
   undo = upgrade.undo_of(mismatch.action) else return true
@@ -161,6 +169,7 @@ pub spec fn may_be_left(
     or not was_called_for(upgrade, detours.without(instance.history, dropped), mismatch.action)
     or ledger.is_in_doubt(upgrade, instance, dropped, mismatch.action)
     or upgrade.renamed(instance.performed).has(undo)
+    or missed.has(undo)
     or upgrade.target.can_perform(state, undo)
 }
 

@@ -222,7 +222,10 @@ fn undos_for(
   would_be_early = lies_ahead(world.new_rows, run.state, action)
     and issued.count(each => each.action == action) + extra > run.count(action)
 
-  if extra < 0 or would_be_early or count_as(world, instance.performed, action) > 0 { return [] }
+  is_performed_or_owed = count_as(world, instance.performed, action) > 0
+    or run.without_waived(instance).count(action) > 0
+
+  if extra < 0 or would_be_early or is_performed_or_owed { return [] }
   List.filled(extra, CatchUp { action, cause })
 }
 

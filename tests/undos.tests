@@ -191,13 +191,16 @@ test "an undoing action that lies ahead is issued as far as waived events accoun
   expect migration.mismatches == [mismatch("hold_seat", 1, 0)]
 }
 
-test "one action may undo several, and be an ordinary catch-up too" {
-  target = bookings("v2", confirm: "ticket repay")
-  upgrade = Upgrade(with_deposits(), target, undoing("deposit=repay hold_seat=repay"))
-  migration = after(upgrade, "book confirm")
-  undo = caught_up("repay", "book", 0)
-  expect migration.catch_up == [caught_up("repay", "confirm", 1), undo, undo]
+test "one action may undo several, unless it's an ordinary catch-up too" {
+  changes = undoing("deposit=repay hold_seat=repay")
+  migration = after(Upgrade(with_deposits(), bookings("v2"), changes), "book confirm")
+  expect migration.catch_up == List.filled(2, caught_up("repay", "book", 0))
   expect migration.mismatches.is_empty()
+
+  target = bookings("v2", confirm: "ticket repay")
+  caught = after(Upgrade(with_deposits(), target, changes), "book confirm")
+  expect caught.catch_up == [caught_up("repay", "confirm", 1)]
+  expect caught.mismatches == [mismatch("deposit", 1, 0), mismatch("hold_seat", 1, 0)]
 }
 
 test "a canceled booking isn't repaid both for canceling and as an undo" {
