@@ -197,6 +197,39 @@ pub fn plan(upgrade: Upgrade, instance: Instance, now: Moment) -> Outcome {
     }
   }
 
+  // It stores each doubt, new or old, and no others.
+  claim if result is :migrated(done) {
+    every action: Text {
+      done.instance.in_doubt.has(action)
+        == ledger.is_in_doubt(upgrade, instance, done.dropped, action)
+    }
+  }
+
+  // What an earlier upgrade counted as given back is still so, or else is in doubt.
+  claim if result is :migrated(done) {
+    every action: Text {
+      earlier = ledger.times(upgrade.renamed(ledger.spent_earlier(instance)), action)
+      done.instance.in_doubt.has(action)
+        or ledger.times(done.instance.spent_on_detours, action)
+          >= min(earlier, ledger.unsettled(upgrade, instance, action))
+    }
+  }
+
+  // The harm: nothing comes back twice. What's undone now isn't in doubt, its undo isn't owed
+  // anyway, and the record has enough of it besides all that was settled or given back.
+  claim if result is :migrated(done) {
+    Instance { history, waived, spent_on_detours, in_doubt, settled, .. } = done.instance
+    earlier = ledger.settled(instance)
+    undone = settled[earlier.size..]
+    every each in undone {
+      not in_doubt.has(each.action)
+        and not upgrade.target.owed_actions(history, waived).has(each.undo)
+        and undone.count(other => other.action == each.action)
+            + ledger.times(spent_on_detours, each.action)
+          <= ledger.unsettled(upgrade, instance, each.action)
+    }
+  }
+
   // It has one timer for each timed event of its new state, and each survivor keeps its start.
   claim if result is :migrated(done) {
     timers.keep_their_starts(upgrade, instance.timers, done.instance.timers, now)

@@ -119,6 +119,10 @@ fn migration(replay: Replay, now: Moment) -> Migration {
     settled: settlements.carried_over(upgrade, instance) + undone.settled,
   }
 
+  prove every action: Text {
+    moved.in_doubt.has(action) == ledger.is_in_doubt(upgrade, instance, replay.dropped, action)
+  }
+
   timer_changes = timers.changes(upgrade, instance, moved)
   Migration {
     instance: moved,

@@ -60,8 +60,16 @@ internal fn carried_over(upgrade: Upgrade, instance: Instance) -> List<Settlemen
   claim result.size == ledger.settled(instance).size
   claim ledger.halves(result) == upgrade.renamed(ledger.halves(ledger.settled(instance)))
 
-  on_record(instance).map(each => Settlement {
-    action: upgrade.action_name(each.action),
-    undo: upgrade.action_name(each.undo),
-  })
+  found = on_record(instance)
+  var renamed = List<Settlement>()
+  for at, each in found {
+    invariant ledger.halves(renamed) == upgrade.renamed(ledger.halves(found[..at]))
+
+    renamed.push(Settlement {
+      action: upgrade.action_name(each.action),
+      undo: upgrade.action_name(each.undo),
+    })
+  }
+
+  renamed
 }

@@ -25,6 +25,12 @@ internal fn issue(replay: Replay, missed: [Text], edit mismatches: List<Mismatch
     may_be_left(replay.upgrade, replay.instance, replay.dropped, replay.state, missed, each)
   }
 
+  claim are_safe(replay.upgrade, replay.instance, replay.dropped, result.settled)
+  claim every each in result.settled {
+    not replay.upgrade.renamed(replay.instance.performed).has(each.undo)
+      and not missed.has(each.undo)
+  }
+
   claim every each in result.catch_up {
     not replay.performed().has(each.action) and not missed.has(each.action)
   }
@@ -58,12 +64,14 @@ internal fn issue(replay: Replay, missed: [Text], edit mismatches: List<Mismatch
   for at, mismatch in mismatches {
     invariant is_permutation(reported + undone, mismatches[..at])
     invariant are_those_of(upgrade, undone, settled)
+    invariant every each in undone { not in_doubt.has(each.action) }
     invariant undos.map(each => each.action) == settled.map(each => each.undo)
     invariant every each in reported {
       may_be_left(upgrade, instance, replay.dropped, state, missed, each)
     }
 
     invariant every each in undos { not performed.has(each.action) }
+    invariant every each in settled { not performed.has(each.undo) }
     invariant every action: Text {
       room.of(action)
           == times(entries.waived_actions(replay.entries), action)
@@ -71,7 +79,7 @@ internal fn issue(replay: Replay, missed: [Text], edit mismatches: List<Mismatch
         and if upgrade.target.can_perform(state, action) { room.of(action) >= 0 }
     }
 
-    extra = mismatch.performed - mismatch.required
+    extra = max(mismatch.performed, mismatch.required) - mismatch.required
     if extra > 0
         and upgrade.undo_of(mismatch.action) is some(undo)
         and causes.get(mismatch.action) is some(position)
@@ -90,6 +98,7 @@ internal fn issue(replay: Replay, missed: [Text], edit mismatches: List<Mismatch
 
   proof permutation_distinct(reported + undone, mismatches, each => each.action)
   prove actions.are_mismatches(upgrade, instance, replay.dropped, reported + undone)
+  proof are_undone_safely(upgrade, instance, replay.dropped, undone, settled)
   mismatches = reported
   Undos { catch_up: undos, settled }
 }
@@ -152,6 +161,50 @@ spec fn due_for(upgrade: Upgrade, mismatch: Mismatch) -> [Settlement] {
   undo = upgrade.undo_of(mismatch.action) else return []
   range_list(mismatch.required, mismatch.performed)
     .map(_ => Settlement { action: mismatch.action, undo })
+}
+
+// Whether no undone action is in doubt, or is undone more often than it counts as performed.
+spec fn are_safe(
+  upgrade: Upgrade,
+  instance: Instance,
+  dropped: [PastEvent],
+  settled: [Settlement],
+) -> Bool {
+  every each in settled {
+    not ledger.is_in_doubt(upgrade, instance, dropped, each.action)
+      and settled.count(other => other.action == each.action)
+        <= ledger.standing(upgrade, instance, dropped, each.action)
+  }
+}
+
+proof fn are_undone_safely(
+  upgrade: Upgrade,
+  instance: Instance,
+  dropped: [PastEvent],
+  undone: [Mismatch],
+  settled: [Settlement],
+) {
+  require are_those_of(upgrade, undone, settled), undone.all_distinct(each => each.action)
+  require every each in undone {
+    not ledger.is_in_doubt(upgrade, instance, dropped, each.action)
+      and each.performed == ledger.standing(upgrade, instance, dropped, each.action)
+      and each.required >= 0
+  }
+
+  claim are_safe(upgrade, instance, dropped, settled)
+  claim every each in settled { undone.any(other => other.action == each.action) }
+
+  if undone.last() is some(last) {
+    rest = undone[..undone.size - 1]
+    earlier = rest.flat_map(each => due_for(upgrade, each))
+    added = due_for(upgrade, last)
+    are_undone_safely(upgrade, instance, dropped, rest, earlier)
+    prove settled == earlier + added
+    prove every each in earlier { each.action != last.action }
+    prove added.size <= last.performed and every each in added { each.action == last.action }
+    prove earlier.count(other => other.action == last.action) == 0
+    prove every each in earlier { added.count(other => other.action == each.action) == 0 }
+  }
 }
 
 // A listed excess is only left if no kept event called for it, it's in doubt, or its undoing action
