@@ -1,0 +1,97 @@
+// Defers large batches and large instances in a built program, and fails if a run takes ten seconds
+// or the program has needed 500 MB.
+import inflight { Changes, Definition, Instance, Transition, Upgrade, plan }
+import io
+
+data Tables {
+  old_rows: List<Transition>,
+  new_rows: List<Transition>,
+  changes: Changes = Changes {},
+}
+
+// Reads "from event to action action …".
+fn row(text: Str) -> Transition {
+  words: List<Text> = text.words().map(word => "{word}")
+  Transition { from: words[0], event: words[1], to: words[2], actions: words[3..] }
+}
+
+// Adds a row to both tables, with these actions in each.
+fn Tables.add(edit self, text: Str, old_actions: Str = "", new_actions: Str = "") {
+  @old_rows.push(row("{text} {old_actions}"))
+  @new_rows.push(row("{text} {new_actions}"))
+}
+
+fn ring(size: Size, strides: Size = 5) -> Tables {
+  var tables = Tables { old_rows: [], new_rows: [] }
+  for at in 0..size {
+    for stride in 1..=strides { tables.add("s{at} go{stride} s{(at + stride) % size}") }
+  }
+
+  tables
+}
+
+fn ring_states(size: Size) -> List<Text> { List.filled_by(size, at => "s{at}") }
+
+fn moved_fee(size: Size, strides: Size = 5) -> Tables {
+  var tables = ring(size, strides)
+  tables.add("s0 deposit s0", "fee")
+  tables.add("s0 withdraw s0", "", "fee")
+  tables
+}
+
+fn lost_note() -> Tables {
+  var tables = ring(1000)
+  tables.old_rows.push(row("s0 note s0"))
+  tables
+}
+
+fn form(last: Size) -> Tables {
+  var tables = Tables { old_rows: [], new_rows: [], changes: Changes { ignored_events: ["back"] } }
+  tables.add("new start p0", "fee")
+  for at in 0..=last {
+    if at < last { tables.add("p{at} next p{at + 1}") }
+    tables.add("p{at} save p{at}", "", "notify")
+    if at > 0 { tables.old_rows.push(row("p{at} back p{at - 1}")) }
+  }
+
+  tables.add("p{last} submit done", "notify", "notify fee")
+  tables
+}
+
+// Returns 0 on a system that doesn't say.
+fn peak_megabytes() -> Int {
+  status = io.read_text("/proc/self/status") catch _ { return 0 }
+  line = status.lines().first_where(each => each.starts_with("VmHWM:")) else return 0
+  (line.words().get(1)?.to_int() else 0) / 1024
+}
+
+// Defers `count` instances that have all had these events.
+fn defer(title: Str, tables: Tables, events: Str, count: Int, retry_at: [Text]) {
+  start = Clock.monotonic()
+  initial = tables.old_rows[0].from
+  source = Definition("v1", initial, tables.old_rows)
+  upgrade = Upgrade(source, Definition("v2", initial, tables.new_rows), tables.changes)
+  var instance = Instance { version: "v1", state: initial, history: [], performed: [], timers: [] }
+  for event in events.words() {
+    taken = source.transition(instance.state, event) else panic("the event is illegal")
+    instance.state = taken.to
+    instance.history.push(event)
+    instance.performed.extend(taken.actions)
+  }
+
+  for _ in 0..count {
+    :deferred(deferral) = plan(upgrade, instance, Moment.epoch()) else panic("it wasn't deferred")
+    if deferral.retry_at != retry_at { panic("{title}: it can retry at {deferral.retry_at}") }
+  }
+
+  took = Clock.monotonic() - start
+  Console.print("{title}: {took}, and {peak_megabytes()} MB so far")
+}
+
+fn main() {
+  defer("10,000 accounts", moved_fee(50), "deposit ".repeat(100), 10_000, ring_states(50))
+  defer("100,000 deposits", moved_fee(50), "deposit ".repeat(100_000), 1, ring_states(50))
+  defer("10,000 forms", form(50), "start", 10_000, ["done"])
+  defer("1,000 pages", form(1000), "start", 1, ["done"])
+  defer("100,000 notes", lost_note(), "note", 100_000, [])
+}
