@@ -88,10 +88,75 @@ fn defer(title: Str, tables: Tables, events: Str, count: Int, retry_at: [Text]) 
   Console.print("{title}: {took}, and {peak_megabytes()} MB so far")
 }
 
-fn main() {
-  defer("10,000 accounts", moved_fee(50), "deposit ".repeat(100), 10_000, ring_states(50))
-  defer("100,000 deposits", moved_fee(50), "deposit ".repeat(100_000), 1, ring_states(50))
+fn deposits(count: Size) -> Text { "deposit ".repeat(count) }
+
+// A loop uses up the early actions, in each of the ways that it might.
+fn accounts() {
+  defer("10,000 accounts", moved_fee(50), deposits(100), 10_000, ring_states(50))
+  defer("100,000 deposits", moved_fee(50), deposits(100_000), 1, ring_states(50))
+  defer("25 rows from each state", moved_fee(200, 25), deposits(50_000), 1, ring_states(200))
+  defer("a million deposits", moved_fee(1000), deposits(1_000_000), 1, ring_states(1000))
+
+  var whole_lap = ring(50)
+  whole_lap.add("s0 deposit s0", "fee")
+  whole_lap.add("s45 withdraw s0", "", "fee")
+
+  var two_loops = moved_fee(50)
+  two_loops.add("s0 buy s0", "tax")
+  two_loops.add("s0 sell s0", "", "tax")
+
+  var noisy = moved_fee(50)
+  noisy.add("s0 call s0", "notify", "notify notify")
+
+  var with_detours = moved_fee(50)
+  with_detours.old_rows.push(row("s3 reset s0"))
+  with_detours.changes.safe_points = ["s0"]
+
+  for (count, size) in [(2000, 100), (1, 200_000)] {
+    title = "{count} of {size} events"
+    defer("a loop round the ring, {title}", whole_lap, deposits(size), count, ring_states(50))
+    defer("two loops, {title}", two_loops, "deposit buy ".repeat(size / 2), count, ring_states(50))
+    defer("a second action, {title}", noisy, deposits(size), count, ring_states(50))
+    defer("a safe point, {title}", with_detours, deposits(size), count, ring_states(50))
+  }
+}
+
+// An ignored event lets the two tables drift apart.
+fn forms() {
   defer("10,000 forms", form(50), "start", 10_000, ["done"])
   defer("1,000 pages", form(1000), "start", 1, ["done"])
+  defer("10,000 pages", form(10_000), "start", 1, ["done"])
+  for (count, last) in [(2000, 50), (1, 1000)] {
+    title = "{count} of {last} pages"
+    var reviewed = form(last)
+    reviewed.add("p3 abandon gone")
+    reviewed.add("done approve approved")
+    defer("other endings, {title}", reviewed, "start", count, ["gone", "done", "approved"])
+
+    var reusable = form(last)
+    reusable.add("done restart new")
+    defer("a restart, {title}", reusable, "start", count, ["done", "new"])
+
+    var with_detours = form(last)
+    with_detours.changes.safe_points = ["p0"]
+    defer("a safe point, {title}", with_detours, "start next", count, ["done"])
+    defer("a step back, {title}", form(last), "start next back", count, [])
+  }
+}
+
+// The history is illegal, and no detour can end.
+fn notes() {
   defer("100,000 notes", lost_note(), "note", 100_000, [])
+
+  var left_behind = lost_note()
+  left_behind.old_rows.insert(0, row("new enter s0"))
+  left_behind.new_rows.insert(0, row("new enter s0"))
+  left_behind.changes.safe_points = ["new", "s5"]
+  defer("safe points that don't help", left_behind, "enter note", 100_000, [])
+}
+
+fn main() {
+  accounts()
+  forms()
+  notes()
 }
