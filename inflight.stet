@@ -12,8 +12,8 @@ import ./src/entries
 import ./src/instance as instances
 import ./src/ledger
 import ./src/outcome as outcomes
-import ./src/retry
 import ./src/settlements
+import ./src/surplus
 import ./src/timers
 import ./src/undos
 import ./src/upgrade as upgrades
@@ -244,7 +244,7 @@ pub fn plan(upgrade: Upgrade, instance: Instance, now: Moment) -> Outcome {
   }
 
   // One instance can't stop a batch. The exception is a count of actions that passes 2^63.
-  claim never panics except [retry.count_overflowed]
+  claim never panics except [surplus.count_overflowed]
   claim terminates
 
   outcomes.decide(upgrade, instance, now)
@@ -256,7 +256,7 @@ pub fn migrate(upgrade: Upgrade, edit instance: Instance, now: Moment) -> Outcom
   // So every claim of `plan` holds here too.
   claim result == plan(upgrade, old instance, now)
   claim instance == if result is :migrated(migration) { migration.instance } else { old instance }
-  claim never panics except [retry.count_overflowed]
+  claim never panics except [surplus.count_overflowed]
   claim terminates
 
   outcome = plan(upgrade, instance, now)

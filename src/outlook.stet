@@ -5,7 +5,7 @@ part proofs/outlook
 import ./definition { Definition, Moves, Transition }
 
 // Each action has a flag for every state, in the order of `states`.
-pub type Outlook { states: Set<Text>, lies_ahead: Map<Text, List<Bool>> }
+pub type Outlook { pub readonly states: Set<Text>, lies_ahead: Map<Text, List<Bool>> }
   claim every _, flags in @lies_ahead { flags.size == @states.size }
 
 pub fn Outlook.new(definition: Definition) -> Outlook {
@@ -41,6 +41,28 @@ pub fn Outlook.new(definition: Definition) -> Outlook {
 // Whether any run of events from this state would perform the action.
 pub fn Outlook.may_perform(self, state: Str, action: Str) -> Bool {
   @lies_ahead.get(action) is some(flags) and @states.position(state) is some(at) and flags[at]
+}
+
+// Returns none unless the definition has the action.
+pub fn Outlook.action_number(self, action: Str) -> Size? { @lies_ahead.position(action) }
+
+// This is `may_perform` for the numbers of a state and an action.
+pub fn Outlook.lies_ahead_of(self, state: Size, action: Size) -> Bool {
+  action < @lies_ahead.size and @lies_ahead.value_at(action).get(state) == true
+}
+
+// Whether a row performs an action, or leaves it behind for good.
+pub fn Outlook.is_released_by(self, row: Transition, action: Size) -> Bool {
+  is_ahead_of_start = @states.position(row.from) is some(from) and @lies_ahead_of(from, action)
+  is_ahead_of_end = @states.position(row.to) is some(to) and @lies_ahead_of(to, action)
+  row.actions.any(name => @action_number(name) == action)
+    or (is_ahead_of_start and not is_ahead_of_end)
+}
+
+pub spec fn has_arrivals_of(states: Set<Text>, definition: Definition) -> Bool {
+  states.has(definition.initial) and every state: Text, event: Text {
+    if definition.transition(state, event) is some(row) { states.has(row.to) }
+  }
 }
 
 pub spec fn Outlook.describes(self, definition: Definition) -> Bool {
@@ -94,7 +116,7 @@ fn sources_by_action(states: Set<Text>, rows: [Transition]) -> Map<Text, List<In
 }
 
 // Marks the goals, and each state that has a path to one.
-fn leading_to(goals: [Int], predecessors: [List<Int>]) -> List<Bool> {
+pub fn leading_to(goals: [Int], predecessors: [List<Int>]) -> List<Bool> {
   proved require every goal in goals { 0 <= goal < predecessors.size }
   proved require every list in predecessors {
     every from in list { 0 <= from < predecessors.size }
@@ -133,6 +155,6 @@ fn leading_to(goals: [Int], predecessors: [List<Int>]) -> List<Bool> {
   is_marked
 }
 
-fn index_of(states: Set<Text>, state: Str) -> Int {
+pub fn index_of(states: Set<Text>, state: Str) -> Size {
   states.position(state) else panic("the state should be one of the definition's")
 }

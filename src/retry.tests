@@ -1,45 +1,50 @@
 import ../inflight { plan }
-import ../tests/helpers { advance, migration_of, now }
-import ../tests/worlds
+import ../tests/helpers { now }
+import ../tests/worlds { World }
 
-fn check_routes(generated: (worlds.World, Instance)) {
+// Returns whether a search that's too narrow for the tables left out a route, and was accepted.
+fn check_shortcuts(generated: (World, Instance)) -> Bool {
   (world, instance) = generated
   upgrade = world.upgrade()
+  :deferred(deferral) = plan(upgrade, instance, now) else return false
   cautious = Instance { ..instance, settled: settlements.lasting(instance) }
-  search = Search(Replay(upgrade, cautious))
-  if plan(upgrade, instance, now) is :deferred(deferral) {
-    expect deferral.retry_at == search.found.keys()
-  }
+  replay = Replay(upgrade, cautious)
+  survey = Survey(replay)
+  thorough = Survey { ..survey, may_rewind: true, leads_back: survey.leads_back.map(_ => true) }
+  plain = Search(replay, thorough, Shortcuts { skips_laps: false }).found.keys()
+  expect deferral.retry_at == plain
 
-  distances = search.found.values().map(index => search.events_of(index).size)
-  expect distances.is_sorted()
-  for state, index in search.found {
-    var future = copy instance
-    for event in search.events_of(index) { advance(upgrade.source, edit future, event) }
-    future.timers = []
-    expect future.state == state
-    _ = migration_of(upgrade, future)
-  }
+  narrow = smallest_search(replay, width: 1)
+  expect Set.of(narrow.found.keys()) == Set.of(plain)
+  narrow.found_in_full is not none
 }
 
-test "an instance that takes the route to a retry state does migrate there" {
-  for seed in 0..3000 { check_routes(worlds.generate(u32(seed))) }
-}
-
-test "so does one that an earlier upgrade migrated" {
+test "the shortcuts give the retry states that a plain search does" {
   set_time_limit(120s)
-  for seed in 0..1000 { check_routes(worlds.generate_second(u32(seed))) }
+  seeds = List.filled_by(3000, seed => u32(seed))
+  for seed in seeds { _ = check_shortcuts(worlds.generate(seed)) }
+  for seed in seeds[..1000] { _ = check_shortcuts(worlds.generate_reshuffled(seed)) }
 }
 
-test "so does one whose route has assumed steps, or whose history has waivers" {
+test "so they do where the tables drift apart, and a narrow search is enough for dozens" {
   set_time_limit(120s)
-  for seed in 0..3000 { check_routes(worlds.generate_assuming(u32(seed))) }
-  for seed in 0..1000 { check_routes(worlds.generate_after_waiving(u32(seed))) }
+  seeds = List.filled_by(2000, seed => u32(seed))
+  expect seeds.count(seed => check_shortcuts(worlds.generate_drifting(seed))) >= 48
 }
 
-test "so does one that has actions settled, in doubt or struck" {
+test "so they do with assumed steps, waivers and earlier upgrades" {
+  set_time_limit(120s)
+  for seed in 0..3000 { _ = check_shortcuts(worlds.generate_assuming(u32(seed))) }
+  for seed in 0..1000 {
+    _ = check_shortcuts(worlds.generate_second(u32(seed)))
+    _ = check_shortcuts(worlds.generate_after_waiving(u32(seed)))
+  }
+}
+
+test "so they do in a long life, or for a long history" {
   set_time_limit(120s)
   for seed in 0..300 {
-    for generated in worlds.generate_lifetime(u32(seed), true) { check_routes(generated) }
+    for generated in worlds.generate_lifetime(u32(seed), true) { _ = check_shortcuts(generated) }
+    _ = check_shortcuts(worlds.generate_long(u32(seed), 400))
   }
 }

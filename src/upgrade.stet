@@ -1,6 +1,8 @@
 // Two versions of a state machine, and how the old one's names translate to the new one's.
 
+import bitset { BitSet }
 import ./assumptions { AssumedStep, Assumption }
+import ./chart { Chart }
 import ./definition { Definition }
 import ./outlook { Outlook }
 
@@ -27,14 +29,15 @@ pub type Upgrade {
   pub readonly source: Definition,
   pub readonly target: Definition,
   internal readonly target_outlook: Outlook,
+  internal readonly chart: Chart,
   renamed_events: Map<Text, Text>,
   ignored_events: Set<Text>,
   renamed_actions: Map<Text, Text>,
   safe_points: Set<Text>,
   // The assumed steps, by their states.
   assumptions: Map<Text, Assumption>,
-  // The old definition's actions, by their new names.
-  inherited_actions: Set<Text>,
+  // The old definition's actions, by their numbers in the new one's outlook.
+  inherited_actions: BitSet,
   undos: Map<Text, Text>,
 }
   claim @target_outlook.describes(@target)
@@ -118,16 +121,19 @@ pub fn Upgrade.new(
   }
 
   target_outlook = Outlook(target)
+  chart = Chart(source, changes, target_outlook)
+  numbers = inherited.filter_map(action => target_outlook.action_number(action))
   Upgrade {
     source,
     target,
     target_outlook,
+    chart,
     renamed_events: changes.renamed_events,
     ignored_events: Set.of(changes.ignored_events),
     renamed_actions: changes.renamed_actions,
     safe_points: Set.of(changes.safe_points),
     assumptions: steps_by_state,
-    inherited_actions,
+    inherited_actions: BitSet.of(numbers),
     undos: changes.undos,
   }
 }
@@ -163,8 +169,7 @@ pub spec fn is_listed_as(found: Assumption?, listed: AssumedStep) -> Bool {
 }
 
 internal fn Upgrade.is_safe_point(self, state: Str) -> Bool { @safe_points.has(state) }
-internal fn Upgrade.safe_point_number(self, state: Str) -> Size? { @safe_points.position(state) }
-internal fn Upgrade.inherits(self, action: Str) -> Bool { @inherited_actions.has(action) }
+internal fn Upgrade.inherits(self, action: Size) -> Bool { @inherited_actions.has(action) }
 internal fn Upgrade.ignores(self, event: Str) -> Bool { @ignored_events.has(event) }
 internal fn Upgrade.event_name(self, event: Str) -> Str { @renamed_events.get(event) else event }
 

@@ -196,6 +196,26 @@ pub fn generate_reshuffled(seed: u32) -> (World, Instance) {
   (world, run(world.upgrade(), pick(edit rng, events)))
 }
 
+// Returns an upgrade of a line of states, where going back is ignored so that the two tables drift
+// apart. The instance has performed an action that the new table has somewhere ahead.
+pub fn generate_drifting(seed: u32) -> (World, Instance) {
+  var rng = random.new(seed)
+  changes = Changes { ignored_events: ["z"] }
+  var world = World { old_rows: unreached_rows(), new_rows: unreached_rows(), changes }
+  line = states + ["e", "f"]
+  for at, from in line {
+    world.old_rows.push(Transition { from, event: "z", to: line[rng.below(at + 1)] })
+    for event in ["x{at % 2}", "y{at}"] {
+      if event == "y{at}" and rng.below(2) == 0 { continue }
+      row = Transition { from, event, to: line.get(at + 1 + rng.below(2)) else "end" }
+      world.old_rows.push(Transition { ..row, actions: actions.filter(_ => rng.below(12) == 0) })
+      world.new_rows.push(Transition { ..row, actions: actions.filter(_ => rng.below(6) == 0) })
+    }
+  }
+
+  (world, Instance { ..run(world.upgrade(), ""), performed: ["p"] })
+}
+
 fn random_actions(edit rng: random.Rng) -> List<Text> { actions.filter(_ => rng.below(3) == 0) }
 
 fn pick(edit rng: random.Rng, choices: [Text]) -> Text { choices[rng.below(choices.size)] }

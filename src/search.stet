@@ -1,0 +1,381 @@
+// Follows routes through the old definition, shortest first, and notes where an instance that took
+// them could migrate.
+//
+// That depends on the route as well as the state, and there may be endlessly many routes. So the
+// search follows the first few different routes to each pair of an old and a new state, and later
+// ones only if they arrive with less performed early. All that it finds is real, but it can miss a
+// state.
+
+part laps
+
+import bitset { BitSet }
+import ./actions
+import ./atlas { Atlas, Link, Move, Place }
+import ./chart { Exit }
+import ./definition { Definition, starts_legally }
+import ./instance { Instance }
+import ./outlook { index_of }
+import ./replay { Replay, ends_in_real_states }
+import ./surplus { Count, Least, Surplus }
+import ./upgrade { Upgrade }
+
+// Finding every state is NP-hard, since each choice of events can leave other actions early.
+const max_rivals = 16
+
+// A search with a focus is only worth finishing while it's much smaller than one without.
+const max_focused_rivals = 4
+
+// Each costs a replay of the whole history, and a long one may offer as many as it has events.
+const max_rewinds_per_safe_point = 16
+
+// What decides where a route could be rewound to, and how it would then stand.
+pub data Past {
+  // How many steps of the instance's history it keeps. It's rewound to fewer by ending a detour
+  // that began there.
+  kept: Size,
+  // The safe points that it has been to since those steps, while it was legal.
+  passed: BitSet = BitSet(),
+  // How often it has performed each action that the instance lacked. Those aren't let off when it's
+  // rewound, since they're taken for the ones that were missing.
+  made_up: Map<Text, Int> = Map(),
+}
+
+// What tells apart the routes to one place. Most events leave it as it is, so routes share it.
+pub data Load {
+  // Just of the actions that are early, or could become so.
+  surplus: Surplus,
+  past: Frozen<Past>,
+}
+
+// An exit that a route took, after an earlier leg or at its start.
+data Leg { previous: Size?, exit: Size }
+
+pub data Route {
+  place: Size,
+  load: Frozen<Load>,
+  // The legs leave out any laps that were skipped.
+  last_leg: Size?,
+  // The position of the route that it extends, in the frontier that's being looked back to.
+  ancestor: Size? = none,
+}
+
+// How the routes that were kept have arrived at one place.
+data Best {
+  least: Least,
+  latest: Frozen<Load>,
+  // The first ones that no earlier one was as good as.
+  rivals: List<Frozen<Load>>,
+}
+
+// What's known of an instance before any route is followed.
+pub data Survey {
+  start: Place,
+  load: Frozen<Load>,
+  // The first step of the history that leaves each safe point.
+  first_visits: Map<Text, Size>,
+  // For each old state, whether it has a path to one of those. No route is rewound without one.
+  leads_back: List<Bool>,
+  may_rewind: Bool,
+  // The actions that the old definition called for more often than the record has them.
+  lacking: Set<Text>,
+}
+
+// Ways to make a search smaller.
+pub data Shortcuts {
+  // If this is set, routes are compared by these actions alone.
+  focus: BitSet? = none,
+  // If this is set, each old state is paired with no more new states than this.
+  width: Size? = none,
+  skips_laps: Bool = true,
+}
+
+// Why a search with a focus gave up, since it might otherwise have missed a state.
+pub type Setback =
+  | too_many_routes
+  // These actions are outside the focus, and kept a route from migrating.
+  | overlooked(List<Size>)
+
+pub type Search {
+  shortcuts: Shortcuts,
+  keeps_legs: Bool,
+  atlas: Atlas = Atlas(),
+  // The routes that are still to be extended.
+  frontier: List<Route> = [],
+  legs: List<Leg> = [],
+  // These are in the order of the atlas's places.
+  best: List<Best?> = [],
+  has_new_rivals: Bool = false,
+  // How many places have been reached in each old state.
+  widths: Map<Size, Size> = Map(),
+  // For each safe point, the routes that have been rewound to it, as they were before that.
+  rewinds: Map<Size, List<Frozen<Past>>> = Map(),
+  // Each old state where the instance could migrate, with the last leg of the route that shows it.
+  pub readonly found: Map<Text, Size?> = Map(),
+  pub readonly setback: Setback? = none,
+  // How many states had been found when the limit on its width first left out a route, if it has.
+  pub readonly found_in_full: Size? = none,
+}
+
+pub fn Survey.new(replay: Replay) -> Survey {
+  var first_visits = Map<Text, Size>()
+  for at, step in replay.steps {
+    state = replay.old_states[step.position]
+    if replay.upgrade.is_safe_point(state) and not first_visits.has(state) {
+      first_visits[state] = at
+    }
+  }
+
+  (start, load) = end_of(replay, Map())
+  leads_back = replay.upgrade.chart.leading_to(first_visits.keys())
+  may_rewind = leads_back[start.old_state]
+  Survey { start, load, first_visits, leads_back, may_rewind, lacking: actions.lacking(replay) }
+}
+
+// Says how a route stands if its history is this replay's.
+fn end_of(replay: Replay, take made_up: Map<Text, Int>) -> (Place, Frozen<Load>) {
+  upgrade = replay.upgrade
+  ahead = upgrade.target_outlook
+  var place = Place {
+    old_state: index_of(upgrade.chart.states, replay.instance.state),
+    new_state: none,
+  }
+
+  var surplus = Surplus(), past = Past { kept: replay.steps.size, made_up }
+  if not replay.is_blocked {
+    state = index_of(ahead.states, replay.state)
+    place.new_state = state
+    for action, times in actions.surplus(replay) {
+      if ahead.action_number(action) is some(number) { surplus.add(number, times) }
+    }
+
+    surplus.retain(count => matters(upgrade, state, count))
+    if upgrade.is_safe_point(replay.instance.state) { past.passed.add(place.old_state) }
+  }
+
+  (place, Frozen.of(Load { surplus, past: Frozen.of(past) }))
+}
+
+// Whether an action is early in this state of the new definition, or could become so.
+fn matters(upgrade: Upgrade, state: Size, count: Count) -> Bool {
+  (count.times > 0 or upgrade.inherits(count.action))
+    and upgrade.target_outlook.lies_ahead_of(state, count.action)
+}
+
+pub fn Search.new(replay: Replay, survey: Survey, take shortcuts: Shortcuts) -> Search {
+  var search = Search { shortcuts, keeps_legs: survey.may_rewind }, lookback = Lookback {}
+  start = search.atlas.number_of(survey.start)
+  search.offer(replay.upgrade, Route { place: start, load: survey.load, last_leg: none }, none)
+  while not search.frontier.is_empty() and search.setback is none {
+    search.advance(replay, survey)
+    if search.shortcuts.skips_laps { search.look_back(replay, survey, edit lookback) }
+  }
+
+  search
+}
+
+// Replaces the frontier by the routes that are one event longer.
+fn Search.advance(edit self, replay: Replay, survey: Survey) {
+  routes = replace(edit @frontier, [])
+  @frontier.reserve(routes.size)
+  for route in routes {
+    links = @atlas.explore(replay.upgrade, route.place)
+    for link in links.value {
+      if (link.is_balanced or @shortcuts.overlooks(replay.upgrade, link))
+          and @has_just_had(link.to, route.load.value) {
+        continue
+      }
+
+      match link.move {
+        some(move) => @go_on(replay.upgrade, survey, route, link, move.value)
+        none => @go_astray(replay, survey, route, link)
+      }
+    }
+  }
+}
+
+// Most routes arrive as the one before them did, and this turns those away cheaply.
+fn Search.has_just_had(self, place: Size, load: Load) -> Bool {
+  @best.get(place) is some(some(best))
+    and best.latest.surplus == load.surplus
+    and (best.rivals.size >= max_rivals or best.latest.past.is_as_good_as(load.past.value))
+}
+
+// Extends a route by an event that's legal.
+fn Search.go_on(edit self, upgrade: Upgrade, survey: Survey, route: Route, link: Link, move: Move) {
+  exit = upgrade.chart.exits[link.exit]
+  var load = copy route.load
+  if not link.is_balanced
+      or not load.surplus.counts.all(count => matters(upgrade, move.to, count)) {
+    load.edit_value(each => {
+      for action in exit.performed { each.surplus.add(action, 1) }
+      for action in move.required { each.surplus.add(action, -1) }
+      each.surplus.retain(count => matters(upgrade, move.to, count))
+    })
+  }
+
+  if @shortcuts.focus is none or survey.leads_back[exit.to] {
+    if not survey.lacking.is_empty() { make_up(upgrade, survey, exit, edit load) }
+    if exit.is_to_safe_point and not load.past.passed.has(exit.to) {
+      _ = load.edit_value(each => each.past.edit_value(past => past.passed.add(exit.to)))
+    }
+  }
+
+  longer = Route { place: link.to, load, last_leg: route.last_leg, ancestor: route.ancestor }
+  @offer(upgrade, longer, link.exit)
+}
+
+fn make_up(upgrade: Upgrade, survey: Survey, exit: Exit, edit load: Frozen<Load>) {
+  for action in exit.row.actions {
+    name = upgrade.action_name(action)
+    if survey.lacking.has(name) {
+      load.edit_value(each => each.past.edit_value(past => past.made_up.increment(name)))
+    }
+  }
+}
+
+// Extends a route by an event that leaves its history illegal, unless that ends a detour.
+fn Search.go_astray(edit self, replay: Replay, survey: Survey, route: Route, link: Link) {
+  upgrade = replay.upgrade
+  exit = upgrade.chart.exits[link.exit]
+  if not survey.may_rewind or not survey.leads_back[exit.to] { return }
+
+  // A detour that began on this route leads back to one that has been followed already.
+  if route.load.past.passed.has(exit.to) { return }
+
+  var load = Frozen.of(Load { surplus: Surplus(), past: route.load.past })
+  make_up(upgrade, survey, exit, edit load)
+  ends_detour = survey.first_visits.get(exit.row.to) is some(step) and step < load.past.kept
+  if not ends_detour {
+    return @offer(upgrade, Route { place: link.to, load, last_leg: route.last_leg }, link.exit)
+  }
+
+  edit tried = @rewinds.get_or_insert(exit.to, [])
+  if tried.any(each => each.rewinds_as_well_as(load.past.value)) { return }
+  if tried.size >= max_rewinds_per_safe_point { return @give_up_any_focus() }
+  tried.push(load.past)
+
+  // How it then stands depends on the whole history, so that's replayed.
+  events = @events_of(upgrade, route.last_leg) + [exit.row.event]
+  future = run_on(upgrade.source, replay.instance, events)
+  replayed = Replay(upgrade, future) catch _ { panic("a route follows the old definition") }
+  (place, rewound) = end_of(replayed, copy load.past.made_up)
+  number = @atlas.number_of(place)
+  @offer(upgrade, Route { place: number, load: rewound, last_leg: route.last_leg }, link.exit)
+}
+
+fn Search.give_up_any_focus(edit self) {
+  if @shortcuts.focus is not none { @setback = :too_many_routes }
+}
+
+fn Shortcuts.heeds(self, action: Size) -> Bool { @focus?.has(action) else true }
+
+// Whether a link is legal, and performs and requires only actions that are outside the focus.
+fn Shortcuts.overlooks(self, upgrade: Upgrade, link: Link) -> Bool {
+  @focus is some(focus)
+    and link.move is some(move)
+    and not move.required.any(action => focus.has(action))
+    and not upgrade.chart.exits[link.exit].performed.any(action => focus.has(action))
+}
+
+// Whether it can go on to migrate wherever another route to the same place can.
+fn Load.is_as_good_as(self, other: Load, shortcuts: Shortcuts) -> Bool {
+  @surplus.is_at_most(other.surplus, action => shortcuts.heeds(action))
+    and @past.is_as_good_as(other.past.value)
+}
+
+fn Past.is_as_good_as(self, other: Past) -> Bool {
+  @rewinds_as_well_as(other) and other.passed.has_all(@passed)
+}
+
+fn Past.rewinds_as_well_as(self, other: Past) -> Bool {
+  @kept == other.kept
+    and @made_up.all((action, count) => count <= (other.made_up.get(action) else 0))
+}
+
+// Keeps a route if it's worth following. Its legs are still without the exit that it has just
+// taken.
+fn Search.offer(edit self, upgrade: Upgrade, take route: Route, exit: Size?) {
+  if not @admit(route.place, route.load) { return }
+  if @keeps_legs and exit is some(taken) {
+    @legs.push(Leg { previous: route.last_leg, exit: taken })
+    route.last_leg = @legs.size - 1
+  }
+
+  Place { old_state, new_state } = @atlas.place(route.place)
+  surplus = route.load.surplus
+  is_held_up = surplus.counts.any(each => each.times > 0 and @shortcuts.heeds(each.action))
+  name = upgrade.chart.states.key_at(old_state)
+  if new_state is not none and not is_held_up and not @found.has(name) {
+    early = surplus.early_actions()
+    if early.is_empty() { @found[name] = route.last_leg } else { @setback = :overlooked(early) }
+  }
+
+  @frontier.push(route)
+}
+
+// Returns whether a route is worth following, and if so notes how it arrived.
+fn Search.admit(edit self, place: Size, load: Frozen<Load>) -> Bool {
+  @best.grow_to(@atlas.size(), none)
+  edit best = @best[place] else {
+    if @shortcuts.width is some(limit) {
+      edit width = @widths.get_or_insert(@atlas.place(place).old_state, 0)
+      if width >= limit {
+        @found_in_full = @found_in_full else @found.size
+        return false
+      }
+
+      width += 1
+    }
+
+    @best[place] = Best { least: Least(load.surplus), latest: load, rivals: [load] }
+    @has_new_rivals = true
+    return true
+  }
+
+  is_better = @shortcuts.focus is none and best.least.improve(load.surplus)
+  is_rival = best.rivals.size < max_rivals
+    and (is_better
+      or best.rivals.find_last_where(rival => rival.is_as_good_as(load.value, @shortcuts)) is none)
+
+  if not is_better and not is_rival { return false }
+  best.latest = load
+  if is_rival {
+    best.rivals.push(load)
+    @has_new_rivals = true
+    if best.rivals.size > max_focused_rivals { @give_up_any_focus() }
+  }
+
+  true
+}
+
+// Returns an instance as it would be after some more events, apart from its timers.
+fn run_on(source: Definition, instance: Instance, events: [Text]) -> Instance {
+  proved require instance.has_run_under(source)
+  proved require source.state_after(instance.history + events) is not none
+  claim result.has_run_under(source) and result.history == instance.history + events
+  claim never panics
+
+  var future = copy instance
+  for at, event in events {
+    invariant future.has_run_under(source) and future.history == instance.history + events[..at]
+
+    proof starts_legally(source, instance.history + events, instance.history.size + at + 1)
+    taken = source.legal_transition(future.state, event)
+    future.state = taken.to
+    future.history.push(event)
+    future.performed.extend(taken.actions)
+  }
+
+  future
+}
+
+fn Search.events_of(self, upgrade: Upgrade, last_leg: Size?) -> List<Text> {
+  var events = List<Text>(), next = last_leg
+  while next is some(at) {
+    events.push(upgrade.chart.exits[@legs[at].exit].row.event)
+    next = @legs[at].previous
+  }
+
+  events.reverse()
+  events
+}

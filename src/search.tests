@@ -1,0 +1,77 @@
+import ./settlements
+import ../tests/helpers { advance, migration_of }
+import ../tests/worlds { World }
+
+// A survey that has every route followed, and its legs kept.
+fn thorough_survey(replay: Replay) -> Survey {
+  survey = Survey(replay)
+  Survey { ..survey, may_rewind: true, leads_back: survey.leads_back.map(_ => true) }
+}
+
+fn check_routes(generated: (World, Instance)) {
+  (world, instance) = generated
+  upgrade = world.upgrade()
+  cautious = Instance { ..instance, settled: settlements.lasting(instance) }
+  replay = Replay(upgrade, cautious)
+  survey = thorough_survey(replay)
+  narrow = Shortcuts { focus: BitSet.of(survey.load.surplus.early_actions()), width: 1 }
+  for shortcuts in [Shortcuts { skips_laps: false }, narrow] {
+    search = Search(replay, survey, shortcuts)
+    distances = search.found.values().map(last_leg => search.events_of(upgrade, last_leg).size)
+    expect distances.is_sorted()
+    for state, last_leg in search.found {
+      var future = copy instance
+      for event in search.events_of(upgrade, last_leg) {
+        advance(upgrade.source, edit future, event)
+      }
+
+      future.timers = []
+      expect future.state == state
+      _ = migration_of(upgrade, future)
+    }
+  }
+}
+
+test "an instance that takes the route to a retry state does migrate there" {
+  set_time_limit(120s)
+  for seed in 0..3000 { check_routes(worlds.generate(u32(seed))) }
+}
+
+test "so does one that an earlier upgrade migrated" {
+  set_time_limit(120s)
+  for seed in 0..1000 { check_routes(worlds.generate_second(u32(seed))) }
+}
+
+test "so does one whose route has assumed steps, or whose history has waivers" {
+  set_time_limit(120s)
+  for seed in 0..3000 { check_routes(worlds.generate_assuming(u32(seed))) }
+  for seed in 0..1000 { check_routes(worlds.generate_after_waiving(u32(seed))) }
+}
+
+test "so does one that has actions settled, in doubt or struck" {
+  set_time_limit(120s)
+  for seed in 0..300 {
+    for generated in worlds.generate_lifetime(u32(seed), true) { check_routes(generated) }
+  }
+}
+
+// Returns whether any lap was skipped.
+fn check_leaps(generated: (World, Instance)) -> Bool {
+  (world, instance) = generated
+  upgrade = world.upgrade()
+  replay = Replay(upgrade, instance)
+  leaping = Search(replay, thorough_survey(replay), Shortcuts {})
+  plodding = Search(replay, thorough_survey(replay), Shortcuts { skips_laps: false })
+  expect leaping.found.keys() == plodding.found.keys() and leaping.stands_as(plodding)
+  leaping.legs.size < plodding.legs.size
+}
+
+test "skipping laps changes neither the states nor their order, in dozens of long histories" {
+  set_time_limit(120s)
+  seeds = List.filled_by(600, seed => u32(seed))
+  expect seeds.count(seed => check_leaps(worlds.generate_long(seed, 400))) >= 24
+}
+
+test "nor does it when a count dips to zero partway through a lap" {
+  expect check_leaps(worlds.generate_long(30_786, 300))
+}
