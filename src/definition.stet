@@ -137,17 +137,6 @@ pub spec fn Definition.state_after(self, history: [Text]) -> Text? {
   (try @transition(state, event)).to
 }
 
-// Each state that a history can end in, some of them several times.
-pub spec fn Definition.arrivals(self) -> [Text] {
-  claim result.has(@initial)
-  claim every state: Text, event: Text {
-    if @transition(state, event) is some(row) { result.has(row.to) }
-  }
-
-  [@initial]
-    + @rows.entry_list().flat_map(exits => exits.value.entry_list().map(exit => exit.value.to))
-}
-
 // What a legal history calls for, in order.
 pub spec fn Definition.actions_of(self, history: [Text]) -> [Text] {
   event = history.last() else return []

@@ -23,12 +23,17 @@ fn Search.snapshot(self) -> Snapshot {
 
 // Call it after each event.
 fn Search.look_back(edit self, replay: Replay, survey: Survey, edit lookback: Lookback) {
+  proved require @is_sound(replay), survey.is_of(replay), @keeps_legs == survey.may_rewind
+  claim @is_sound(replay) and @keeps_legs == survey.may_rewind
+  claim is_no_further_from_the_end(old @best, @best)
+  claim never panics except [count_overflowed]
+
   if replace(edit @has_new_rivals, false) {
     lookback = Lookback { patience: 1 + @best.size / (1 + @frontier.size) }
     return
   }
 
-  lookback.events += 1
+  lookback.events = lookback.events.checked_add(1) else count_overflowed()
   if lookback.snapshot is some(earlier)
       and @gains_since(replay.upgrade, earlier.frontier) is some(gains)
       and @laps_left(earlier) is some(left)
@@ -52,6 +57,8 @@ fn Search.look_back(edit self, replay: Replay, survey: Survey, edit lookback: Lo
 // and it has gained just what its ancestor's position has: each lap then hands the same gain on to
 // it.
 fn Search.gains_since(self, upgrade: Upgrade, earlier: [Route]) -> List<Surplus>? {
+  proved require every route in @frontier { route.place < @atlas.size() }
+  claim never panics except [count_overflowed]
   claim if result is some(gains) { gains.size == @frontier.size }
 
   if earlier.size != @frontier.size { return none }
@@ -97,9 +104,20 @@ fn Search.leap(
   events: Int,
   laps: Int,
 ) -> Bool {
+  proved require gains.size == @frontier.size, laps >= 2
+  proved require @is_sound(replay), survey.is_of(replay), @keeps_legs == survey.may_rewind
+  claim @is_sound(replay) and @keeps_legs == survey.may_rewind
+  claim is_no_further_from_the_end(old @best, @best)
+  claim never panics except [count_overflowed]
+
   var trial = copy self
   trial.skip(earlier, gains, laps - 1)
-  for _ in 0..events { trial.advance(replay, survey) }
+  for _ in 0..events {
+    invariant trial.is_sound(replay) and trial.keeps_legs == survey.may_rewind
+    invariant is_no_further_from_the_end(@best, trial.best)
+
+    trial.advance(replay, survey)
+  }
 
   var expected = copy self
   expected.skip(earlier, gains, laps)
@@ -112,6 +130,15 @@ fn Search.leap(
 }
 
 fn Search.skip(edit self, earlier: Snapshot, gains: [Surplus], laps: Int) {
+  proved require gains.size == @frontier.size
+  claim identical(self, Search { ..old self, frontier: @frontier, best: @best })
+  claim @best.size == old @best.size and is_no_further_from_the_end(old @best, @best)
+  claim @frontier.size == old @frontier.size and every at, route in @frontier {
+    route.place == (old @frontier)[at].place and route.last_leg == (old @frontier)[at].last_leg
+  }
+
+  claim never panics except [count_overflowed]
+
   for at, edit route in @frontier {
     route.load.edit_value(load => load.surplus.add_all(gains[at], laps))
   }

@@ -9,7 +9,7 @@ pub type Outlook { pub readonly states: Set<Text>, lies_ahead: Map<Text, List<Bo
   claim every _, flags in @lies_ahead { flags.size == @states.size }
 
 pub fn Outlook.new(definition: Definition) -> Outlook {
-  claim result.describes(definition)
+  claim result.describes(definition) and has_arrivals_of(result.states, definition)
 
   states = definition.states()
   rows = definition.transitions()
@@ -116,7 +116,7 @@ fn sources_by_action(states: Set<Text>, rows: [Transition]) -> Map<Text, List<In
 }
 
 // Marks the goals, and each state that has a path to one.
-pub fn leading_to(goals: [Int], predecessors: [List<Int>]) -> List<Bool> {
+internal fn leading_to(goals: [Int], predecessors: [List<Int>]) -> List<Bool> {
   proved require every goal in goals { 0 <= goal < predecessors.size }
   proved require every list in predecessors {
     every from in list { 0 <= from < predecessors.size }

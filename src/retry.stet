@@ -59,6 +59,9 @@ fn smallest_search(replay: Replay, width: Size = narrow_width) -> Search {
 // Unless it's rewound, an instance can't migrate before some event has used up its early action, or
 // left that behind. So nothing was missed if each old state from such an event on has been found.
 fn may_have_missed(upgrade: Upgrade, survey: Survey, search: Search) -> Bool {
+  proved require survey.start.old_state < upgrade.chart.states.size
+  claim never panics
+
   chart = upgrade.chart
   action = survey.load.surplus.early_actions().first() else return true
 

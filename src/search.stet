@@ -6,17 +6,17 @@
 // ones only if they arrive with less performed early. All that it finds is real, but it can miss a
 // state.
 
-part laps
+part laps, proofs/search
 
 import bitset { BitSet }
 import ./actions
-import ./atlas { Atlas, Link, Move, Place }
+import ./atlas { Atlas, Link, Move, Place, all_places, is_finite }
 import ./chart { Exit }
 import ./definition { Definition, starts_legally }
 import ./instance { Instance }
 import ./outlook { index_of }
 import ./replay { Replay, ends_in_real_states }
-import ./surplus { Count, Least, Surplus }
+import ./surplus { Count, Least, Surplus, count_overflowed }
 import ./upgrade { Upgrade }
 
 // Finding every state is NP-hard, since each choice of events can leave other actions early.
@@ -117,6 +117,9 @@ pub type Search {
 }
 
 pub fn Survey.new(replay: Replay) -> Survey {
+  claim result.is_of(replay)
+  claim never panics except [count_overflowed]
+
   var first_visits = Map<Text, Size>()
   for at, step in replay.steps {
     state = replay.old_states[step.position]
@@ -133,6 +136,10 @@ pub fn Survey.new(replay: Replay) -> Survey {
 
 // Says how a route stands if its history is this replay's.
 fn end_of(replay: Replay, take made_up: Map<Text, Int>) -> (Place, Frozen<Load>) {
+  claim is_start_of(replay, result.0)
+  claim never panics except [count_overflowed]
+
+  proof ends_in_real_states(replay)
   upgrade = replay.upgrade
   ahead = upgrade.target_outlook
   var place = Place {
@@ -161,13 +168,27 @@ fn matters(upgrade: Upgrade, state: Size, count: Count) -> Bool {
     and upgrade.target_outlook.lies_ahead_of(state, count.action)
 }
 
-pub fn Search.new(replay: Replay, survey: Survey, take shortcuts: Shortcuts) -> Search {
+internal fn Search.new(replay: Replay, survey: Survey, take shortcuts: Shortcuts) -> Search {
+  proved require survey.is_of(replay)
+  claim never panics except [count_overflowed]
+  claim terminates
+
   var search = Search { shortcuts, keeps_legs: survey.may_rewind }, lookback = Lookback {}
   start = search.atlas.number_of(survey.start)
-  search.offer(replay.upgrade, Route { place: start, load: survey.load, last_leg: none }, none)
+  search.offer(replay, Route { place: start, load: survey.load, last_leg: none }, none)
+  proof is_finite(search.atlas, replay.upgrade)
   while not search.frontier.is_empty() and search.setback is none {
-    search.advance(replay, survey)
+    decreases (
+      all_places(replay.upgrade).size - reached(search.best),
+      room(search.best),
+      min(search.frontier.size, 1),
+    )
+    invariant search.is_sound(replay) and search.keeps_legs == survey.may_rewind
+    invariant reached(search.best) <= all_places(replay.upgrade).size
+
     if search.shortcuts.skips_laps { search.look_back(replay, survey, edit lookback) }
+    search.advance(replay, survey)
+    proof is_finite(search.atlas, replay.upgrade)
   }
 
   search
@@ -175,18 +196,33 @@ pub fn Search.new(replay: Replay, survey: Survey, take shortcuts: Shortcuts) -> 
 
 // Replaces the frontier by the routes that are one event longer.
 fn Search.advance(edit self, replay: Replay, survey: Survey) {
+  proved require @is_sound(replay), survey.is_of(replay), @keeps_legs == survey.may_rewind
+  claim @is_sound(replay) and @keeps_legs == survey.may_rewind
+  claim is_no_further_from_the_end(old @best, @best)
+  claim @frontier.is_empty() or is_nearer_the_end(old @best, @best)
+  claim never panics except [count_overflowed]
+
   routes = replace(edit @frontier, [])
   @frontier.reserve(routes.size)
+  spec emptied = self
   for route in routes {
+    invariant @is_sound(replay) and @extends(emptied) and has_progressed(emptied, self)
+
     links = @atlas.explore(replay.upgrade, route.place)
+    spec explored = self
+    prove @has_route(replay, route.place, route.last_leg)
     for link in links.value {
+      invariant @is_sound(replay) and @extends(emptied) and has_progressed(emptied, self)
+      invariant @extends(explored)
+
+      prove @atlas.has_link(replay.upgrade, route.place, link)
       if (link.is_balanced or @shortcuts.overlooks(replay.upgrade, link))
           and @has_just_had(link.to, route.load.value) {
         continue
       }
 
       match link.move {
-        some(move) => @go_on(replay.upgrade, survey, route, link, move.value)
+        some(move) => @go_on(replay, survey, route, link, move.value)
         none => @go_astray(replay, survey, route, link)
       }
     }
@@ -201,7 +237,14 @@ fn Search.has_just_had(self, place: Size, load: Load) -> Bool {
 }
 
 // Extends a route by an event that's legal.
-fn Search.go_on(edit self, upgrade: Upgrade, survey: Survey, route: Route, link: Link, move: Move) {
+fn Search.go_on(edit self, replay: Replay, survey: Survey, route: Route, link: Link, move: Move) {
+  proved require @is_sound(replay), survey.is_of(replay)
+  proved require @has_route(replay, route.place, route.last_leg)
+  proved require @atlas.has_link(replay.upgrade, route.place, link)
+  claim @is_sound(replay) and @extends(old self) and has_progressed(old self, self)
+  claim never panics except [count_overflowed]
+
+  upgrade = replay.upgrade
   exit = upgrade.chart.exits[link.exit]
   var load = copy route.load
   if not link.is_balanced
@@ -221,7 +264,7 @@ fn Search.go_on(edit self, upgrade: Upgrade, survey: Survey, route: Route, link:
   }
 
   longer = Route { place: link.to, load, last_leg: route.last_leg, ancestor: route.ancestor }
-  @offer(upgrade, longer, link.exit)
+  @offer(replay, longer, link.exit)
 }
 
 fn make_up(upgrade: Upgrade, survey: Survey, exit: Exit, edit load: Frozen<Load>) {
@@ -235,6 +278,13 @@ fn make_up(upgrade: Upgrade, survey: Survey, exit: Exit, edit load: Frozen<Load>
 
 // Extends a route by an event that leaves its history illegal, unless that ends a detour.
 fn Search.go_astray(edit self, replay: Replay, survey: Survey, route: Route, link: Link) {
+  proved require @keeps_legs == survey.may_rewind
+  proved require @is_sound(replay), survey.is_of(replay)
+  proved require @has_route(replay, route.place, route.last_leg)
+  proved require @atlas.has_link(replay.upgrade, route.place, link)
+  claim @is_sound(replay) and @extends(old self) and has_progressed(old self, self)
+  claim never panics except [count_overflowed]
+
   upgrade = replay.upgrade
   exit = upgrade.chart.exits[link.exit]
   if not survey.may_rewind or not survey.leads_back[exit.to] { return }
@@ -246,7 +296,7 @@ fn Search.go_astray(edit self, replay: Replay, survey: Survey, route: Route, lin
   make_up(upgrade, survey, exit, edit load)
   ends_detour = survey.first_visits.get(exit.row.to) is some(step) and step < load.past.kept
   if not ends_detour {
-    return @offer(upgrade, Route { place: link.to, load, last_leg: route.last_leg }, link.exit)
+    return @offer(replay, Route { place: link.to, load, last_leg: route.last_leg }, link.exit)
   }
 
   edit tried = @rewinds.get_or_insert(exit.to, [])
@@ -255,12 +305,13 @@ fn Search.go_astray(edit self, replay: Replay, survey: Survey, route: Route, lin
   tried.push(load.past)
 
   // How it then stands depends on the whole history, so that's replayed.
-  events = @events_of(upgrade, route.last_leg) + [exit.row.event]
+  events = @events_of(replay, route.last_leg) + [exit.row.event]
+  proof if route.last_leg is some(at) { path_is_legal(replay, @legs, at) }
   future = run_on(upgrade.source, replay.instance, events)
   replayed = Replay(upgrade, future) catch _ { panic("a route follows the old definition") }
   (place, rewound) = end_of(replayed, copy load.past.made_up)
   number = @atlas.number_of(place)
-  @offer(upgrade, Route { place: number, load: rewound, last_leg: route.last_leg }, link.exit)
+  @offer(replay, Route { place: number, load: rewound, last_leg: route.last_leg }, link.exit)
 }
 
 fn Search.give_up_any_focus(edit self) {
@@ -271,6 +322,8 @@ fn Shortcuts.heeds(self, action: Size) -> Bool { @focus?.has(action) else true }
 
 // Whether a link is legal, and performs and requires only actions that are outside the focus.
 fn Shortcuts.overlooks(self, upgrade: Upgrade, link: Link) -> Bool {
+  proved require link.exit < upgrade.chart.exits.size
+
   @focus is some(focus)
     and link.move is some(move)
     and not move.required.any(action => focus.has(action))
@@ -294,7 +347,11 @@ fn Past.rewinds_as_well_as(self, other: Past) -> Bool {
 
 // Keeps a route if it's worth following. Its legs are still without the exit that it has just
 // taken.
-fn Search.offer(edit self, upgrade: Upgrade, take route: Route, exit: Size?) {
+fn Search.offer(edit self, replay: Replay, take route: Route, exit: Size?) {
+  proved require @is_sound(replay), @can_keep(replay, route, exit)
+  claim @is_sound(replay) and @extends(old self) and has_progressed(old self, self)
+  claim never panics except [count_overflowed]
+
   if not @admit(route.place, route.load) { return }
   if @keeps_legs and exit is some(taken) {
     @legs.push(Leg { previous: route.last_leg, exit: taken })
@@ -304,7 +361,7 @@ fn Search.offer(edit self, upgrade: Upgrade, take route: Route, exit: Size?) {
   Place { old_state, new_state } = @atlas.place(route.place)
   surplus = route.load.surplus
   is_held_up = surplus.counts.any(each => each.times > 0 and @shortcuts.heeds(each.action))
-  name = upgrade.chart.states.key_at(old_state)
+  name = replay.upgrade.chart.states.key_at(old_state)
   if new_state is not none and not is_held_up and not @found.has(name) {
     early = surplus.early_actions()
     if early.is_empty() { @found[name] = route.last_leg } else { @setback = :overlooked(early) }
@@ -315,6 +372,15 @@ fn Search.offer(edit self, upgrade: Upgrade, take route: Route, exit: Size?) {
 
 // Returns whether a route is worth following, and if so notes how it arrived.
 fn Search.admit(edit self, place: Size, load: Frozen<Load>) -> Bool {
+  proved require place < @atlas.size(), @best.size <= @atlas.size()
+  claim identical(@atlas, old @atlas) and @best.size == @atlas.size()
+  claim identical(@frontier, old @frontier)
+    and @legs == old @legs
+    and @keeps_legs == old @keeps_legs
+  claim is_no_further_from_the_end(old @best, @best)
+  claim if result { is_nearer_the_end(old @best, @best) }
+  claim never panics except [count_overflowed]
+
   @best.grow_to(@atlas.size(), none)
   edit best = @best[place] else {
     if @shortcuts.width is some(limit) {
@@ -369,10 +435,19 @@ fn run_on(source: Definition, instance: Instance, events: [Text]) -> Instance {
   future
 }
 
-fn Search.events_of(self, upgrade: Upgrade, last_leg: Size?) -> List<Text> {
+fn Search.events_of(self, replay: Replay, last_leg: Size?) -> List<Text> {
+  proved require are_legal(replay, @legs), if last_leg is some(at) { at < @legs.size }
+  claim result == path(replay, @legs, number_of(last_leg))
+  claim never panics
+
   var events = List<Text>(), next = last_leg
   while next is some(at) {
-    events.push(upgrade.chart.exits[@legs[at].exit].row.event)
+    decreases number_of(next) + 1
+    invariant number_of(next) < @legs.size
+    invariant path(replay, @legs, number_of(last_leg))
+      == path(replay, @legs, number_of(next)) + events.reversed()
+
+    events.push(replay.upgrade.chart.exits[@legs[at].exit].row.event)
     next = @legs[at].previous
   }
 

@@ -17,11 +17,11 @@ fn check_routes(generated: (World, Instance)) {
   narrow = Shortcuts { focus: BitSet.of(survey.load.surplus.early_actions()), width: 1 }
   for shortcuts in [Shortcuts { skips_laps: false }, narrow] {
     search = Search(replay, survey, shortcuts)
-    distances = search.found.values().map(last_leg => search.events_of(upgrade, last_leg).size)
+    distances = search.found.values().map(last_leg => search.events_of(replay, last_leg).size)
     expect distances.is_sorted()
     for state, last_leg in search.found {
       var future = copy instance
-      for event in search.events_of(upgrade, last_leg) {
+      for event in search.events_of(replay, last_leg) {
         advance(upgrade.source, edit future, event)
       }
 

@@ -92,16 +92,21 @@ pub fn Least.improve(edit self, surplus: Surplus) -> Bool {
 // Returns, for each count that has fallen since `earlier`, how many more such falls would leave it
 // above zero.
 pub fn Least.laps_left(self, earlier: Least) -> List<Int> {
-  var pairs: List<(Int, Int)> = [(@total, earlier.total)]
+  var laps = List<Int>()
+  if @total < earlier.total { laps.push((@total - 1) / (earlier.total - @total)) }
   for at, least in @by_action {
-    if earlier.by_action.get(at) is some(before) { pairs.push((least.times, before.times)) }
+    if earlier.by_action.get(at) is some(before) and least.times < before.times {
+      laps.push((least.times - 1) / (before.times - least.times))
+    }
   }
 
-  pairs.filter(((now, before)) => now < before).map(((now, before)) => (now - 1) / (before - now))
+  laps
 }
 
 // Lowers each count by as much as it has fallen since `earlier`, so many times over.
 pub fn Least.fall_further(edit self, earlier: Least, laps: Int) {
+  claim @room() <= (old self).room()
+
   @total = lowered(@total, earlier.total, laps)
   for at, edit least in @by_action {
     if earlier.by_action.get(at) is some(before) {
@@ -111,6 +116,9 @@ pub fn Least.fall_further(edit self, earlier: Least, laps: Int) {
 }
 
 fn lowered(now: Int, before: Int, laps: Int) -> Int {
+  proved require now >= 0, before >= 0
+  claim 0 <= result <= now
+
   fall = (before - now).checked_mul(laps) else count_overflowed()
   now - fall.clamp(0, now)
 }

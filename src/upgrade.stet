@@ -4,7 +4,7 @@ import bitset { BitSet }
 import ./assumptions { AssumedStep, Assumption }
 import ./chart { Chart }
 import ./definition { Definition }
-import ./outlook { Outlook }
+import ./outlook { Outlook, has_arrivals_of }
 
 // What the two tables can't say for themselves. Renames go from an old name to a new one, and lists
 // of names hold old ones. A name that isn't mentioned stays as it is.
@@ -41,6 +41,8 @@ pub type Upgrade {
   undos: Map<Text, Text>,
 }
   claim @target_outlook.describes(@target)
+  claim has_arrivals_of(@target_outlook.states, @target)
+  claim @chart.describes(@source)
   claim are_rows_of(@target, @assumptions)
 
 spec fn are_rows_of(target: Definition, steps: Map<Text, Assumption>) -> Bool {

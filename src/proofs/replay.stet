@@ -169,8 +169,8 @@ pub proof fn drops_only_detours(replay: Replay) {
 }
 
 pub proof fn ends_in_real_states(replay: Replay) {
-  claim replay.upgrade.source.arrivals().has(replay.instance.state)
-  claim replay.is_blocked or replay.upgrade.target.arrivals().has(replay.state)
+  claim replay.upgrade.chart.states.has(replay.instance.state)
+  claim replay.is_blocked or replay.upgrade.target_outlook.states.has(replay.state)
 
   if not replay.is_blocked { keeps_its_new_state(replay, replay.steps.size) }
 }
