@@ -120,13 +120,15 @@ fn many_steps() -> Bool {
     and deferral.reason == :illegal_in("s0")
 }
 
-// The first event called for 5,000 actions, and a million deposits came after it. All are undone.
+// The first event called for 5,000 actions, and a million deposits came after it. All are undone,
+// and the next upgrade finds them all settled.
 fn many_undos() -> Bool {
   holds = List.filled_by(5000, n => "hold{n}")
   old_rows = [row("open", "book", "booked", holds), row("booked", "extend", "booked", ["deposit"])]
   new_rows = old_rows.map(each => Transition { ..each, actions: [] })
   changes = Changes { undos: Map.of(holds + ["deposit"], name => (copy name, "undo_{name}")) }
   upgrade = Upgrade(Definition("v1", "open", old_rows), Definition("v2", "open", new_rows), changes)
+  again = Upgrade(upgrade.target, Definition("v3", "open", new_rows))
   var history: List<Text> = ["book"], performed = copy holds
   history.grow_by(1_000_000, "extend")
   performed.grow_by(1_000_000, "deposit")
@@ -134,6 +136,9 @@ fn many_undos() -> Bool {
   plan(upgrade, instance, Moment.epoch()) is :migrated(migration)
     and migration.catch_up.size == 1_005_000
     and migration.mismatches.is_empty()
+    and plan(again, migration.instance, Moment.epoch()) is :migrated(second)
+    and second.instance.settled.size == 1_005_000
+    and second.mismatches.is_empty()
 }
 
 fn timed<E>(title: Str, is_right: fn() -> Bool fails E) fails E {

@@ -473,3 +473,16 @@ test "so are those of an instance that had a step waived" {
   seeds = List.filled_by(600, seed => u32(seed))
   expect seeds.count(seed => check_retry_states(worlds.generate_after_waiving(seed))) >= 100
 }
+
+test "so are those of an instance that has actions settled or in doubt" {
+  set_time_limit(120s)
+  var deferred = 0
+  for seed in 0..150 {
+    for (world, instance) in worlds.generate_lifetime(u32(seed), false) {
+      if instance.settled.is_empty() and instance.in_doubt.is_empty() { continue }
+      if check_retry_states((world, instance)) { deferred += 1 }
+    }
+  }
+
+  expect deferred >= 24
+}
