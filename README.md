@@ -102,9 +102,17 @@ An undo is issued once for each time that its action was performed beyond what's
 **Keep reviewing mismatches.** Nothing is undone, and the mismatch is reported in full, if:
 - no event that was kept called for the action.
 - the instance has already performed the undoing action, even once. So nobody who was repaid by hand is repaid again.
+- the undoing action is one of the migration's ordinary catch-ups.
 - the undoing action would be early, as when the new definition could still `repay` on a later `cancel`.
+- the action is in doubt.
 
-Both actions stay in `performed`, and a later upgrade doesn't know that one undid the other. It reports them as mismatches, or defers the instance if either lies ahead. If it requires the undone action again, that counts as performed, and isn't issued or reported. If it lists an undo for the same action, keep the undoing action's name, since a new one would be issued.
+**An undo and the one action that it undid are *settled*.** Both stay in `performed`, so neither is issued as a catch-up. Later upgrades leave both out of the counts, through any renames, so neither is extra, early or undone again. If you strike either from `performed`, the other counts again.
+
+**An action is *in doubt* if the record can't show whether a dropped detour gave it back:** only a waived event accounts for its being the detour's, or a kept event could account for it instead. It counts as real, so it can be early. But it's never undone for that instance, in this upgrade or any later one.
+
+The instance carries these in `settled` and `in_doubt`, **so store those too.** One that was stored without them has nothing settled and no earlier doubt.
+
+**The record may not show a doubt at all,** since a detour is credited with what the old table calls for on its events. If an earlier upgrade moved `deposit` onto a detour that it kept, or a deposit was taken by hand where the detour's never was, dropping that detour counts a real deposit as given back, and it may be taken again. If one moved `deposit` off such a detour, the deposit that the detour gave back counts as real, and may be repaid.
 
 ## What you supply
 - **Two definitions,** with different versions. A row with `after` is fired by a timer, which runs in the row's `from` state and is named by its event.
@@ -126,7 +134,7 @@ Both actions stay in `performed`, and a later upgrade doesn't know that one undi
 | `:migrated` | `instance` | The instance under the new definition. Store all its fields. Its `performed` already has the catch-up actions. |
 | | `catch_up` | The required actions that were never performed, in order, each with its old event, or the one that needed its step. A waived event's own actions are left out. Then come any undos. |
 | | `timer_changes` | Timers to cancel, and then to schedule. A deadline may already have passed. |
-| | `mismatches` | Actions that were performed, but more or less often than required. Those that were undone aren't listed, and none is repeated. A waived event's actions are optional, so `required` is the nearest count that would have done. |
+| | `mismatches` | Actions that were performed, but more or less often than required. Those that were undone aren't listed, and none is repeated. What's settled or was spent on dropped detours isn't counted. A waived event's actions are optional, so `required` is the nearest count that would have done. |
 | | `dropped` | The events of dropped detours. |
 | | `assumed` | The events that this upgrade assumed, in order, each with its kind and the old event that needed it. |
 | `:deferred` | `reason` | `:illegal_in(state)`, or `:would_repeat(action)` if the new definition still has ahead of it an action that the instance performed early. |
@@ -145,24 +153,35 @@ These rules are proved of `plan`, for the tables and changes that you pass in, a
 - **Blocking events.** An event that's called illegal is refused by the state that's named, and no number of assumed steps would help. Without safe points, it's the first illegal one.
 - **Catch-ups** are just the actions that the new history calls for and that were never performed, in order, and then the undos. A waived event's own actions are left out. No catch-up, not even an undo, was already in `performed`. The new `performed` is the old one, renamed, and then the catch-ups.
 - **Mismatches.** An action that was performed, but more or less often than required, is reported, with both counts, unless its undos were issued. A waived event's actions are optional.
-- **Undos.** Only an action that you listed is undone, by the action that you gave, once for each time that it was performed beyond what's required. It's always undone if the old table called for it on an event that wasn't dropped, and the undoing action is neither in `performed` nor still ahead.
+- **Undos.** Only an action that you listed is undone, by the action that you gave, once for each time that it was performed beyond what's required. It's always undone if the old table called for it on an event that wasn't dropped, it isn't in doubt, and the undoing action isn't in `performed`, an ordinary catch-up or still ahead. No undo is also an ordinary catch-up.
+- **Settlements.** The new `settled` is the old one, renamed and without any that lost a half from `performed`, and then each undo with its action. An action is undone no more often than `performed` has it besides what's settled and what's counted as given back.
+- **Doubts.** An action in doubt is never undone, and stays in doubt. What's in `spent_on_detours` stays there or is put in doubt, so long as `performed` still has it besides what's settled. Nothing is added there unless a dropped event that wasn't waived called for it.
 - **Early actions.** An action is early if it was performed more often than the new history calls for, and some run from the instance's new state would perform it again. Nobody migrates with one, even counting catch-ups and undos, and a `:would_repeat` names one. Here a waived event's actions count as called for, so a waived `charge` lets an instance that was charged once move to where it's charged again.
 - **Timers.** A migrated instance has one for each timed event of its state. A survivor keeps its start (the oldest, if several merge), and a new one starts at `now`. A scheduler that had the old deadlines, and obeys `timer_changes` in order, is left with just the new ones: each start plus its new delay. Each `Deadline` has its timer's real start and old name.
-- **No call hangs or panics,** including those that make a `Definition` or an `Upgrade`. The exceptions are running out of memory, and a route in the retry search with 2^63 actions. How long a call takes isn't proved.
+- **No call hangs or panics,** including those that make a `Definition` or an `Upgrade`. The exceptions are running out of memory, and a route in the retry search with 2^63 actions or events. How long a call takes isn't proved.
 
-**The counts may include a detour's actions.** Mismatches, undos and early actions leave out what was spent on dropped detours, in this upgrade or an earlier one. It's proved that no more is left out than those detours account for. But an entry of `performed` is matched first to any event that's still in the history and that called for that action in the old table, even one that was waived or never performed it. The detour's action then counts as a real one. **So an undo can repay a deposit that a detour already gave back, and a waived event can be the cause** (REVIEWS.md, bug 1).
-
-**These rules allow two repayments of one deposit in other ways too.** One migration may issue `repay` both as an ordinary catch-up and as an undo, and a later upgrade may undo the same deposit under another name.
+**The counts** for mismatches, undos and early actions leave out what's settled, and what was spent on dropped detours in this upgrade or an earlier one. It's proved that no more is left out than those account for. An entry of `performed` is matched first to any kept event that called for its action in the old table, which is how a detour's action comes to be real and in doubt.
 
 `stet add` still counts the package's panics, guards and loops, since it doesn't look at these claims. `stet prove deps` checks them in your project. A claim of your own can't build on them yet: the prover then loses the limit on a name's length, and stops.
 
 ## What's only tested
 - **Which detours are dropped.** The proofs would allow a history with an illegal event to lose a needless detour too, or to be deferred where dropping one would do. So with safe points, which event blocks and in which state are only tested, and an early action is only proved early for some choice of detours.
-- **Retry states.** Nothing is proved of `retry_at`. Each is tested by taking its route and migrating there, and so is their order. Those up to four events away are compared with brute force.
+- **Retry states.** Nothing is proved of `retry_at`. Each is tested by taking its route and migrating there, and so is their order. Those up to four events away are compared with brute force, and the search's shortcuts are compared with a search that takes none.
+- **Several upgrades in turn.** Each claim is about one upgrade. That nothing comes back twice over an instance's life is tested on runs of a dozen, and so is the next upgrade's finding each new settlement on record.
 - **The rest of the rules for undos:** that an action isn't undone unless an event that wasn't dropped called for it; that an undo which lies ahead is still issued if waived events account for it; the order of the undos; and that listing them changes no deferral.
 - **Smaller things:** the event that's named for a catch-up, an undo or an early action, and that an unchanged timer gets no instruction.
 - **Refusals.** Which tables and changes are refused, and which fault an invalid instance gets, are tested by examples.
 
-All but the refusals are tested on thousands of random upgrades, mostly against a plain model. That includes second upgrades, of instances that have migrated and run on, with assumed steps and waivers and without. test/importer.sh runs the examples above from a new project.
+All but the refusals are tested on thousands of random upgrades, mostly against a plain model. That includes later upgrades, of instances that have migrated and run on, with assumed steps and waivers and without. test/importer.sh runs the examples above from a new project.
 
-test/scale.stet runs 100,000 instances, a history of a million events, a million waivers, a million undos, a table of 5,000 rows and a circle of 5,000 assumed steps, each in about a second or less. An `Upgrade` keeps a byte for each pair of a new state and a new action. Each refused event takes time for every assumed step that it tries, even if it stays illegal. Deferring an instance may replay its history 16 times for each safe point, and keeps a count for each action that's early on each route. So postponing 5,000 different actions to the end of a table takes over 2 GB. If a loop uses up an early action, a deferral's time and memory grow with that action's count times the table's size. With 50 states, 10,000 instances that each have 100 early fees take about a minute (REVIEWS.md, bug 2).
+## Time and memory
+test/scale.stet runs 100,000 instances, a history of a million events, a million waivers, a million undos, a table of 5,000 rows and a circle of 5,000 assumed steps, each in about a second or two. An `Upgrade` keeps a byte for each pair of a new state and a new action. Each refused event takes time for every assumed step that it tries, even if it stays illegal.
+
+A deferral has to search for its retry states. test/deferrals.stet fails if any of its runs takes ten seconds or 500 MB. With 50 states, 10,000 instances take two or three seconds. One instance with a million early fees, or on a form of 10,000 pages, takes under a second. An illegal history that can't get back to a safe point needs no search.
+
+These shapes are slower:
+- **A large batch on a large table.** Nothing is shared between instances. If a loop uses up an early action, each goes over every row about 30 times, and once more for each event that it takes to cross the table. Each further loop that has its own action about doubles that.
+- **Loops that never fall into step,** such as several of different lengths in separate parts of a table. Laps are skipped only once all the routes repeat together, and until then time grows with the early count times the table's size.
+- **Tables that drift apart,** as when `back` is ignored, if the instance can also get back to a safe point, or if some state beyond its early action's new row isn't a retry state. Time and memory then grow with the pairs of an old and a new state. On a form, 10,000 instances of 50 pages take about seven seconds, and one of 1,000 pages takes half a second and 200 MB. If a loop on each page also builds up an action that's needed later, a drifting table takes up to 16 times as long as it otherwise would.
+- **Many safe points and a long history.** A search may replay the history 16 times for each safe point, and is begun again up to three times.
+- **Many different early actions.** Each route keeps a count for each. Postponing 5,000 actions to the end of a table takes 700 MB.

@@ -21,7 +21,7 @@ fn Search.snapshot(self) -> Snapshot {
   Snapshot { frontier: @frontier, leasts: @best.map(best => best?.least) }
 }
 
-// Call it after each event.
+// Leaps if the search is repeating itself. Call it once for each event.
 fn Search.look_back(edit self, replay: Replay, survey: Survey, edit lookback: Lookback) {
   proved require @is_sound(replay), survey.is_of(replay), @keeps_legs == survey.may_rewind
   claim @is_sound(replay) and @keeps_legs == survey.may_rewind
@@ -29,6 +29,7 @@ fn Search.look_back(edit self, replay: Replay, survey: Survey, edit lookback: Lo
   claim never panics except [count_overflowed]
 
   if replace(edit @has_new_rivals, false) {
+    // Waiting this long costs about as much as a snapshot does.
     lookback = Lookback { patience: 1 + @best.size / (1 + @frontier.size) }
     return
   }

@@ -73,8 +73,9 @@ pub data Survey {
   load: Frozen<Load>,
   // The first step of the history that leaves each safe point.
   first_visits: Map<Text, Size>,
-  // For each old state, whether it has a path to one of those. No route is rewound without one.
+  // For each old state, whether it has a path to one of those. No route is rewound unless it has.
   leads_back: List<Bool>,
+  // Whether the instance's own state has.
   may_rewind: Bool,
   // The actions that the old definition called for more often than the record has them.
   lacking: Set<Text>,
@@ -97,6 +98,7 @@ pub type Setback =
 
 pub type Search {
   shortcuts: Shortcuts,
+  // They're only needed to rewind a route, and would otherwise take most of the memory.
   keeps_legs: Bool,
   atlas: Atlas = Atlas(),
   // The routes that are still to be extended.
@@ -256,6 +258,8 @@ fn Search.go_on(edit self, replay: Replay, survey: Survey, route: Route, link: L
     })
   }
 
+  // The past only matters to a route that could be rewound. Without a focus it's kept up anyway,
+  // since it affects which routes become rivals, and so which states are found.
   if @shortcuts.focus is none or survey.leads_back[exit.to] {
     if not survey.lacking.is_empty() { make_up(upgrade, survey, exit, edit load) }
     if exit.is_to_safe_point and not load.past.passed.has(exit.to) {
