@@ -180,7 +180,7 @@ test/scale.stet runs 100,000 instances, a history of a million events, a million
 A deferral has to search for its retry states. test/deferrals.stet fails if any of its runs takes ten seconds or 500 MB. With 50 states, 10,000 instances take two or three seconds. One instance with a million early fees, or on a form of 10,000 pages, takes under a second. An illegal history that can't get back to a safe point needs no search.
 
 These shapes are slower:
-- **A large batch on a large table.** Nothing is shared between instances. If a loop uses up an early action, each goes over every row about 30 times, and once more for each event that it takes to cross the table. Each further loop that has its own action about doubles that.
+- **A large batch on a large table.** Nothing is shared between instances. If a loop uses up an early action, each goes over every row about 30 times, and once more for each event that it takes to cross the table. A second loop with its own action takes two or three times as long.
 - **Loops that never fall into step,** such as several of different lengths in separate parts of a table. Laps are skipped only once all the routes repeat together, and until then time grows with the early count times the table's size.
 - **Tables that drift apart,** as when `back` is ignored, if the instance can also get back to a safe point, or if some state beyond its early action's new row isn't a retry state. Time and memory then grow with the pairs of an old and a new state. On a form, 10,000 instances of 50 pages take about seven seconds, and one of 1,000 pages takes half a second and 200 MB. If a loop on each page also builds up an action that's needed later, a drifting table takes up to 16 times as long as it otherwise would.
 - **Many safe points and a long history.** A search may replay the history 16 times for each safe point, and is begun again up to three times.

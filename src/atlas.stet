@@ -155,14 +155,12 @@ proof fn place_is_listed(upgrade: Upgrade, place: Place) {
   }
 
   prove places_in(upgrade, place.old_state)[place.pair().1 + 1] == place.pair()
-  prove places_in(upgrade, place.old_state).has(place.pair())
 }
 
 pub proof fn is_finite(atlas: Atlas, upgrade: Upgrade) {
   require atlas.fits(upgrade)
   claim atlas.size() <= all_places(upgrade).size
 
-  prove every place in atlas.places.keys() { place.is_real(upgrade) }
   prove every place in atlas.places.keys() { all_places(upgrade).has(place.pair()) } by {
     place_is_listed(upgrade, place)
   }

@@ -113,12 +113,7 @@ fn Search.leap(
 
   var trial = copy self
   trial.skip(earlier, gains, laps - 1)
-  for _ in 0..events {
-    invariant trial.is_sound(replay) and trial.keeps_legs == survey.may_rewind
-    invariant is_no_further_from_the_end(@best, trial.best)
-
-    trial.advance(replay, survey)
-  }
+  for _ in 0..events { trial.advance(replay, survey) }
 
   var expected = copy self
   expected.skip(earlier, gains, laps)

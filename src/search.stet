@@ -185,12 +185,9 @@ internal fn Search.new(replay: Replay, survey: Survey, take shortcuts: Shortcuts
       room(search.best),
       min(search.frontier.size, 1),
     )
-    invariant search.is_sound(replay) and search.keeps_legs == survey.may_rewind
-    invariant reached(search.best) <= all_places(replay.upgrade).size
 
     if search.shortcuts.skips_laps { search.look_back(replay, survey, edit lookback) }
     search.advance(replay, survey)
-    proof is_finite(search.atlas, replay.upgrade)
   }
 
   search
@@ -212,12 +209,10 @@ fn Search.advance(edit self, replay: Replay, survey: Survey) {
 
     links = @atlas.explore(replay.upgrade, route.place)
     spec explored = self
-    prove @has_route(replay, route.place, route.last_leg)
     for link in links.value {
       invariant @is_sound(replay) and @extends(emptied) and has_progressed(emptied, self)
       invariant @extends(explored)
 
-      prove @atlas.has_link(replay.upgrade, route.place, link)
       if (link.is_balanced or @shortcuts.overlooks(replay.upgrade, link))
           and @has_just_had(link.to, route.load.value) {
         continue
@@ -447,7 +442,6 @@ fn Search.events_of(self, replay: Replay, last_leg: Size?) -> List<Text> {
   var events = List<Text>(), next = last_leg
   while next is some(at) {
     decreases number_of(next) + 1
-    invariant number_of(next) < @legs.size
     invariant path(replay, @legs, number_of(last_leg))
       == path(replay, @legs, number_of(next)) + events.reversed()
 

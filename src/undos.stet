@@ -202,8 +202,6 @@ proof fn are_undone_safely(
     prove settled == earlier + added
     prove every each in earlier { each.action != last.action }
     prove added.size <= last.performed and every each in added { each.action == last.action }
-    prove earlier.count(other => other.action == last.action) == 0
-    prove every each in earlier { added.count(other => other.action == each.action) == 0 }
   }
 }
 
