@@ -1,4 +1,5 @@
 import ../inflight { plan }
+import ../tests/distances
 import ../tests/helpers { now }
 import ../tests/worlds { World }
 
@@ -46,5 +47,14 @@ test "so they do in a long life, or for a long history" {
   for seed in 0..300 {
     for generated in worlds.generate_lifetime(u32(seed), true) { _ = check_shortcuts(generated) }
     _ = check_shortcuts(worlds.generate_long(u32(seed), 400))
+  }
+}
+
+test "however narrow the first search is, the states come nearest first" {
+  set_time_limit(120s)
+  for seed in 0..1000 {
+    (world, instance) = worlds.generate_form(u32(seed))
+    narrow = smallest_search(Replay(world.upgrade(), instance), width: 1 + seed % 12)
+    expect distances.of(world, instance, narrow.found.keys()).is_sorted()
   }
 }

@@ -1,6 +1,8 @@
 // Retry states come nearest first.
 import inflight { Changes, Upgrade }
+import ./distances
 import ./helpers { deferral_of, machine, run }
+import ./worlds
 
 // The fee moves from `start` to `submit`, and `back` is ignored. Both tables have the extra rows,
 // but only the new one has their actions.
@@ -52,4 +54,13 @@ test "so they do for an instance that's past one of the shortcuts" {
 
 test "a step after submitting comes after the submission" {
   expect retry_states(form(50, ["done approve approved"]), "start") == ["done", "approved"]
+}
+
+test "the retry states of random forms come nearest first" {
+  set_time_limit(120s)
+  for seed in 0..1000 {
+    (world, instance) = worlds.generate_form(u32(seed))
+    states = deferral_of(world.upgrade(), instance).retry_at
+    expect distances.of(world, instance, states).is_sorted()
+  }
 }

@@ -216,6 +216,36 @@ pub fn generate_drifting(seed: u32) -> (World, Instance) {
   (world, Instance { ..run(world.upgrade(), ""), performed: ["p"] })
 }
 
+// Returns an upgrade of a long form, which drifts further apart than the search first allows for.
+// The instance has paid early, and one of the rows that jump about the form is where that's due.
+pub fn generate_form(seed: u32) -> (World, Instance) {
+  var rng = random.new(seed)
+  pages: List<Text> = ["a"] + List.filled_by(16 + rng.below(12), at => "page{at}")
+  var world = World { old_rows: [], new_rows: [], changes: Changes { ignored_events: ["back"] } }
+  for at, from in pages {
+    if at > 0 {
+      world.old_rows.push(Transition { from, event: "back", to: pages[at - 1] })
+    }
+
+    row = Transition { from, event: "next", to: pages.get(at + 1) else break }
+    world.old_rows.push(row)
+    world.new_rows.push(row)
+  }
+
+  submit = Transition { from: pages[pages.size - 1], event: "submit", to: "done" }
+  world.old_rows.push(submit)
+  world.new_rows.push(Transition { ..submit, actions: ["p"] })
+  for at in 0..2 + rng.below(3) {
+    from = if at == 0 { 3 + rng.below(5) } else { rng.below(4) }
+    to = if at == 3 { rng.below(pages.size) } else { from + 1 + rng.below(9) }
+    row = Transition { from: pages[from], event: "jump{at}", to: pages[to] }
+    world.old_rows.push(row)
+    world.new_rows.push(Transition { ..row, actions: if at == 0 { ["p"] } else { [] } })
+  }
+
+  (world, Instance { ..run(world.upgrade(), "next ".repeat(rng.below(3))), performed: ["p"] })
+}
+
 fn random_actions(edit rng: random.Rng) -> List<Text> { actions.filter(_ => rng.below(3) == 0) }
 
 fn pick(edit rng: random.Rng, choices: [Text]) -> Text { choices[rng.below(choices.size)] }
