@@ -4,7 +4,7 @@
 part of search
 
 // All that changes in a search while no route becomes a rival.
-data Snapshot { frontier: List<Route>, leasts: List<Least?> }
+data Snapshot { frontier: List<Route>, distance: Int, leasts: List<Least?> }
 
 // An earlier moment of the search, to compare later ones with.
 data Lookback {
@@ -18,7 +18,7 @@ data Lookback {
 }
 
 fn Search.snapshot(self) -> Snapshot {
-  Snapshot { frontier: @frontier, leasts: @best.map(best => best?.least) }
+  Snapshot { frontier: @frontier, distance: @distance, leasts: @best.map(best => best?.least) }
 }
 
 // Leaps if the search is repeating itself. Call it once for each event.
@@ -127,7 +127,13 @@ fn Search.leap(
 
 fn Search.skip(edit self, earlier: Snapshot, gains: [Surplus], laps: Int) {
   proved require gains.size == @frontier.size
-  claim identical(self, Search { ..old self, frontier: @frontier, best: @best })
+  claim identical(self, Search {
+    ..old self,
+    frontier: @frontier,
+    distance: @distance,
+    best: @best,
+  })
+
   claim @best.size == old @best.size and is_no_further_from_the_end(old @best, @best)
   claim @frontier.size == old @frontier.size and every at, route in @frontier {
     route.place == (old @frontier)[at].place and route.last_leg == (old @frontier)[at].last_leg
@@ -135,6 +141,8 @@ fn Search.skip(edit self, earlier: Snapshot, gains: [Surplus], laps: Int) {
 
   claim never panics except [count_overflowed]
 
+  skipped = @distance.checked_sub(earlier.distance)?.checked_mul(laps) else count_overflowed()
+  @distance = @distance.checked_add(skipped) else count_overflowed()
   for at, edit route in @frontier {
     route.load.edit_value(load => load.surplus.add_all(gains[at], laps))
   }

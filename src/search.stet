@@ -67,6 +67,9 @@ data Best {
   rivals: List<Frozen<Load>>,
 }
 
+// The first route on which an instance could migrate in some old state.
+pub data Finding { distance: Int, last_leg: Size? }
+
 // What's known of an instance before any route is followed.
 pub data Survey {
   start: Place,
@@ -103,6 +106,8 @@ pub type Search {
   atlas: Atlas = Atlas(),
   // The routes that are still to be extended.
   frontier: List<Route> = [],
+  // How many events each of those has taken.
+  distance: Int = 0,
   legs: List<Leg> = [],
   // These are in the order of the atlas's places.
   best: List<Best?> = [],
@@ -111,8 +116,8 @@ pub type Search {
   widths: Map<Size, Size> = Map(),
   // For each safe point, the routes that have been rewound to it, as they were before that.
   rewinds: Map<Size, List<Frozen<Past>>> = Map(),
-  // Each old state where the instance could migrate, with the last leg of the route that shows it.
-  pub readonly found: Map<Text, Size?> = Map(),
+  // Each old state where the instance could migrate, in the order of their distances.
+  pub readonly found: Map<Text, Finding> = Map(),
   pub readonly setback: Setback? = none,
   // How many states had been found when the limit on its width first left out a route, if it has.
   pub readonly found_in_full: Size? = none,
@@ -203,6 +208,7 @@ fn Search.advance(edit self, replay: Replay, survey: Survey) {
 
   routes = replace(edit @frontier, [])
   @frontier.reserve(routes.size)
+  @distance = @distance.checked_add(1) else count_overflowed()
   spec emptied = self
   for route in routes {
     invariant @is_sound(replay) and @extends(emptied) and has_progressed(emptied, self)
@@ -363,7 +369,11 @@ fn Search.offer(edit self, replay: Replay, take route: Route, exit: Size?) {
   name = replay.upgrade.chart.states.key_at(old_state)
   if new_state is not none and not is_held_up and not @found.has(name) {
     early = surplus.early_actions()
-    if early.is_empty() { @found[name] = route.last_leg } else { @setback = :overlooked(early) }
+    if early.is_empty() {
+      @found[name] = Finding { distance: @distance, last_leg: route.last_leg }
+    } else {
+      @setback = :overlooked(early)
+    }
   }
 
   @frontier.push(route)

@@ -17,13 +17,12 @@ fn check_routes(generated: (World, Instance)) {
   narrow = Shortcuts { focus: BitSet.of(survey.load.surplus.early_actions()), width: 1 }
   for shortcuts in [Shortcuts { skips_laps: false }, narrow] {
     search = Search(replay, survey, shortcuts)
-    distances = search.found.values().map(last_leg => search.events_of(replay, last_leg).size)
-    expect distances.is_sorted()
-    for state, last_leg in search.found {
+    expect search.found.values().map(finding => finding.distance).is_sorted()
+    for state, finding in search.found {
+      events = search.events_of(replay, finding.last_leg)
+      expect events.size == finding.distance
       var future = copy instance
-      for event in search.events_of(replay, last_leg) {
-        advance(upgrade.source, edit future, event)
-      }
+      for event in events { advance(upgrade.source, edit future, event) }
 
       future.timers = []
       expect future.state == state
@@ -55,6 +54,10 @@ test "so does one that has actions settled, in doubt or struck" {
   }
 }
 
+fn Search.distances(self) -> List<(Text, Int)> {
+  @found.map((state, finding) => (copy state, finding.distance))
+}
+
 // Returns whether any lap was skipped.
 fn check_leaps(generated: (World, Instance)) -> Bool {
   (world, instance) = generated
@@ -62,7 +65,7 @@ fn check_leaps(generated: (World, Instance)) -> Bool {
   replay = Replay(upgrade, instance)
   leaping = Search(replay, thorough_survey(replay), Shortcuts {})
   plodding = Search(replay, thorough_survey(replay), Shortcuts { skips_laps: false })
-  expect leaping.found.keys() == plodding.found.keys() and leaping.stands_as(plodding)
+  expect leaping.distances() == plodding.distances() and leaping.stands_as(plodding)
   leaping.legs.size < plodding.legs.size
 }
 
