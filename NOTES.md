@@ -32,7 +32,6 @@ None.
 - A doubt is about an action's name, so it holds back the undos of all its entries. It follows renames, spreads to an action that's merged with its own, and outlasts the entry's being struck.
 - A detour ends at the first return to a safe point that was visited before the illegal event, and begins at the last such visit.
 - The search for retry states follows 16 different routes to each pair of an old and a new state, and more only if they have less performed early. It rewinds the history to each safe point in at most 16 different ways. A state that takes more of either may be missed.
-- If an old state pairs with more than 8 new ones, the search may follow only the first 8, provided that this misses no state. The states are then nearest first by the routes that it followed.
 - The search doesn't count on a struck half of a settlement being performed again, nor on a later settlement that this would displace. A state that needs either may be missed.
 - A rename is applied once, and isn't chained, so two names can be swapped or merged.
 - Ignoring an event doesn't affect its timer, which survives if the new state has a timer for that event.

@@ -198,6 +198,14 @@ internal fn Search.new(replay: Replay, survey: Survey, take shortcuts: Shortcuts
   search
 }
 
+// Adds any states that it missed and another search found, each by its distance there.
+pub fn Search.including(take self, others: Map<Text, Finding>) -> Search {
+  if others.all((state, _) => @found.has(state)) { return self }
+  for state, finding in others { _ = @found.get_or_insert(state, finding) }
+  @found = Map.of_pairs(@found.into_list().sorted_by(((_, finding)) => finding.distance))
+  self
+}
+
 // Replaces the frontier by the routes that are one event longer.
 fn Search.advance(edit self, replay: Replay, survey: Survey) {
   proved require @is_sound(replay), survey.is_of(replay), @keeps_legs == survey.may_rewind

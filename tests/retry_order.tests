@@ -4,18 +4,13 @@ import ./distances
 import ./helpers { deferral_of, machine, run }
 import ./worlds
 
-// The fee moves from `start` to `submit`, and `back` is ignored. Both tables have the extra rows,
-// but only the new one has their actions.
-fn form(last: Size, extra: [Str]) -> Upgrade {
+// The fee moves from `start` to `submit`, and `back` is ignored. Each table has its extra rows
+// last.
+fn form(last: Size, old_extra: [Text], new_extra: [Text]) -> Upgrade {
   backs: List<Text> = List.filled_by(last, at => "p{at + 1} back p{at}")
   nexts: List<Text> = List.filled_by(last, at => "p{at} next p{at + 1}")
-  old_rows = ["new start p0 fee"]
-    + backs
-    + nexts
-    + ["p{last} submit done"]
-    + extra.map(line => line.words().list()[..3].join(" "))
-
-  new_rows = ["new start p0"] + nexts + ["p{last} submit done fee"] + extra.map(line => "{line}")
+  old_rows = ["new start p0 fee"] + backs + nexts + ["p{last} submit done"] + old_extra
+  new_rows = ["new start p0"] + nexts + ["p{last} submit done fee"] + new_extra
   Upgrade(machine("v1", old_rows), machine("v2", new_rows), Changes { ignored_events: ["back"] })
 }
 
@@ -27,23 +22,26 @@ fn page_distances(nearest: Int, distance: Int, done: Int) -> Map<Text, Int> {
   distances
 }
 
-fn expect_nearest_first(states: [Text], distances: Map<Text, Int>) {
-  expect states.sorted() == distances.keys().sorted()
-  expect states.map(state => distances[state]) == distances.values().sorted()
+fn expect_nearest_first(states: [Text], expected: Map<Text, Int>) {
+  expect states.sorted() == expected.keys().sorted()
+  expect states.map(state => expected[state]) == expected.values().sorted()
 }
 
 fn retry_states(upgrade: Upgrade, events: Str) -> List<Text> {
   deferral_of(upgrade, run(upgrade, events)).retry_at
 }
 
-fn two_shortcuts() -> Upgrade { form(20, ["p5 express p8 fee", "p1 skip p10"]) }
+fn two_shortcuts(old_extra: [Text] = [], new_extra: [Text] = []) -> Upgrade {
+  old_rows = ["p5 express p8", "p1 skip p10"] + old_extra
+  form(20, old_rows, ["p5 express p8 fee", "p1 skip p10"] + new_extra)
+}
 
 test "the pages of a form with two shortcuts come nearest first" {
   expect_nearest_first(retry_states(two_shortcuts(), "start"), page_distances(8, 6, done: 13))
 }
 
 test "so they do with a shortcut and a way round again" {
-  upgrade = form(20, ["p4 express p9 fee", "p15 redo p7"])
+  upgrade = form(20, ["p4 express p9", "p15 redo p7"], ["p4 express p9 fee", "p15 redo p7"])
   expect_nearest_first(retry_states(upgrade, "start"), page_distances(9, 5, done: 17))
 }
 
@@ -53,7 +51,25 @@ test "so they do for an instance that's past one of the shortcuts" {
 }
 
 test "a step after submitting comes after the submission" {
-  expect retry_states(form(50, ["done approve approved"]), "start") == ["done", "approved"]
+  upgrade = form(50, ["done approve approved"], ["done approve approved"])
+  expect retry_states(upgrade, "start") == ["done", "approved"]
+}
+
+// Only a route that is owed a second fee can `ship`. A search that tells routes apart by their
+// gifts has no room for it, and `tip` gives a wide search too many routes to do otherwise.
+test "no state is lost in putting them in order" {
+  gifts: List<Text> = List.filled_by(16, at => "gift{at}")
+  renew = "expired renew expired fee {gifts.join(" ")}"
+  old_rows =
+    gifts.map(gift => "done pick_{gift} packed") + ["p0 tip p0", "packed ship shipped fee", renew]
+
+  new_rows = gifts.map(gift => "done pick_{gift} packed {gift}")
+    + ["p20 tip p20 fee", "packed ship shipped", "shipped end expired", renew]
+
+  var expected = page_distances(8, 6, done: 13)
+  expected["packed"] = 14
+  expected["shipped"] = 21
+  expect_nearest_first(retry_states(two_shortcuts(old_rows, new_rows), "start"), expected)
 }
 
 test "the retry states of random forms come nearest first" {
