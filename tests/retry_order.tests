@@ -1,7 +1,7 @@
 // Retry states come nearest first.
 import inflight { Changes, Upgrade }
 import ./distances
-import ./helpers { deferral_of, machine, run }
+import ./helpers { deferral_of, machine, migration_of, run }
 import ./worlds
 
 // The fee moves from `start` to `submit`, and `back` is ignored. Each table has its extra rows
@@ -70,6 +70,38 @@ test "no state is lost in putting them in order" {
   expected["packed"] = 14
   expected["shipped"] = 21
   expect_nearest_first(retry_states(two_shortcuts(old_rows, new_rows), "start"), expected)
+}
+
+// Each ride uses up one of 50 early fees, and performs one of 60 stamps that are owed. So `leave`
+// has nothing early only after 40 to 45 rides. `quit` always has, and gets there first.
+fn season_ticket(extra: [Text]) -> Upgrade {
+  old_rows: List<Text> = [
+    "new buy riding {"fee ".repeat(50)}",
+    "riding ride riding stamp",
+    "riding leave left {"stamp ".repeat(15)}",
+    "riding quit left letter",
+  ]
+
+  new_rows: List<Text> = [
+    "new buy riding {"stamp ".repeat(60)}",
+    "riding ride riding fee",
+    "riding leave left {"fee ".repeat(10)}",
+    "riding quit left {"fee ".repeat(50)}",
+    "left renew left fee stamp letter",
+  ]
+
+  Upgrade(machine("v1", old_rows + extra), machine("v2", new_rows + extra))
+}
+
+test "a state that's in reach for just some laps of a loop comes before one that takes them all" {
+  upgrade = season_ticket(["riding lapse left"])
+  _ = migration_of(upgrade, run(upgrade, "buy {"ride ".repeat(40)} leave"))
+  _ = deferral_of(upgrade, run(upgrade, "buy {"ride ".repeat(49)}"))
+  expect retry_states(upgrade, "buy") == ["left", "riding"]
+}
+
+test "it's still found if there's no later way there" {
+  expect retry_states(season_ticket([]), "buy") == ["left", "riding"]
 }
 
 test "the retry states of random forms come nearest first" {
