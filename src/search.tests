@@ -78,3 +78,9 @@ test "skipping laps changes neither the states nor their order, in dozens of lon
 test "nor does it when a count dips to zero partway through a lap" {
   expect check_leaps(worlds.generate_long(30_786, 300))
 }
+
+test "nor does it where the ways out of a loop open and close as the laps go by" {
+  set_time_limit(120s)
+  seeds = List.filled_by(1000, seed => u32(seed))
+  expect seeds.count(seed => check_leaps(worlds.generate_looping(seed))) >= 200
+}

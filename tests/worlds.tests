@@ -246,6 +246,36 @@ pub fn generate_form(seed: u32) -> (World, Instance) {
   (world, Instance { ..run(world.upgrade(), "next ".repeat(rng.below(3))), performed: ["p"] })
 }
 
+// Returns an upgrade with a loop that uses up dozens of one early action, and performs another that's
+// owed. The ways out take or add dozens at once, so one may be open for just a few of the laps.
+pub fn generate_looping(seed: u32) -> (World, Instance) {
+  var rng = random.new(seed)
+  var world = World { old_rows: [], new_rows: [], changes: Changes {} }
+  early = 40 + rng.below(40)
+  world.add_repeating("a open b", [early, 0, 0], [0, early, 0])
+  world.add_repeating("b lap b", [0, 1 + rng.below(2), 0], [1 + rng.below(2), 0, 0])
+  world.add_repeating("b quit c", [0, 0, 1], [early, 0, 0])
+  for at in 0..2 + rng.below(4) {
+    rows = ["b x{at} c", "b x{at} c", "b x{at} d", "c x{at} d", "d x{at} b"]
+    old_counts = [0, rng.below(15), rng.below(4) / 3]
+    new_counts = [rng.below(25), 0, 0]
+    world.add_repeating(rows[rng.below(rows.size)], old_counts, new_counts)
+  }
+
+  for state in ["c", "d"] { world.add_repeating("{state} end gone", [0, 0, 0], [1, 1, 1]) }
+  (world, run(world.upgrade(), "open"))
+}
+
+// Adds "from event to" to both tables, with each action so many times over in each.
+fn World.add_repeating(edit self, text: Str, old_counts: [Int], new_counts: [Int]) {
+  @old_rows.push(helpers.row("{text} {repeated(old_counts)}"))
+  @new_rows.push(helpers.row("{text} {repeated(new_counts)}"))
+}
+
+fn repeated(counts: [Int]) -> Text {
+  List.filled_by(actions.size, at => "{actions[at]} ".repeat(counts[at])).join("")
+}
+
 fn random_actions(edit rng: random.Rng) -> List<Text> { actions.filter(_ => rng.below(3) == 0) }
 
 fn pick(edit rng: random.Rng, choices: [Text]) -> Text { choices[rng.below(choices.size)] }
