@@ -51,6 +51,18 @@ fn Search.look_back(edit self, replay: Replay, survey: Survey, edit lookback: Lo
   for at, edit route in @frontier { route.ancestor = at }
   lookback.snapshot = @snapshot()
   lookback.events = 0
+  @begin_lap()
+}
+
+// Forgets each place's latest load too, since two laps can only be compared if they begin alike.
+fn Search.begin_lap(edit self) {
+  claim identical(self, Search { ..old self, trail: @trail, best: @best })
+  claim @best.size == old @best.size and is_no_further_from_the_end(old @best, @best)
+
+  @trail = Trail()
+  for edit each in @best {
+    if edit each is some(best) { best.latest = none }
+  }
 }
 
 // Returns how each route's surplus differs from that of the earlier one in its position, if it
@@ -113,12 +125,21 @@ fn Search.leap(
 
   var trial = copy self
   trial.skip(earlier, gains, laps - 1)
+  trial.begin_lap()
   for _ in 0..events { trial.advance(replay, survey) }
 
   var expected = copy self
   expected.skip(earlier, gains, laps)
   if trial.has_new_rivals or trial.found.size != @found.size or not trial.stands_as(expected) {
     return false
+  }
+
+  // Each count changes steadily, so a comparison that comes out the same in the first lap and the
+  // last does in all of them. If one doesn't, a way out may have been open for just the middle
+  // laps.
+  if trial.trail != @trail {
+    if not @shortcuts.skips_uneven_laps { return false }
+    trial.has_skipped_uneven_laps = true
   }
 
   self = trial

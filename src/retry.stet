@@ -17,19 +17,30 @@ const max_small_searches = 3
 pub fn states(replay: Replay) -> List<Text> {
   Replay { upgrade, instance, .. } = replay
   settled = settlements.lasting(instance)
-  if settled.size == instance.settled.size { return smallest_search(replay).found.keys() }
+  if settled.size == instance.settled.size { return ordered_search(replay).found.keys() }
 
   // A route only adds up actions, so it wouldn't notice a settlement's ceasing to stand.
   cautious = Instance { ..instance, settled }
   replayed = Replay(upgrade, cautious) catch _ { panic("it has the same history") }
-  smallest_search(replayed).found.keys()
+  ordered_search(replayed).found.keys()
+}
+
+// Skipping uneven laps can pass by a state, and find it too late or never. It can also carry a
+// route through laps where it would have been dropped, so the states that it does find are kept.
+fn ordered_search(replay: Replay, width: Size = narrow_width) -> Search {
+  survey = Survey(replay)
+  search = smallest_search(replay, survey, width)
+  if not search.has_skipped_uneven_laps { return search }
+  Search(replay, survey, Shortcuts {}).including(search.found)
 }
 
 // Most routes differ only in ways that never hold anything up. So this begins with searches that
 // disregard those, and gives up a shortcut if it may have cost a state, or put one out of order.
-fn smallest_search(replay: Replay, width: Size = narrow_width) -> Search {
-  survey = Survey(replay)
-  var shortcuts = Shortcuts { focus: BitSet.of(survey.load.surplus.early_actions()) }
+fn smallest_search(replay: Replay, survey: Survey, width: Size) -> Search {
+  proved require survey.is_of(replay)
+
+  early = BitSet.of(survey.load.surplus.early_actions())
+  var shortcuts = Shortcuts { focus: early, skips_uneven_laps: true }
   if not survey.may_rewind { shortcuts.width = width }
 
   // A wider search may have to do without the focus, and could then miss one of these.
@@ -54,7 +65,7 @@ fn smallest_search(replay: Replay, width: Size = narrow_width) -> Search {
     }
   }
 
-  Search(replay, survey, Shortcuts {}).including(known)
+  Search(replay, survey, Shortcuts { skips_uneven_laps: true }).including(known)
 }
 
 // Once a route has been left out, a state may be nearer than it was found to be, though not nearer

@@ -15,7 +15,7 @@ fn check_shortcuts(generated: (World, Instance)) -> Bool {
   plain = Search(replay, thorough, Shortcuts { skips_laps: false }).found.keys()
   expect deferral.retry_at == plain
 
-  narrow = smallest_search(replay, width: 1)
+  narrow = ordered_search(replay, width: 1)
   expect Set.of(narrow.found.keys()) == Set.of(plain)
   narrow.found_in_full is not none
 }
@@ -50,11 +50,16 @@ test "so they do in a long life, or for a long history" {
   }
 }
 
+test "so they do where the ways out of a loop open and close as the laps go by" {
+  set_time_limit(120s)
+  for seed in 0..1000 { _ = check_shortcuts(worlds.generate_looping(u32(seed))) }
+}
+
 test "however narrow the first search is, the states come nearest first" {
   set_time_limit(120s)
   for seed in 0..1000 {
     (world, instance) = worlds.generate_form(u32(seed))
-    narrow = smallest_search(Replay(world.upgrade(), instance), width: 1 + seed % 12)
+    narrow = ordered_search(Replay(world.upgrade(), instance), width: 1 + seed % 12)
     expect distances.of(world, instance, narrow.found.keys()).is_sorted()
   }
 }

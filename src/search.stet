@@ -17,6 +17,7 @@ import ./instance { Instance }
 import ./outlook { index_of }
 import ./replay { Replay, ends_in_real_states }
 import ./surplus { Count, Least, Surplus, count_overflowed }
+import ./trail { Trail }
 import ./upgrade { Upgrade }
 
 // Finding every state is NP-hard, since each choice of events can leave other actions early.
@@ -62,7 +63,8 @@ pub data Route {
 // How the routes that were kept have arrived at one place.
 data Best {
   least: Least,
-  latest: Frozen<Load>,
+  // It's none if no route has been kept here since the last snapshot or leap.
+  latest: Frozen<Load>?,
   // The first ones that no earlier one was as good as.
   rivals: List<Frozen<Load>>,
 }
@@ -91,6 +93,8 @@ pub data Shortcuts {
   // If this is set, each old state is paired with no more new states than this.
   width: Size? = none,
   skips_laps: Bool = true,
+  // Whether laps may be skipped although they aren't all alike, if they end up as if they were.
+  skips_uneven_laps: Bool = false,
 }
 
 // Why a search with a focus gave up, since it might otherwise have missed a state.
@@ -112,6 +116,8 @@ pub type Search {
   // These are in the order of the atlas's places.
   best: List<Best?> = [],
   has_new_rivals: Bool = false,
+  // How the routes' counts have compared since the last snapshot or leap.
+  trail: Trail = Trail(),
   // How many places have been reached in each old state.
   widths: Map<Size, Size> = Map(),
   // For each safe point, the routes that have been rewound to it, as they were before that.
@@ -121,6 +127,7 @@ pub type Search {
   pub readonly setback: Setback? = none,
   // How many states had been found when the limit on its width first left out a route, if it has.
   pub readonly found_in_full: Size? = none,
+  pub readonly has_skipped_uneven_laps: Bool = false,
 }
 
 pub fn Survey.new(replay: Replay) -> Survey {
@@ -227,11 +234,10 @@ fn Search.advance(edit self, replay: Replay, survey: Survey) {
       invariant @is_sound(replay) and @extends(emptied) and has_progressed(emptied, self)
       invariant @extends(explored)
 
-      if (link.is_balanced or @shortcuts.overlooks(replay.upgrade, link))
-          and @has_just_had(link.to, route.load.value) {
-        continue
-      }
+      is_repeat = (link.is_balanced or @shortcuts.overlooks(replay.upgrade, link))
+        and @has_just_had(link.to, route.load.value)
 
+      if @trail.noted(is_repeat) { continue }
       match link.move {
         some(move) => @go_on(replay, survey, route, link, move.value)
         none => @go_astray(replay, survey, route, link)
@@ -243,8 +249,9 @@ fn Search.advance(edit self, replay: Replay, survey: Survey) {
 // Most routes arrive as the one before them did, and this turns those away cheaply.
 fn Search.has_just_had(self, place: Size, load: Load) -> Bool {
   @best.get(place) is some(some(best))
-    and best.latest.surplus == load.surplus
-    and (best.rivals.size >= max_rivals or best.latest.past.is_as_good_as(load.past.value))
+    and best.latest is some(latest)
+    and latest.surplus == load.surplus
+    and (best.rivals.size >= max_rivals or latest.past.is_as_good_as(load.past.value))
 }
 
 // Extends a route by an event that's legal.
@@ -415,10 +422,15 @@ fn Search.admit(edit self, place: Size, load: Frozen<Load>) -> Bool {
     return true
   }
 
-  is_better = @shortcuts.focus is none and best.least.improve(load.surplus)
-  is_rival = best.rivals.size < max_rivals
-    and (is_better
-      or best.rivals.find_last_where(rival => rival.is_as_good_as(load.value, @shortcuts)) is none)
+  is_better = @shortcuts.focus is none and best.least.improve(load.surplus, edit @trail)
+  var is_rival = best.rivals.size < max_rivals
+  if is_rival
+      and not is_better
+      and best.rivals.find_last_where(rival => rival.is_as_good_as(load.value, @shortcuts))
+        is some(at) {
+    @trail.note(at)
+    is_rival = false
+  }
 
   if not is_better and not is_rival { return false }
   best.latest = load

@@ -1,5 +1,7 @@
 // How many more times a route has performed each action than the new definition has required.
 
+import ./trail { Trail }
+
 // Actions go by their numbers in the new definition's outlook.
 pub data Count { action: Size, times: Int }
 
@@ -72,15 +74,19 @@ pub fn Least.new(first: Surplus) -> Least {
 }
 
 // Returns whether anything was lowered. Nothing goes below zero, which is why the search ends.
-pub fn Least.improve(edit self, surplus: Surplus) -> Bool {
+pub fn Least.improve(edit self, surplus: Surplus, edit trail: Trail) -> Bool {
   claim @room() <= (old self).room() - if result { 1 } else { 0 }
 
+  for each in surplus.counts {
+    if each.times > 0 { trail.note(each.action) }
+  }
+
   total = surplus.total_early()
-  var is_better = total < @total
+  var is_better = trail.noted(total < @total)
   @total = min(@total, total)
   for edit least in @by_action {
     times = max(surplus.of(least.action), 0)
-    if times < least.times {
+    if trail.noted(times < least.times) {
       least.times = times
       is_better = true
     }

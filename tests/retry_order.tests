@@ -104,6 +104,29 @@ test "it's still found if there's no later way there" {
   expect retry_states(season_ticket([]), "buy") == ["left", "riding"]
 }
 
+// A search that takes every lap misses both of these, and one that skips uneven laps finds them.
+test "no state is lost in looking at those laps" {
+  old_rows: List<Text> = [
+    "new buy riding {"fee ".repeat(56)} {"tax ".repeat(62)}",
+    "riding ride riding stamp stamp",
+    "riding quit left {"stamp ".repeat(25)} letter",
+    "left rejoin riding {"stamp ".repeat(20)} {"fee ".repeat(5)}",
+    "riding leave left {"stamp ".repeat(9)}",
+  ]
+
+  new_rows: List<Text> = [
+    "new buy riding {"stamp ".repeat(46)}",
+    "riding ride riding fee fee tax",
+    "riding quit left",
+    "left rejoin riding {"stamp ".repeat(80)} {"fee ".repeat(26)}",
+    "riding leave left",
+    "left close closed fee stamp letter tax",
+  ]
+
+  upgrade = Upgrade(machine("v1", old_rows), machine("v2", new_rows))
+  expect retry_states(upgrade, "buy") == ["riding", "left"]
+}
+
 test "the retry states of random forms come nearest first" {
   set_time_limit(120s)
   for seed in 0..1000 {

@@ -246,8 +246,9 @@ pub fn generate_form(seed: u32) -> (World, Instance) {
   (world, Instance { ..run(world.upgrade(), "next ".repeat(rng.below(3))), performed: ["p"] })
 }
 
-// Returns an upgrade with a loop that uses up dozens of one early action, and performs another that's
-// owed. The ways out take or add dozens at once, so one may be open for just a few of the laps.
+// Returns an upgrade with a loop that uses up dozens of one early action, and performs another
+// that's owed. The ways out take or add dozens at once, so one may be open for just a few of the
+// laps.
 pub fn generate_looping(seed: u32) -> (World, Instance) {
   var rng = random.new(seed)
   var world = World { old_rows: [], new_rows: [], changes: Changes {} }
@@ -262,7 +263,10 @@ pub fn generate_looping(seed: u32) -> (World, Instance) {
     world.add_repeating(rows[rng.below(rows.size)], old_counts, new_counts)
   }
 
-  for state in ["c", "d"] { world.add_repeating("{state} end gone", [0, 0, 0], [1, 1, 1]) }
+  for state in ["c", "d"] {
+    world.add_repeating("{state} end gone", [0, 0, 0], [1, 1, 1])
+  }
+
   (world, run(world.upgrade(), "open"))
 }
 
