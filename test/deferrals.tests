@@ -5,9 +5,16 @@ with Fs, Disk, FileInfo, FileControl = FakeDisk.new()
 
 // Defers one form, as if that took this much processor time and memory. Returns why the check
 // failed, if it did.
-fn complaint(took: Duration, megabytes: Int) -> Text? {
-  Process.resource_usage.answer_next(:ok(0, 0, 0))
-  Process.resource_usage.answer_next(:ok(took.micros(), 0, 0))
+fn complaint(
+  took: Duration,
+  megabytes: Int,
+  in_system: Duration = 0s,
+  earlier: Duration = 0s,
+) -> Text? {
+  Process.resource_usage.answer_next(:ok(earlier.micros(), 0, 0))
+  Process.resource_usage.answer_next(
+    :ok((earlier + took - in_system).micros(), in_system.micros(), 0)
+  )
   Fs.files["/proc/self/status"] = copy "VmHWM:\t {megabytes * 1024} kB\n".bytes
   defer("one form", form(3), "start", 1, ["done"]) catch e { return "{e}" }
   none
@@ -18,3 +25,11 @@ test "a run that takes 19.6 seconds fails the check, which names it" {
 }
 
 test "so does one that takes 773 MB" { expect complaint(1s, 773)?.contains("one form") == true }
+
+test "a run fails just if it reaches either limit, whatever the earlier runs took" {
+  took = each(1s, 9.999s, 10s, 5m)
+  megabytes = each(1, 499, 500, 20_000)
+  said = complaint(took, megabytes, in_system: each(0s, 1s), earlier: each(0s, 1m))
+  expect (said is not none) == (took >= 10s or megabytes >= 500)
+  if said is some(text) { expect text.contains("one form") }
+}
