@@ -1,7 +1,28 @@
 // Defers large batches and large instances in a built program, and fails if a run takes ten seconds
-// or the program has needed 500 MB.
+// of processor time or brings the program's peak memory to 500 MB.
 import inflight { Changes, Definition, Instance, Transition, Upgrade, plan }
 import io
+import unix { Process }
+
+// Time on the clock would depend on how busy the machine is.
+const time_limit = 10s
+const megabyte_limit = 500
+
+data Usage { title: Text, took: Duration, megabytes: Int }
+
+Usage is Shown {
+  fn text(self) -> Text {
+    "{@title}: {@took} of processor time, and {@megabytes} MB so far"
+  }
+}
+
+type OverLimit { usage: Usage }
+
+OverLimit is Shown {
+  fn text(self) -> Text {
+    "{@usage}, where the limits are {time_limit} and {megabyte_limit} MB"
+  }
+}
 
 data Tables {
   old_rows: List<Transition>,
@@ -58,16 +79,25 @@ fn form(last: Size) -> Tables {
   tables
 }
 
-// Returns 0 on a system that doesn't say.
+fn processor_time() -> Duration {
+  :ok(user, system, _) = Process.resource_usage() else panic("the system doesn't give the time")
+  1us * user + 1us * system
+}
+
+// On Linux, `resource_usage` also counts the peak of whichever program started this one.
 fn peak_megabytes() -> Int {
-  status = io.read_text("/proc/self/status") catch _ { return 0 }
-  line = status.lines().first_where(each => each.starts_with("VmHWM:")) else return 0
-  (line.words().get(1)?.to_int() else 0) / 1024
+  status = io.read_text("/proc/self/status") catch _ {
+    :ok(_, _, bytes) = Process.resource_usage() else panic("the system doesn't give the memory")
+    return bytes >> 20
+  }
+
+  line = status.lines().first_where(each => each.starts_with("VmHWM:"))
+  (line?.words().get(1)?.to_int() else panic("the system doesn't give the memory")) / 1024
 }
 
 // Defers `count` instances that have all had these events.
 fn defer(title: Str, tables: Tables, events: Str, count: Int, retry_at: [Text]) {
-  start = Clock.monotonic()
+  start = processor_time()
   initial = tables.old_rows[0].from
   source = Definition("v1", initial, tables.old_rows)
   upgrade = Upgrade(source, Definition("v2", initial, tables.new_rows), tables.changes)
@@ -84,8 +114,9 @@ fn defer(title: Str, tables: Tables, events: Str, count: Int, retry_at: [Text]) 
     if deferral.retry_at != retry_at { panic("{title}: it can retry at {deferral.retry_at}") }
   }
 
-  took = Clock.monotonic() - start
-  Console.print("{title}: {took}, and {peak_megabytes()} MB so far")
+  usage = Usage { title, took: processor_time() - start, megabytes: peak_megabytes() }
+  if usage.took >= time_limit or usage.megabytes >= megabyte_limit { fail OverLimit { usage } }
+  Console.print("{usage}")
 }
 
 fn deposits(count: Size) -> Text { "deposit ".repeat(count) }
