@@ -66,16 +66,17 @@ fn lost_note() -> Tables {
   tables
 }
 
-fn form(last: Size) -> Tables {
+fn form(last: Size, has_saves: Bool = true) -> Tables {
   var tables = Tables { old_rows: [], new_rows: [], changes: Changes { ignored_events: ["back"] } }
   tables.add("new start p0", "fee")
   for at in 0..=last {
     if at < last { tables.add("p{at} next p{at + 1}") }
-    tables.add("p{at} save p{at}", "", "notify")
+    if has_saves { tables.add("p{at} save p{at}", "", "notify") }
     if at > 0 { tables.old_rows.push(row("p{at} back p{at - 1}")) }
   }
 
-  tables.add("p{last} submit done", "notify", "notify fee")
+  notice = if has_saves { "notify" } else { "" }
+  tables.add("p{last} submit done", notice, "{notice} fee")
   tables
 }
 
@@ -175,6 +176,15 @@ fn forms() {
   }
 }
 
+// There are two retry states, so their order has to be settled as well.
+fn approvals() {
+  for (count, last) in [(10_000, 50), (1, 1000)] {
+    var tables = form(last, has_saves: false)
+    tables.add("done approve approved")
+    defer("an approval, {count} of {last} pages", tables, "start", count, ["done", "approved"])
+  }
+}
+
 // The history is illegal, and no detour can end.
 fn notes() {
   defer("100,000 notes", lost_note(), "note", 100_000, [])
@@ -189,5 +199,6 @@ fn notes() {
 fn main() {
   accounts()
   forms()
+  approvals()
   notes()
 }
