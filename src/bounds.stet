@@ -21,7 +21,11 @@ internal fn least_distances(upgrade: Upgrade, survey: Survey) -> Map<Text, Int>?
   var visited = List.filled(states.size, [false, false]), least = Map<Text, Int>()
   var frontier: List<(Size, Bool)> = [(survey.start.old_state, false)]
   for distance in 0..2 * states.size {
+    invariant every each in frontier { each.0 < states.size }
+
     for (state, is_released) in replace(edit frontier, []) {
+      invariant every each in frontier { each.0 < states.size }
+
       if replace(edit visited[state][if is_released { 1 } else { 0 }], true) { continue }
       if is_released { least[states.key_at(state)] = distance }
       for hop in hops[state] { frontier.push((hop.to, is_released or hop.may_release)) }
