@@ -9,7 +9,7 @@ None.
 3. An instance isn't moved to where the new definition would repeat an action that it performed early.
 4. A surviving timer keeps its original start, and a migrated instance has just the timers of its new state.
 5. An instance that can't migrate is left entirely unchanged.
-6. Each retry state is real: the instance can get there under the old definition, and then migrate.
+6. Each retry state is real: the instance can get there under the old definition, and then migrate. They come nearest first.
 7. A migrated instance has the new version, so a batch is safe to run twice.
 8. A scheduler that obeys the timer changes ends up with just the migrated instance's deadlines.
 9. No instance makes a call panic or hang, since that would stop its whole batch.
@@ -31,8 +31,9 @@ None.
 - An entry of `spent_on_detours` is forgotten unless `performed` still has it. If it isn't over and above what the old table called for on the kept events, it's real and in doubt.
 - A doubt is about an action's name, so it holds back the undos of all its entries. It follows renames, spreads to an action that's merged with its own, and outlasts the entry's being struck.
 - A detour ends at the first return to a safe point that was visited before the illegal event, and begins at the last such visit.
-- The search for retry states follows 16 different routes to each pair of an old and a new state, and more only if they have less performed early. It rewinds the history to each safe point in at most 16 different ways. A state that takes more of either may be missed.
+- The search for retry states follows 16 different routes to each pair of an old and a new state, and more only if they have less performed early. It rewinds the history to each safe point in at most 16 different ways. A route that takes more of either may be missed, and its state with it unless a longer route leads there.
 - The search doesn't count on a struck half of a settlement being performed again, nor on a later settlement that this would displace. A state that needs either may be missed.
+- Retry states that are equally near come in no particular order, but it's the same from run to run.
 - A rename is applied once, and isn't chained, so two names can be swapped or merged.
 - Ignoring an event doesn't affect its timer, which survives if the new state has a timer for that event.
 - A timer that's new to an instance starts at the migration.

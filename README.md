@@ -139,7 +139,7 @@ The instance carries these in `settled` and `in_doubt`, **so store those too.** 
 | | `assumed` | The events that this upgrade assumed, in order, each with its kind and the old event that needed it. |
 | `:deferred` | `reason` | `:illegal_in(state)`, or `:would_repeat(action)` if the new definition still has ahead of it an action that the instance performed early. |
 | | `blocking_event` | Its old name and position, or none if no event called for the early action. |
-| | `retry_at` | Old states where some run of events would let it migrate, nearest first. Another route to one may still be deferred, and in a large or tangled table a state may be missed (NOTES.md has the limits). If it's empty, expect to finish on the old definition. |
+| | `retry_at` | Old states where some run of events would let it migrate, nearest first. Another route to one may still be deferred, and in a large or tangled table a state or its shortest route may be missed (NOTES.md has the limits). If it's empty, expect to finish on the old definition. |
 
 An instance that's already on the new version is `:already_current`, so a batch is safe to run twice. One that contradicts the old definition is `:invalid`.
 
@@ -166,7 +166,7 @@ These rules are proved of `plan`, for the tables and changes that you pass in, a
 
 ## What's only tested
 - **Which detours are dropped.** The proofs would allow a history with an illegal event to lose a needless detour too, or to be deferred where dropping one would do. So with safe points, which event blocks and in which state are only tested, and an early action is only proved early for some choice of detours.
-- **Retry states.** Nothing is proved of `retry_at`. Each is tested by taking its route and migrating there, and so is their order. Those up to four events away are compared with brute force, and the search's shortcuts are compared with a search that takes none.
+- **Retry states.** Nothing is proved of `retry_at`. Each is tested by taking its route and migrating there. Those up to four events away are compared with brute force, and so is their order on forms of up to 28 pages. The search's shortcuts are compared with a search that takes none.
 - **Several upgrades in turn.** Each claim is about one upgrade. That nothing comes back twice over an instance's life is tested on runs of a dozen, and so is the next upgrade's finding each new settlement on record.
 - **The rest of the rules for undos:** that an action isn't undone unless an event that wasn't dropped called for it; that an undo which lies ahead is still issued if waived events account for it; the order of the undos; and that listing them changes no deferral.
 - **Smaller things:** the event that's named for a catch-up, an undo or an early action, and that an unchanged timer gets no instruction.
@@ -177,11 +177,13 @@ All but the refusals are tested on thousands of random upgrades, mostly against 
 ## Time and memory
 test/scale.stet runs 100,000 instances, a history of a million events, a million waivers, a million undos, a table of 5,000 rows and a circle of 5,000 assumed steps, each in about a second or two. An `Upgrade` keeps a byte for each pair of a new state and a new action. Each refused event takes time for every assumed step that it tries, even if it stays illegal.
 
-A deferral has to search for its retry states. test/deferrals.stet fails if any of its runs takes ten seconds or 500 MB. With 50 states, 10,000 instances take two or three seconds. One instance with a million early fees, or on a form of 10,000 pages, takes under a second. An illegal history that can't get back to a safe point needs no search.
+A deferral has to search for its retry states. test/deferrals.stet fails, and names the run, if one of its runs takes ten seconds of processor time or brings the program's peak memory to 500 MB. It checks each run once that has ended, and time spent waiting for a busy machine doesn't count. test/scale.stet only prints its times. With 50 states, 10,000 instances take two or three seconds. One instance with a million early fees, or on a form of 10,000 pages, takes under a second. An illegal history that can't get back to a safe point needs no search.
 
 These shapes are slower:
 - **A large batch on a large table.** Nothing is shared between instances. If a loop uses up an early action, each goes over every row about 30 times, and once more for each event that it takes to cross the table. A second loop with its own action takes two or three times as long.
+- **Loops whose ways out open or close as the laps go by,** since one count falls or another rises past what those rows need. The search is then run a second time, with every pair of states, and skips fewer laps.
 - **Loops that never fall into step,** such as several of different lengths in separate parts of a table. Laps are skipped only once all the routes repeat together, and until then time grows with the early count times the table's size.
 - **Tables that drift apart,** as when `back` is ignored, if the instance can also get back to a safe point, or if some state beyond its early action's new row isn't a retry state. Time and memory then grow with the pairs of an old and a new state. On a form, 10,000 instances of 50 pages take about seven seconds, and one of 1,000 pages takes half a second and 200 MB. If a loop on each page also builds up an action that's needed later, a drifting table takes up to 16 times as long as it otherwise would.
-- **Many safe points and a long history.** A search may replay the history 16 times for each safe point, and is begun again up to three times.
+- **Tables that drift apart and have several retry states,** unless the old table alone settles their order. It does for a step after `submit`, but may not if a shortcut also uses up the early action, or there's more than one early action. These then cost as much as the shape above, so a form of 2,000 pages with two shortcuts takes a second and 600 MB.
+- **Many safe points and a long history.** A search may replay the history 16 times for each safe point, and is begun again up to four times.
 - **Many different early actions.** Each route keeps a count for each. Postponing 5,000 actions to the end of a table takes 700 MB.
