@@ -205,7 +205,8 @@ internal fn Search.new(replay: Replay, survey: Survey, take shortcuts: Shortcuts
   search
 }
 
-// Adds any states that it missed and another search found, each by its distance there.
+// Adds any states that it missed and another search found, each by its distance there. Their legs
+// stay with that search.
 pub fn Search.including(take self, others: Map<Text, Finding>) -> Search {
   if others.all((state, _) => @found.has(state)) { return self }
   for state, finding in others { _ = @found.get_or_insert(state, finding) }
