@@ -24,8 +24,6 @@ internal fn least_distances(upgrade: Upgrade, survey: Survey) -> Map<Text, Int>?
     invariant every each in frontier { each.0 < states.size }
 
     for (state, is_released) in replace(edit frontier, []) {
-      invariant every each in frontier { each.0 < states.size }
-
       if replace(edit visited[state][if is_released { 1 } else { 0 }], true) { continue }
       if is_released { least[states.key_at(state)] = distance }
       for hop in hops[state] { frontier.push((hop.to, is_released or hop.may_release)) }
