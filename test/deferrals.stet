@@ -85,15 +85,14 @@ fn processor_time() -> Duration {
   1us * user + 1us * system
 }
 
-// On Linux, `resource_usage` also counts the peak of whichever program started this one.
+// /proc comes first, since on Linux `resource_usage` also counts the program that started this one.
 fn peak_megabytes() -> Int {
-  status = io.read_text("/proc/self/status") catch _ {
-    :ok(_, _, bytes) = Process.resource_usage() else panic("the system doesn't give the memory")
-    return bytes >> 20
-  }
-
+  status = io.read_text("/proc/self/status") catch _ { "" }
   line = status.lines().first_where(each => each.starts_with("VmHWM:"))
-  (line?.words().get(1)?.to_int() else panic("the system doesn't give the memory")) / 1024
+  if line?.words().get(1)?.to_int() is some(kilobytes) { return kilobytes / 1024 }
+
+  :ok(_, _, bytes) = Process.resource_usage() else panic("the system doesn't give the memory")
+  bytes >> 20
 }
 
 // Defers `count` instances that have all had these events.

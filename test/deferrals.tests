@@ -33,3 +33,9 @@ test "a run fails just if it reaches either limit, whatever the earlier runs too
   expect (said is not none) == (took >= 10s or megabytes >= 500)
   if said is some(text) { expect text.contains("one form") }
 }
+
+test "memory is still checked if /proc doesn't give it" {
+  if each(true, false) { Fs.files["/proc/self/status"] = [] }
+  for _ in 0..3 { Process.resource_usage.answer_next(:ok(0, 0, 773 << 20)) }
+  expect defer("one form", form(3), "start", 1, ["done"]) fails OverLimit { .. }
+}
