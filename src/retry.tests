@@ -1,3 +1,4 @@
+import ./search_helpers { cautious, thorough_survey }
 import ../inflight { plan }
 import ../tests/distances
 import ../tests/helpers { now }
@@ -8,11 +9,9 @@ fn check_shortcuts(generated: (World, Instance)) -> Bool {
   (world, instance) = generated
   upgrade = world.upgrade()
   :deferred(deferral) = plan(upgrade, instance, now) else return false
-  cautious = Instance { ..instance, settled: settlements.lasting(instance) }
-  replay = Replay(upgrade, cautious)
-  survey = Survey(replay)
-  thorough = Survey { ..survey, may_rewind: true, leads_back: survey.leads_back.map(_ => true) }
-  plain = Search(replay, thorough, Shortcuts { skips_laps: false }).found.keys()
+  searched = cautious(instance)
+  replay = Replay(upgrade, searched)
+  plain = Search(replay, thorough_survey(replay), Shortcuts { skips_laps: false }).found.keys()
   expect deferral.retry_at == plain
 
   narrow = ordered_search(replay, width: 1)

@@ -1,18 +1,12 @@
-import ./settlements
+import ./search_helpers { cautious, thorough_survey }
 import ../tests/helpers { advance, migration_of }
 import ../tests/worlds { World }
-
-// A survey that has every route followed, and its legs kept.
-fn thorough_survey(replay: Replay) -> Survey {
-  survey = Survey(replay)
-  Survey { ..survey, may_rewind: true, leads_back: survey.leads_back.map(_ => true) }
-}
 
 fn check_routes(generated: (World, Instance)) {
   (world, instance) = generated
   upgrade = world.upgrade()
-  cautious = Instance { ..instance, settled: settlements.lasting(instance) }
-  replay = Replay(upgrade, cautious)
+  searched = cautious(instance)
+  replay = Replay(upgrade, searched)
   survey = thorough_survey(replay)
   narrow = Shortcuts { focus: BitSet.of(survey.load.surplus.early_actions()), width: 1 }
   for shortcuts in [Shortcuts { skips_laps: false }, narrow] {

@@ -69,3 +69,7 @@ pub fn deferral_of(upgrade: Upgrade, instance: Instance) -> Deferral {
   expect left == instance
   deferral
 }
+
+pub fn retry_states(upgrade: Upgrade, events: Str) -> List<Text> {
+  deferral_of(upgrade, run(upgrade, events)).retry_at
+}

@@ -1,11 +1,7 @@
 import inflight { Changes, Instance, Upgrade, plan }
-import ./helpers { deferral_of, machine, migration_of, now, run }
+import ./helpers { deferral_of, machine, migration_of, now, retry_states, run }
 import ./safe_points { applications }
 import ./worlds
-
-fn retry_states(upgrade: Upgrade, events: Str) -> List<Text> {
-  deferral_of(upgrade, run(upgrade, events)).retry_at
-}
 
 test "an illegal history can be retried from a safe point on, nearest first" {
   upgrade = applications("draft submitted")

@@ -1,7 +1,7 @@
 // Retry states come nearest first.
 import inflight { Changes, Upgrade }
 import ./distances
-import ./helpers { deferral_of, machine, migration_of, run }
+import ./helpers { deferral_of, machine, migration_of, retry_states, run }
 import ./worlds
 
 // The fee moves from `start` to `submit`, and `back` is ignored. Each table has its extra rows
@@ -25,10 +25,6 @@ fn page_distances(nearest: Int, distance: Int, done: Int) -> Map<Text, Int> {
 fn expect_nearest_first(states: [Text], expected: Map<Text, Int>) {
   expect states.sorted() == expected.keys().sorted()
   expect states.map(state => expected[state]) == expected.values().sorted()
-}
-
-fn retry_states(upgrade: Upgrade, events: Str) -> List<Text> {
-  deferral_of(upgrade, run(upgrade, events)).retry_at
 }
 
 fn two_shortcuts(old_extra: [Text] = [], new_extra: [Text] = []) -> Upgrade {

@@ -1,18 +1,8 @@
 // A booking was repaid for one of its two deposits, and is upgraded again.
-import inflight { Changes, Definition, Instance, Migration, Mismatch, Upgrade }
+import inflight { Changes, Definition, Instance, Upgrade }
 import json { Json }
+import ./bookings { bookings, expect_nothing_to_do, expect_only_a_report, repaying, undoing }
 import ./helpers { advance, caught_up, deferral_of, machine, migration_of, names, renames, run }
-
-// The arguments are the actions of those events.
-fn bookings(version: Str, book: Str = "", extend: Str = "", cancel: Str = "") -> Definition {
-  machine(version, [
-    "open book booked {book}",
-    "booked extend booked {extend}",
-    "booked cancel canceled {cancel}",
-  ])
-}
-
-fn undoing(undos: Str) -> Changes { Changes { undos: renames(undos) } }
 
 fn from_v2(target: Definition, changes: Changes = Changes {}) -> Upgrade {
   Upgrade(bookings("v2", "deposit"), target, changes)
@@ -20,7 +10,7 @@ fn from_v2(target: Definition, changes: Changes = Changes {}) -> Upgrade {
 
 fn repaid_once() -> Instance {
   source = bookings("v1", "deposit", "deposit")
-  upgrade = Upgrade(source, bookings("v2", "deposit"), undoing("deposit=repay"))
+  upgrade = repaying(source, bookings("v2", "deposit"))
   migration = migration_of(upgrade, run(upgrade, "book extend"))
   expect migration.catch_up == [caught_up("repay", "extend", 1)]
   migration.instance
@@ -28,15 +18,6 @@ fn repaid_once() -> Instance {
 
 fn left_with(performed: Str) -> Instance {
   Instance { ..repaid_once(), performed: names(performed) }
-}
-
-fn expect_nothing_to_do(migration: Migration) {
-  expect migration.catch_up.is_empty() and migration.mismatches.is_empty()
-}
-
-fn expect_only_a_report(migration: Migration, action: Str, performed: Int, required: Int) {
-  expect migration.catch_up.is_empty()
-  expect migration.mismatches == [Mismatch { action, performed, required }]
 }
 
 test "a deposit that was repaid isn't extra, whatever the undo is now" {

@@ -1,24 +1,9 @@
 // A booking office stops taking deposits.
 import inflight { Changes, Definition, Instance, Migration, Mismatch, Upgrade }
-import ./helpers { caught_up, deferral_of, machine, migration_of, names, renames, row, run }
-
-// The arguments are the actions of those events.
-fn bookings(version: Str, book: Str = "", extend: Str = "", confirm: Str = "ticket") -> Definition {
-  Definition(version, "open", [
-    row("open book booked {book}"),
-    row("booked extend booked {extend}"),
-    row("booked confirm confirmed {confirm}"),
-  ])
-}
+import ./bookings { bookings, expect_nothing_to_do, expect_only_a_report, repaying, undoing }
+import ./helpers { caught_up, deferral_of, machine, migration_of, names, renames, run }
 
 fn with_deposits() -> Definition { bookings("v1", book: "deposit hold_seat", extend: "deposit") }
-
-// Reads pairs such as "deposit=repay", which has `repay` undo `deposit`.
-fn undoing(undos: Str) -> Changes { Changes { undos: renames(undos) } }
-
-fn repaying(target: Definition) -> Upgrade {
-  Upgrade(with_deposits(), target, undoing("deposit=repay"))
-}
 
 fn prepaying(undos: Str) -> Upgrade {
   changes = Changes { ..undoing(undos), renamed_actions: renames("deposit=prepay") }
@@ -49,7 +34,7 @@ test "an undone action is listed by its name after any rename" {
 }
 
 test "a deposit that's no longer called for is repaid, and isn't reported" {
-  migration = after(repaying(bookings("v2")), "book")
+  migration = after(repaying(with_deposits(), bookings("v2")), "book")
   expect migration.catch_up == [caught_up("repay", "book", 0)]
   expect migration.instance.performed == names("deposit hold_seat repay")
   expect migration.mismatches == [mismatch("hold_seat", 1, 0)]
@@ -63,7 +48,7 @@ test "nothing is undone unless it's listed" {
 
 test "only the extra times are undone, and each names the last event" {
   (book, count) = each(("", 3), ("deposit", 2))
-  migration = after(repaying(bookings("v2", book)), "book extend extend confirm")
+  migration = after(repaying(with_deposits(), bookings("v2", book)), "book extend extend confirm")
   expect migration.catch_up == List.filled(count, caught_up("repay", "extend", 2))
   expect migration.mismatches == [mismatch("hold_seat", 1, 0)]
 }
@@ -83,13 +68,13 @@ test "undos come after the other catch-ups, in the record's order" {
 }
 
 test "an action that has only moved still defers the instance" {
-  upgrade = repaying(bookings("v2", confirm: "ticket deposit"))
+  upgrade = repaying(with_deposits(), bookings("v2", confirm: "ticket deposit"))
   deferral = deferral_of(upgrade, run(upgrade, "book"))
   expect deferral.reason == :would_repeat("deposit") and deferral.retry_at == ["confirmed"]
 }
 
 test "an action that was performed too seldom isn't undone" {
-  upgrade = repaying(bookings("v2", book: "deposit", confirm: "ticket deposit"))
+  upgrade = repaying(with_deposits(), bookings("v2", book: "deposit", confirm: "ticket deposit"))
   migration = after(upgrade, "book confirm")
   expect migration.catch_up.is_empty()
   expect migration.mismatches == [mismatch("deposit", 1, 2), mismatch("hold_seat", 1, 0)]
@@ -104,27 +89,28 @@ fn ending_trials() -> Upgrade {
     "trying quit open",
   ])
 
-  Upgrade(source, bookings("v2"), Changes { ..undoing("deposit=repay"), safe_points: ["open"] })
+  repaying(source, bookings("v2"), safe_points: "open")
 }
 
 test "a dropped detour's action isn't undone" {
   migration = after(ending_trials(), "try quit")
   expect migration.dropped.map(event => event.name) == names("try quit")
-  expect migration.catch_up.is_empty() and migration.mismatches.is_empty()
+  expect_nothing_to_do(migration)
   expect after(ending_trials(), "try quit book").catch_up == [caught_up("repay", "book", 2)]
 }
 
 test "an action that no kept event called for is only reported" {
   migration = each(
-    having_performed(repaying(bookings("v2")), "", "deposit"),
+    having_performed(repaying(with_deposits(), bookings("v2")), "", "deposit"),
     having_performed(ending_trials(), "try quit", "deposit deposit"),
   )
 
-  expect migration.catch_up.is_empty() and migration.mismatches == [mismatch("deposit", 1, 0)]
+  expect_only_a_report(migration, "deposit", 1, 0)
 }
 
 test "an action that was called for but never performed isn't undone" {
-  expect having_performed(repaying(bookings("v2")), "book", "hold_seat").catch_up.is_empty()
+  expect having_performed(repaying(with_deposits(), bookings("v2")), "book", "hold_seat").catch_up
+    .is_empty()
 }
 
 test "a renamed action is undone under its new name" {
@@ -145,7 +131,7 @@ test "an undo may name an ignored event" {
 }
 
 test "a waived event's action is undone only beyond what's optional" {
-  upgrade = repaying(bookings("v2", extend: "deposit"))
+  upgrade = repaying(with_deposits(), bookings("v2", extend: "deposit"))
   booking = Instance { ..run(upgrade, "book extend confirm"), waived: [1] }
   expect migration_of(upgrade, booking).catch_up == [caught_up("repay", "extend", 1)]
 }
@@ -158,11 +144,11 @@ test "a deposit that was repaid by hand isn't repaid again" {
 }
 
 test "nor is one that an earlier upgrade repaid" {
-  first = repaying(bookings("v2", book: "deposit hold_seat"))
+  first = repaying(with_deposits(), bookings("v2", book: "deposit hold_seat"))
   third = bookings("v3", book: "deposit hold_seat")
-  second = Upgrade(first.target, third, undoing("deposit=repay"))
+  second = repaying(first.target, third)
   migration = migration_of(second, after(first, "book extend").instance)
-  expect migration.catch_up.is_empty() and migration.mismatches.is_empty()
+  expect_nothing_to_do(migration)
 }
 
 test "an action that's listed as its own undo isn't repeated" {
@@ -171,14 +157,16 @@ test "an action that's listed as its own undo isn't repeated" {
 }
 
 test "a deposit isn't repaid while the new definition could repay it again" {
-  upgrade = repaying(machine("v2", [
-    "open book booked hold_seat",
-    "booked confirm confirmed ticket",
-    "booked cancel canceled repay",
-  ]))
+  upgrade = repaying(
+    with_deposits(),
+    machine("v2", [
+      "open book booked hold_seat",
+      "booked confirm confirmed ticket",
+      "booked cancel canceled repay",
+    ]),
+  )
 
-  booked = after(upgrade, "book")
-  expect booked.catch_up.is_empty() and booked.mismatches == [mismatch("deposit", 1, 0)]
+  expect_only_a_report(after(upgrade, "book"), "deposit", 1, 0)
   confirmed = after(upgrade, "book confirm")
   expect confirmed.catch_up == [caught_up("repay", "book", 0)] and confirmed.mismatches.is_empty()
 }
@@ -206,7 +194,7 @@ test "one action may undo several, unless it's an ordinary catch-up too" {
 test "a canceled booking isn't repaid both for canceling and as an undo" {
   source = machine("v1", ["open book booked deposit", "booked cancel canceled"])
   target = machine("v2", ["open book booked", "booked cancel canceled repay"])
-  migration = after(Upgrade(source, target, undoing("deposit=repay")), "book cancel")
+  migration = after(repaying(source, target), "book cancel")
   expect migration.catch_up == [caught_up("repay", "cancel", 1)]
   expect migration.mismatches == [mismatch("deposit", 1, 0)]
 }
