@@ -26,13 +26,13 @@ test "the shortcuts give the retry states that a plain search does" {
   for seed in seeds[..1000] { _ = check_shortcuts(worlds.generate_reshuffled(seed)) }
 }
 
-test "so they do where the tables drift apart, and a narrow search is enough for dozens" {
+test "the shortcuts change no retry states where tables drift, and a narrow search often suffices" {
   set_time_limit(120s)
   seeds = List.filled_by(2000, seed => u32(seed))
   expect seeds.count(seed => check_shortcuts(worlds.generate_drifting(seed))) >= 48
 }
 
-test "so they do with assumed steps, waivers and earlier upgrades" {
+test "the shortcuts change no retry states with assumed steps, waivers and earlier upgrades" {
   set_time_limit(120s)
   for seed in 0..3000 { _ = check_shortcuts(worlds.generate_assuming(u32(seed))) }
   for seed in 0..1000 {
@@ -41,7 +41,7 @@ test "so they do with assumed steps, waivers and earlier upgrades" {
   }
 }
 
-test "so they do in a long life, or for a long history" {
+test "the shortcuts change no retry states in a long life, or for a long history" {
   set_time_limit(120s)
   for seed in 0..300 {
     for generated in worlds.generate_lifetime(u32(seed), true) { _ = check_shortcuts(generated) }
@@ -49,7 +49,7 @@ test "so they do in a long life, or for a long history" {
   }
 }
 
-test "so they do where the ways out of a loop open and close as the laps go by" {
+test "the shortcuts change no retry states where a loop's ways out open and close as laps go by" {
   set_time_limit(120s)
   for seed in 0..1000 { _ = check_shortcuts(worlds.generate_looping(u32(seed))) }
 }

@@ -30,18 +30,18 @@ test "an instance that takes the route to a retry state does migrate there" {
   for seed in 0..3000 { check_routes(worlds.generate(u32(seed))) }
 }
 
-test "so does one that an earlier upgrade migrated" {
+test "an instance that an earlier upgrade migrated can migrate again at each retry state" {
   set_time_limit(120s)
   for seed in 0..1000 { check_routes(worlds.generate_second(u32(seed))) }
 }
 
-test "so does one whose route has assumed steps, or whose history has waivers" {
+test "an instance with assumed steps on its route, or waivers, migrates at each retry state" {
   set_time_limit(120s)
   for seed in 0..3000 { check_routes(worlds.generate_assuming(u32(seed))) }
   for seed in 0..1000 { check_routes(worlds.generate_after_waiving(u32(seed))) }
 }
 
-test "so does one that has actions settled, in doubt or struck" {
+test "an instance that has actions settled, in doubt or struck migrates at each retry state" {
   set_time_limit(120s)
   for seed in 0..300 {
     for generated in worlds.generate_lifetime(u32(seed), true) { check_routes(generated) }
@@ -69,11 +69,11 @@ test "skipping laps changes neither the states nor their order, in dozens of lon
   expect seeds.count(seed => check_leaps(worlds.generate_long(seed, 400))) >= 24
 }
 
-test "nor does it when a count dips to zero partway through a lap" {
+test "skipping laps changes no retry states when a count dips to zero partway through a lap" {
   expect check_leaps(worlds.generate_long(30_786, 300))
 }
 
-test "nor does it where the ways out of a loop open and close as the laps go by" {
+test "skipping laps changes no retry states where a loop's ways out open and close as laps go by" {
   set_time_limit(120s)
   seeds = List.filled_by(1000, seed => u32(seed))
   expect seeds.count(seed => check_leaps(worlds.generate_looping(seed))) >= 200

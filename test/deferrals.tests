@@ -24,7 +24,9 @@ test "a run that takes 19.6 seconds fails the check, which names it" {
   expect complaint(19.6s, 20)?.contains("one form") == true
 }
 
-test "so does one that takes 773 MB" { expect complaint(1s, 773)?.contains("one form") == true }
+test "a run that takes 773 MB fails the check, which names it" {
+  expect complaint(1s, 773)?.contains("one form") == true
+}
 
 test "a run fails just if it reaches either limit, whatever the earlier runs took" {
   took = each(1s, 9.999s, 10s, 5m)

@@ -99,14 +99,14 @@ test "as many steps are assumed as the event needs" {
     == [assumed("screen", :waived, "pack", 1), assumed("approve", :owed, "pack", 1)]
 }
 
-test "they stop at the first state that accepts it" {
+test "assumed steps stop at the first state that accepts the event" {
   steps = [owed("paid", "screen"), owed("cleared", "approve")]
   upgrade = redesign(packing, approving + ["cleared pack packed label"], steps)
   expect migration_of(upgrade, run(upgrade, "pay pack")).instance.history
     == names("pay screen pack")
 }
 
-test "none is taken if they run out or go round in a circle" {
+test "no step is assumed if the steps run out or go round in a circle" {
   steps = [waived("paid", "screen"), owed("cleared", "recheck")]
   upgrade = redesign(packing, approving, steps[..each(1, 2)])
   expect deferral_of(upgrade, run(upgrade, "pay pack")) == Deferral {
@@ -141,7 +141,7 @@ test "an action that moves onto the step is neither repeated nor a mismatch" {
   }
 }
 
-test "an order that performed it early can be retried once it's past the step" {
+test "an order that performed a step's action early can be retried once it's past the step" {
   upgrade = charging_at_screening(each(StepKind.all))
   deferral = deferral_of(upgrade, run(upgrade, "pay"))
   expect deferral.reason == :would_repeat("charge")

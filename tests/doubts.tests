@@ -45,7 +45,7 @@ test "a real deposit isn't taken again because a dropped detour had a waived one
   expect deferral.reason == :would_repeat("deposit") and deferral.retry_at == ["confirmed"]
 }
 
-test "nor does it go unreported" {
+test "a real deposit doesn't go unreported because a dropped detour had a waived one" {
   target = machine("v3", ["open book booked", "booked confirm confirmed"])
   upgrade = repaying(secured_trials(), target, safe_points: "open")
   expect_only_a_report(migration_of(upgrade, paid_after_a_trial()), "deposit", 1, 0)
@@ -74,14 +74,14 @@ test "a detour's deposit isn't repaid on account of a waived step" {
   expect_only_a_report(migration_of(repaying(source, securing("v3")), instance), "deposit", 1, 0)
 }
 
-test "nor on account of a kept event that never took one" {
+test "a detour's deposit isn't repaid on account of a kept event that never took one" {
   first = after_a_paid_trial(bookings("v2", "deposit"), Changes { safe_points: ["open"] })
   expect first.mismatches == [Mismatch { action: "deposit", performed: 0, required: 1 }]
   second = repaying(bookings("v2", "deposit"), bookings("v3"))
   expect_only_a_report(migration_of(second, first.instance), "deposit", 1, 0)
 }
 
-test "nothing is in doubt if the detour and the kept event each took one" {
+test "nothing is in doubt if a detour and a kept event each took a deposit" {
   first =
     after_a_paid_trial(bookings("v2", "deposit"), Changes { safe_points: ["open"] }, "deposit")
   second = migration_of(repaying(bookings("v2", "deposit"), bookings("v3")), first.instance)

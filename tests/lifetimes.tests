@@ -40,7 +40,7 @@ test "a migrated instance is valid, and is owed nothing more" {
     >= 1000
 }
 
-test "so is one that has migrated twice" {
+test "an instance that has migrated twice is valid, and is owed nothing more" {
   set_time_limit(120s)
   expect List
       .filled_by(600, seed => u32(seed))

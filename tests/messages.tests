@@ -16,13 +16,13 @@ test "a refusal names what's wrong" {
   expect "{Fault.waiver_outside_history(2)}" == "its history has no event at 2 to waive"
 }
 
-test "so does the refusal of an assumed step" {
+test "the refusal of an assumed step names what's wrong" {
   unknown = UpgradeError.unknown_step("placed", "screen")
   expect "{unknown}" == "the new definition has no screen in placed to assume"
   expect "{UpgradeError.duplicate_step("paid")}" == "paid has two assumed steps"
 }
 
-test "so does the refusal of an undo" {
+test "the refusal of an undo names what's wrong" {
   expect "{UpgradeError.nothing_to_undo("depsoit")}"
     == "depsoit has an undo, but no old action ends up with that name"
 }

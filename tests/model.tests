@@ -345,7 +345,7 @@ test "hundreds of each kind of outcome agree with the model" {
   expect kinds.size == 4 and kinds.all((_, count) => count >= 200)
 }
 
-test "so do dozens of each kind in a second upgrade, with spent actions and without" {
+test "dozens of each kind of second outcome agree with the model, with spent actions and without" {
   set_time_limit(120s)
   var kinds = Map<(Text, Bool), Int>()
   for seed in 0..2000 {
@@ -361,7 +361,7 @@ test "an outcome with assumed steps or waivers agrees with the model" (seed: u32
   _ = check_outcome(worlds.generate_after_waiving(seed))
 }
 
-test "so do dozens of each kind, and of migrations that take each number of steps at once" {
+test "dozens of each kind of outcome, and of each number of steps at once, agree with the model" {
   set_time_limit(120s)
   var kinds = Map<Text, Int>()
   for seed in 0..14_000 {
@@ -379,7 +379,7 @@ test "so do dozens of each kind, and of migrations that take each number of step
   expect kinds.size == 10 and kinds.all((_, count) => count >= 24)
 }
 
-test "so do dozens of each kind in the upgrade after one that waived a step" {
+test "dozens of each kind of outcome agree with the model in the upgrade after a step was waived" {
   set_time_limit(120s)
   var kinds = Map<Text, Int>()
   for seed in 0..1500 {
@@ -393,7 +393,7 @@ test "an outcome with undos agrees with the model" (seed: u32) {
   _ = check_outcome(worlds.generate_undoing(seed))
 }
 
-test "so do dozens of each kind with undos" {
+test "dozens of each kind of outcome with undos agree with the model" {
   set_time_limit(120s)
   var kinds = Map<Text, Int>()
   for seed in 0..4000 {
@@ -403,7 +403,7 @@ test "so do dozens of each kind with undos" {
   expect kinds.size == 4 and kinds.all((_, count) => count >= 24)
 }
 
-test "so does each upgrade of a long life, and dozens of those begin with a doubt or a settlement" {
+test "each upgrade of a long life agrees with the model, and dozens have a doubt or a settlement" {
   set_time_limit(120s)
   var in_doubt = 0, settled = 0, struck = 0
   for seed in 0..400 {
@@ -447,13 +447,13 @@ test "the retry states that are up to four events away are all found" {
   for seed in 0..2000 { _ = check_retry_states(worlds.generate(u32(seed))) }
 }
 
-test "so are those of an upgrade that only moves actions about" {
+test "the nearby retry states of an upgrade that only moves actions about are all found" {
   set_time_limit(120s)
   seeds = List.filled_by(1000, seed => u32(seed))
   expect seeds.count(seed => check_retry_states(worlds.generate_reshuffled(seed))) >= 300
 }
 
-test "so are those of an instance whose actions have all failed" {
+test "the nearby retry states of an instance whose actions have all failed are all found" {
   set_time_limit(120s)
   seeds = List.filled_by(4000, seed => u32(seed))
   expect seeds.count(seed => {
@@ -462,19 +462,19 @@ test "so are those of an instance whose actions have all failed" {
   }) >= 500
 }
 
-test "so are those of an upgrade with assumed steps" {
+test "the nearby retry states of an upgrade with assumed steps are all found" {
   set_time_limit(120s)
   seeds = List.filled_by(2000, seed => u32(seed))
   expect seeds.count(seed => check_retry_states(worlds.generate_assuming(seed))) >= 300
 }
 
-test "so are those of an instance that had a step waived" {
+test "the nearby retry states of an instance that had a step waived are all found" {
   set_time_limit(120s)
   seeds = List.filled_by(600, seed => u32(seed))
   expect seeds.count(seed => check_retry_states(worlds.generate_after_waiving(seed))) >= 100
 }
 
-test "so are those of an instance that has actions settled or in doubt" {
+test "the nearby retry states of an instance that has actions settled or in doubt are all found" {
   set_time_limit(120s)
   var deferred = 0
   for seed in 0..150 {

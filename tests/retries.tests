@@ -52,7 +52,7 @@ test "a state is found although the first route to it would be deferred" {
   expect retry_states(Upgrade(source, target), "open") == ["shipped", "closed"]
 }
 
-test "so is one that only the third of three ways to pay leads to" {
+test "a retry state is found that only the third of three ways to pay leads to" {
   source = machine("v1", [
     "new open cart greet",
     "cart invoice paid bill",
@@ -75,7 +75,7 @@ test "so is one that only the third of three ways to pay leads to" {
   expect retry_states(upgrade, "open") == ["shipped"]
 }
 
-test "so is one whose route is owed an action, and then performs it" {
+test "a retry state is found whose route is owed an action, and then performs it" {
   source = machine("v1", [
     "new open cart greet",
     "cart card paid",
@@ -96,7 +96,7 @@ test "so is one whose route is owed an action, and then performs it" {
   expect retry_states(upgrade, "open") == ["paid", "shipped"]
 }
 
-test "so is one behind a hold, although the first route there has left the safe point again" {
+test "a retry state is found behind a hold, although the first route there left the safe point" {
   rows = ["placed cancel cart", "placed pack packed", "packed ship shipped"]
   holds = ["cart hold held", "packed hold held", "held reset cart"]
   source = machine("v1", ["cart place placed charge"] + rows + holds)
@@ -106,7 +106,7 @@ test "so is one behind a hold, although the first route there has left the safe 
   expect retry_states(upgrade, "place").has("cart")
 }
 
-test "so is one that a detour only reaches if it doesn't make up for a failed charge" {
+test "a retry state is found that a detour only reaches without making up for a failed charge" {
   holds = ["placed hold held", "held pay_up placed charge", "held release placed"]
   source = machine("v1", ["cart place placed charge"] + holds)
   target = machine("v2", ["cart place placed", "placed ship shipped charge"])
@@ -123,7 +123,7 @@ fn shuttle() -> Upgrade {
   Upgrade(source, target, Changes { safe_points: ["a", "b"] })
 }
 
-test "so is one that takes 16 detours to each safe point" {
+test "a retry state is found that takes 16 detours to each safe point" {
   _ = migration_of(shuttle(), run(shuttle(), "go ".repeat(32) + "back ".repeat(32)))
   expect retry_states(shuttle(), "go ".repeat(32)) == ["closed", "a"]
 }
@@ -132,15 +132,15 @@ test "a history that could be undone an event at a time doesn't stall its batch"
   expect retry_states(shuttle(), "go ".repeat(20_000)).first() == "closed"
 }
 
-test "nor does an account with thousands of early fees" {
+test "an account with thousands of early fees doesn't stall its batch" {
   source = machine("v1", ["open deposit open fee", "open withdraw open", "open note open"])
   target = machine("v2", ["open deposit open", "open withdraw open fee"])
   upgrade = Upgrade(source, target, Changes { safe_points: ["open"] })
   expect retry_states(upgrade, "deposit ".repeat(20_000)) == ["open"]
 }
 
-// This takes seconds, and many minutes if any of them needs time in the square of its history.
-test "nor does a long history under any other upgrade" {
+// This takes seconds, and many minutes if any upgrade needs time in the square of its history.
+test "a long history under a random upgrade doesn't stall its batch" {
   set_time_limit(120s)
   seeds = List.filled_by(200, seed => u32(seed)).filter(seed => is_deferred(seed, 100))
   expect seeds.count(seed => is_deferred(seed, 20_000)) >= 30

@@ -36,12 +36,12 @@ test "the pages of a form with two shortcuts come nearest first" {
   expect_nearest_first(retry_states(two_shortcuts(), "start"), page_distances(8, 6, done: 13))
 }
 
-test "so they do with a shortcut and a way round again" {
+test "the pages of a form with a shortcut and a way round again come nearest first" {
   upgrade = form(20, ["p4 express p9", "p15 redo p7"], ["p4 express p9 fee", "p15 redo p7"])
   expect_nearest_first(retry_states(upgrade, "start"), page_distances(9, 5, done: 17))
 }
 
-test "so they do for an instance that's past one of the shortcuts" {
+test "a form's pages come nearest first for an instance that's past one of two shortcuts" {
   states = retry_states(two_shortcuts(), "start next next")
   expect_nearest_first(states, page_distances(8, 4, done: 17))
 }
@@ -53,7 +53,7 @@ test "a step after submitting comes after the submission" {
 
 // Only a route that is owed a second fee can `ship`. A search that tells routes apart by their
 // gifts has no room for it, and `tip` gives a wide search too many routes to do otherwise.
-test "no state is lost in putting them in order" {
+test "no retry state is lost when a wider search puts the states in order" {
   gifts: List<Text> = List.filled_by(16, at => "gift{at}")
   renew = "expired renew expired fee {gifts.join(" ")}"
   old_rows =
@@ -96,12 +96,12 @@ test "a state that's in reach for just some laps of a loop comes before one that
   expect retry_states(upgrade, "buy") == ["left", "riding"]
 }
 
-test "it's still found if there's no later way there" {
+test "a state that's in reach for just some laps of a loop is found with no later way there" {
   expect retry_states(season_ticket([]), "buy") == ["left", "riding"]
 }
 
 // A search that takes every lap misses both of these, and one that skips uneven laps finds them.
-test "no state is lost in looking at those laps" {
+test "no retry state is lost when the laps that were skipped are searched after all" {
   old_rows: List<Text> = [
     "new buy riding {"fee ".repeat(56)} {"tax ".repeat(62)}",
     "riding ride riding stamp stamp",

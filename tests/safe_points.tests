@@ -82,7 +82,7 @@ test "a detour's charge that was later struck from the record no longer counts a
   expect migration.instance.spent_on_detours.is_empty() and migration.mismatches.is_empty()
 }
 
-test "nor does it excuse a real charge that was made before the next upgrade" {
+test "a detour's struck charge doesn't excuse a real one that was made before the next upgrade" {
   rows = ["cart place placed charge", "placed ship shipped"]
   source = machine("v1", ["cart place placed charge", "placed decline cart"])
   first = Upgrade(source, machine("v2", rows), Changes { safe_points: ["cart"] })

@@ -25,12 +25,12 @@ test "a deposit that was repaid isn't extra, whatever the undo is now" {
   expect_nothing_to_do(migration_of(from_v2(bookings("v3", "deposit"), changes), repaid_once()))
 }
 
-test "the other deposit can still be undone" {
+test "a booking that was repaid for one of two deposits can still have the other undone" {
   migration = migration_of(from_v2(bookings("v3"), undoing("deposit=refund")), repaid_once())
   expect migration.catch_up == [caught_up("refund", "book", 0)] and migration.mismatches.is_empty()
 }
 
-test "but not by an action that's on record" {
+test "a second deposit isn't undone by the action that repaid the first" {
   migration = migration_of(from_v2(bookings("v3"), undoing("deposit=repay")), repaid_once())
   expect_only_a_report(migration, "deposit", 1, 0)
 }
@@ -40,12 +40,12 @@ test "an undo that was issued isn't early" {
   expect_nothing_to_do(migration_of(upgrade, repaid_once()))
 }
 
-test "a deposit that's required again is reported, and isn't issued" {
+test "a repaid deposit that's required again is reported, and isn't issued" {
   upgrade = from_v2(bookings("v3", "deposit", "deposit"))
   expect_only_a_report(migration_of(upgrade, repaid_once()), "deposit", 1, 2)
 }
 
-test "so is an undoing action that's now required" {
+test "a settled undo that's now required is reported, and isn't issued" {
   upgrade = from_v2(bookings("v3", "deposit", "repay"))
   expect_only_a_report(migration_of(upgrade, repaid_once()), "repay", 0, 1)
 }
@@ -59,7 +59,7 @@ test "a deposit stays settled through a rename" {
   expect_nothing_to_do(migration_of(again, renamed.instance))
 }
 
-test "so does its undo, even if the two are merged" {
+test "an undo stays settled through a rename, even one that merges it with its deposit" {
   name = each("refund", "deposit")
   source = bookings("v2", "deposit", cancel: "repay")
   target = machine("v3", ["open book booked deposit", "booked extend booked", "x y z {name}"])

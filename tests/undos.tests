@@ -143,7 +143,7 @@ test "a deposit that was repaid by hand isn't repaid again" {
   expect migration.mismatches == [mismatch("deposit", 2, 0), mismatch("repay", 1, 0)]
 }
 
-test "nor is one that an earlier upgrade repaid" {
+test "a deposit that an earlier upgrade repaid isn't repaid again" {
   first = repaying(with_deposits(), bookings("v2", book: "deposit hold_seat"))
   third = bookings("v3", book: "deposit hold_seat")
   second = repaying(first.target, third)

@@ -34,7 +34,7 @@ test "a count that's too high is compared with what's required with the waived e
     == [Mismatch { action: "fraud_check", performed: 3, required: 2 }]
 }
 
-test "one that's too low is compared with what's required without them" {
+test "a count that's too low is compared with what's required without the waived events" {
   order = with_waiver(reissue(), "pay" + " screen pack unpack".repeat(3), 1, "fraud_check")
   expect migration_of(reissue(), order).mismatches
     == [Mismatch { action: "fraud_check", performed: 1, required: 2 }]
