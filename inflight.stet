@@ -4,13 +4,14 @@
 
 pub module
 
-import ./src/actions
 import ./src/assumptions
+import ./src/catch_ups
 import ./src/definition
 import ./src/detours
 import ./src/entries
 import ./src/instance as instances
 import ./src/ledger
+import ./src/mismatches
 import ./src/outcome as outcomes
 import ./src/settlements
 import ./src/surplus
@@ -39,8 +40,8 @@ pub type Fault = instances.Fault
 pub type Outcome = outcomes.Outcome
 pub type Migration = outcomes.Migration
 pub type AssumedEvent = entries.AssumedEvent
-pub type CatchUp = actions.CatchUp
-pub type Mismatch = actions.Mismatch
+pub type CatchUp = catch_ups.CatchUp
+pub type Mismatch = mismatches.Mismatch
 pub type TimerChange = timers.TimerChange
 pub type Deadline = timers.Deadline
 pub type Deferral = outcomes.Deferral

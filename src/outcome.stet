@@ -1,9 +1,12 @@
 // Decides what becomes of one instance.
 
-import ./actions { CatchUp, Mismatch }
+import ./accounts
+import ./catch_ups { CatchUp }
+import ./early
 import ./entries { AssumedEvent }
 import ./instance { Fault, Instance, PastEvent }
 import ./ledger { times }
+import ./mismatches { Mismatch }
 import ./replay { Replay, drops_only_detours, has_the_new_history }
 import ./retry
 import ./settlements
@@ -73,8 +76,8 @@ pub fn decide(upgrade: Upgrade, instance: Instance, now: Moment) -> Outcome {
   }
 
   proof drops_only_detours(replay)
-  if actions.first_early(replay) is some(action) {
-    return deferred(replay, :would_repeat(action), actions.last_cause(replay, action))
+  if early.first_action(replay) is some(action) {
+    return deferred(replay, :would_repeat(action), replay.last_cause(action))
   }
 
   :migrated(migration(replay, now))
@@ -89,9 +92,9 @@ fn migration(replay: Replay, now: Moment) -> Migration {
   proved require replay.instance.has_timers_of(replay.upgrade.source)
 
   Replay { upgrade, instance, state, .. } = replay
-  var mismatches = actions.mismatches(replay)
-  missed = actions.catch_up(replay)
-  undone = undos.issue(replay, missed.map(each => each.action), edit mismatches)
+  var reported = mismatches.of(replay)
+  missed = catch_ups.of(replay)
+  undone = undos.issue(replay, missed.map(each => each.action), edit reported)
   catch_up = missed + undone.catch_up
 
   // The undos fit in what the other catch-ups leave, so nothing that's issued becomes early.
@@ -113,9 +116,9 @@ fn migration(replay: Replay, now: Moment) -> Migration {
     history: replay.translated_history(),
     performed: replay.performed() + catch_up.map(each => each.action),
     timers: timers.translated(upgrade, instance.timers, state, now),
-    spent_on_detours: actions.spent_on_detours(replay),
+    spent_on_detours: accounts.spent_on_detours(replay),
     waived,
-    in_doubt: actions.in_doubt(replay).keys(),
+    in_doubt: accounts.in_doubt(replay).keys(),
     settled: settlements.carried_over(upgrade, instance) + undone.settled,
   }
 
@@ -128,7 +131,7 @@ fn migration(replay: Replay, now: Moment) -> Migration {
     instance: moved,
     catch_up,
     timer_changes,
-    mismatches,
+    mismatches: reported,
     dropped: replay.dropped,
     assumed: entries.assumed_events(instance, replay.entries),
   }

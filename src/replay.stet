@@ -271,3 +271,27 @@ internal fn Replay.called_for(self, events: [PastEvent]) -> List<Text> {
 
   actions
 }
+
+// What the new definition calls for, waived or not.
+internal fn Replay.required_actions(self) -> List<Text> {
+  proved require not @is_blocked
+  claim result == @required(@steps.size)
+
+  proof has_the_new_history(self)
+  var actions = List<Text>()
+  for entry in @entries { actions.extend(entry.row.actions) }
+
+  actions
+}
+
+internal fn Replay.waived_actions(self) -> List<Text> {
+  claim result == entries.waived_actions(@entries)
+
+  @entries.filter(entry => entry.is_waived).flat_map(entry => entry.row.actions)
+}
+
+// Finds the last event on which the old definition called for an action.
+pub fn Replay.last_cause(self, action: Str) -> PastEvent? {
+  step = try @steps.last_where(each => @old_actions(each.position).has(action))
+  @instance.event_at(step.position)
+}

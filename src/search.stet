@@ -9,9 +9,10 @@
 part laps, proofs/search
 
 import bitset { BitSet }
-import ./actions
+import ./accounts
 import ./atlas { Atlas, Link, Move, Place, all_places, is_finite }
 import ./chart { Exit }
+import ./counts { Counts }
 import ./definition { Definition, starts_legally }
 import ./instance { Instance }
 import ./outlook { index_of }
@@ -145,7 +146,15 @@ pub fn Survey.new(replay: Replay) -> Survey {
   (start, load) = end_of(replay, Map())
   leads_back = replay.upgrade.chart.leading_to(first_visits.keys())
   may_rewind = leads_back[start.old_state]
-  Survey { start, load, first_visits, leads_back, may_rewind, lacking: actions.lacking(replay) }
+  Survey { start, load, first_visits, leads_back, may_rewind, lacking: lacking_actions(replay) }
+}
+
+// Returns the actions that were performed less often than the old definition called for on the
+// replay's steps.
+fn lacking_actions(replay: Replay) -> Set<Text> {
+  performed = accounts.unsettled(replay)
+  called_for = Counts(replay.steps.flat_map(step => replay.old_actions(step.position)))
+  Set.of(called_for.by_action.filter((action, count) => count > performed.of(action)).keys())
 }
 
 // Says how a route stands if its history is this replay's.
@@ -165,7 +174,7 @@ fn end_of(replay: Replay, take made_up: Map<Text, Int>) -> (Place, Frozen<Load>)
   if not replay.is_blocked {
     state = index_of(ahead.states, replay.state)
     place.new_state = state
-    for action, times in actions.surplus(replay) {
+    for action, times in accounts.balance(replay) {
       if ahead.action_number(action) is some(number) { surplus.add(number, times) }
     }
 

@@ -1,7 +1,7 @@
 // Undos that earlier upgrades issued, each with the one action that it undid. Neither of the two
 // counts any longer.
 
-import ./actions { Counts }
+import ./counts { Counts }
 import ./instance { Instance }
 import ./ledger { times }
 import ./upgrade { Upgrade }

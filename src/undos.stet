@@ -1,10 +1,13 @@
 // Undoes the actions that were performed more often than the new definition calls for.
 
-import ./actions { CatchUp, Counts, Mismatch }
+import ./accounts
+import ./catch_ups { CatchUp }
+import ./counts { Counts }
 import ./detours
 import ./entries
 import ./instance { Instance, PastEvent }
 import ./ledger { times }
+import ./mismatches { Mismatch, are_mismatches }
 import ./replay { Replay, drops_only_detours, keeps_its_old_state }
 import ./settlements { Settlement }
 import ./upgrade { Upgrade }
@@ -16,7 +19,7 @@ internal data Undos { catch_up: List<CatchUp> = [], settled: List<Settlement> = 
 // catch-ups are `missed`.
 internal fn issue(replay: Replay, missed: [Text], edit mismatches: List<Mismatch>) -> Undos {
   proved require not replay.is_blocked
-  proved require actions.are_mismatches(replay.upgrade, replay.instance, replay.dropped, mismatches)
+  proved require are_mismatches(replay.upgrade, replay.instance, replay.dropped, mismatches)
 
   spec issued = result.catch_up.map(each => each.action)
   claim issued == result.settled.map(each => each.undo)
@@ -55,11 +58,11 @@ internal fn issue(replay: Replay, missed: [Text], edit mismatches: List<Mismatch
 
   proof drops_only_detours(replay)
   causes = last_causes(replay)
-  in_doubt = actions.in_doubt(replay)
+  in_doubt = accounts.in_doubt(replay)
   performed = Set.of(replay.performed() + missed)
 
   // How many more times each action that's new to the record could be issued without being early.
-  var room = Counts(actions.waived_actions(replay))
+  var room = Counts(replay.waived_actions())
   var undos = List<CatchUp>(), settled = List<Settlement>(), reported = List<Mismatch>()
   for at, mismatch in mismatches {
     invariant is_permutation(reported + undone, mismatches[..at])
@@ -97,7 +100,7 @@ internal fn issue(replay: Replay, missed: [Text], edit mismatches: List<Mismatch
   }
 
   proof permutation_distinct(reported + undone, mismatches, each => each.action)
-  prove actions.are_mismatches(upgrade, instance, replay.dropped, reported + undone)
+  prove are_mismatches(upgrade, instance, replay.dropped, reported + undone)
   proof are_undone_safely(upgrade, instance, replay.dropped, undone, settled)
   mismatches = reported
   Undos { catch_up: undos, settled }
@@ -143,7 +146,7 @@ pub spec fn settle_the_rest(
 ) -> Bool {
   any undone: List<Mismatch> {
     are_those_of(upgrade, undone, settled)
-      and actions.are_mismatches(upgrade, instance, dropped, reported + undone)
+      and are_mismatches(upgrade, instance, dropped, reported + undone)
   }
 }
 
