@@ -77,7 +77,8 @@ pub fn decide(upgrade: Upgrade, instance: Instance, now: Moment) -> Outcome {
 
   proof drops_only_detours(replay)
   if early.first_action(replay) is some(action) {
-    return deferred(replay, :would_repeat(action), replay.last_cause(action))
+    causes = replay.last_causes([action])
+    return deferred(replay, :would_repeat(action), causes.get(action))
   }
 
   :migrated(migration(replay, now))

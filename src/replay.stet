@@ -290,8 +290,44 @@ internal fn Replay.waived_actions(self) -> List<Text> {
   @entries.filter(entry => entry.is_waived).flat_map(entry => entry.row.actions)
 }
 
-// Finds the last event on which the old definition called for an action.
-pub fn Replay.last_cause(self, action: Str) -> PastEvent? {
-  step = try @steps.last_where(each => @old_actions(each.position).has(action))
-  @instance.event_at(step.position)
+// Finds, for each of these actions, the last step on which the old definition called for it. They
+// share one pass, since a search for each would be slow for a long history with many undos.
+internal fn Replay.last_causes(self, actions: [Text]) -> Map<Text, PastEvent> {
+  proved require not @is_blocked
+  claim every action in actions {
+    result.has(action) == was_called_for(@upgrade, @kept(@steps.size), action)
+  }
+
+  var causes = Map<Text, PastEvent>(), sought = Set.of(actions)
+  for at, step in reverse @steps {
+    invariant every name in actions {
+      sought.has(name) != causes.has(name)
+        and was_called_for(@upgrade, @kept(@steps.size), name)
+          == (causes.has(name) or was_called_for(@upgrade, @kept(at), name))
+    }
+
+    if sought.is_empty() { break }
+    proof keeps_its_old_state(self, at)
+    called_for = @old_actions(step.position)
+    prove every name: Text {
+      was_called_for(@upgrade, @kept(at + 1), name)
+        == (was_called_for(@upgrade, @kept(at), name) or called_for.has(name))
+    }
+
+    spec found_later = causes
+    for next, action in called_for {
+      invariant every name in actions {
+        sought.has(name) != causes.has(name)
+          and causes.has(name) == (found_later.has(name) or called_for[..next].has(name))
+      }
+
+      if sought.swap_remove(action) { causes[action] = @instance.event_at(step.position) }
+    }
+  }
+
+  causes
+}
+
+pub spec fn was_called_for(upgrade: Upgrade, history: [Text], action: Str) -> Bool {
+  upgrade.renamed(upgrade.source.actions_of(history)).has(action)
 }

@@ -8,7 +8,7 @@ import ./entries
 import ./instance { Instance, PastEvent }
 import ./ledger { times }
 import ./mismatches { Mismatch, are_mismatches }
-import ./replay { Replay, drops_only_detours, keeps_its_old_state }
+import ./replay { Replay, drops_only_detours, was_called_for }
 import ./settlements { Settlement }
 import ./upgrade { Upgrade }
 
@@ -51,13 +51,15 @@ internal fn issue(replay: Replay, missed: [Text], edit mismatches: List<Mismatch
 
   Replay { upgrade, instance, state, .. } = replay
   spec var undone = List<Mismatch>()
-  if mismatches.all(each => upgrade.undo_of(each.action) is none) {
+  listed =
+    mismatches.filter(each => upgrade.undo_of(each.action) is not none).map(each => each.action)
+  if listed.is_empty() {
     prove are_those_of(upgrade, undone, [])
     return Undos {}
   }
 
   proof drops_only_detours(replay)
-  causes = last_causes(replay)
+  causes = replay.last_causes(listed)
   in_doubt = accounts.in_doubt(replay)
   performed = Set.of(replay.performed() + missed)
 
@@ -85,12 +87,12 @@ internal fn issue(replay: Replay, missed: [Text], edit mismatches: List<Mismatch
     extra = max(mismatch.performed, mismatch.required) - mismatch.required
     if extra > 0
         and upgrade.undo_of(mismatch.action) is some(undo)
-        and causes.get(mismatch.action) is some(position)
+        and causes.get(mismatch.action) is some(cause)
         and not in_doubt.has(mismatch.action)
         // Like any catch-up, it mustn't repeat an action, or be repeated after the move.
         and not performed.has(undo)
         and (extra <= room.of(undo) or not upgrade.target_outlook.may_perform(state, undo)) {
-      undos.grow_by(extra, CatchUp { action: undo, cause: instance.event_at(position) })
+      undos.grow_by(extra, CatchUp { action: undo, cause })
       settled.grow_by(extra, Settlement { action: mismatch.action, undo })
       room.subtract(List.filled(extra, undo))
       spec undone += [mismatch]
@@ -104,36 +106,6 @@ internal fn issue(replay: Replay, missed: [Text], edit mismatches: List<Mismatch
   proof are_undone_safely(upgrade, instance, replay.dropped, undone, settled)
   mismatches = reported
   Undos { catch_up: undos, settled }
-}
-
-// Returns, for each action, the position of the last kept event on which the old definition called
-// for it. A search for each action would be slow for a long history with many undos.
-fn last_causes(replay: Replay) -> Map<Text, Size> {
-  proved require not replay.is_blocked
-  claim every _, position in result { position < replay.instance.history.size }
-  claim every action: Text {
-    result.has(action) == was_called_for(replay.upgrade, replay.kept(replay.steps.size), action)
-  }
-
-  var causes = Map<Text, Size>()
-  for at, step in replay.steps {
-    invariant every name: Text {
-      causes.has(name) == was_called_for(replay.upgrade, replay.kept(at), name)
-    }
-
-    proof keeps_its_old_state(replay, at)
-    called_for = replay.old_actions(step.position)
-    for next, action in called_for {
-      invariant every name: Text {
-        causes.has(name)
-          == (was_called_for(replay.upgrade, replay.kept(at), name) or called_for[..next].has(name))
-      }
-
-      causes[action] = step.position
-    }
-  }
-
-  causes
 }
 
 // Whether these settle just those mismatches that aren't reported.
@@ -225,8 +197,4 @@ pub spec fn may_be_left(
     or upgrade.renamed(instance.performed).has(undo)
     or missed.has(undo)
     or upgrade.target.can_perform(state, undo)
-}
-
-spec fn was_called_for(upgrade: Upgrade, history: [Text], action: Str) -> Bool {
-  upgrade.renamed(upgrade.source.actions_of(history)).has(action)
 }
