@@ -96,7 +96,7 @@ fn migration(replay: Replay, now: Moment) -> Migration {
   var reported = mismatches.of(replay)
   missed = catch_ups.of(replay)
   undone = undos.issue(replay, missed.map(each => each.action), edit reported)
-  catch_up = missed + undone.catch_up
+  catch_up = missed + undos.catch_ups_of(undone)
 
   // The undos fit in what the other catch-ups leave, so nothing that's issued becomes early.
   prove every action: Text {
@@ -120,7 +120,7 @@ fn migration(replay: Replay, now: Moment) -> Migration {
     spent_on_detours: accounts.spent_on_detours(replay),
     waived,
     in_doubt: accounts.in_doubt(replay).keys(),
-    settled: settlements.carried_over(upgrade, instance) + undone.settled,
+    settled: settlements.carried_over(upgrade, instance) + undos.settlements_of(undone),
   }
 
   prove every action: Text {

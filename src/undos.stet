@@ -12,89 +12,121 @@ import ./replay { Replay, drops_only_detours, was_called_for }
 import ./settlements { Settlement }
 import ./upgrade { Upgrade }
 
-// The undos that a migration issues, and what each of them settles.
-internal data Undos { catch_up: List<CatchUp> = [], settled: List<Settlement> = [] }
+// How one mismatch is undone: by the same undo, once for each extra time. Its cause is the last
+// kept event that called for the undone action.
+internal data Undo { settles: Settlement, cause: PastEvent, extra: Size }
+
+// What decides whether a mismatch is undone.
+data Facts {
+  causes: Map<Text, PastEvent>,
+  in_doubt: Set<Text>,
+  performed: Set<Text>,
+  // The actions of the migration's ordinary catch-ups.
+  missed: Set<Text>,
+  // How many more times each action that lies ahead could be issued without being early. That's as
+  // often as waived events account for it.
+  room: Counts,
+}
+
+// The rule for when to undo. Returns none if the mismatch is to be reported.
+fn undo_for(replay: Replay, facts: Facts, mismatch: Mismatch) -> Undo? {
+  Mismatch { action, performed, required } = mismatch
+  undo = try replay.upgrade.undo_of(action)
+
+  // There has to be something to give back, which a kept event called for and no detour may have
+  // given back already.
+  if performed <= required { return none }
+  cause = try facts.causes.get(action)
+  if facts.in_doubt.has(action) { return none }
+
+  // Like any catch-up, it mustn't repeat an action, or be repeated after the move.
+  if facts.performed.has(undo) or facts.missed.has(undo) { return none }
+  extra = performed - required
+  if lies_ahead(replay, undo) and extra > facts.room.of(undo) { return none }
+
+  Undo { settles: Settlement { action, undo }, cause, extra }
+}
+
+fn lies_ahead(replay: Replay, action: Str) -> Bool {
+  replay.upgrade.target_outlook.may_perform(replay.state, action)
+}
 
 // Takes out each mismatch that can be undone, and returns their undos. The migration's ordinary
 // catch-ups are `missed`.
-internal fn issue(replay: Replay, missed: [Text], edit mismatches: List<Mismatch>) -> Undos {
+internal fn issue(replay: Replay, missed: [Text], edit mismatches: List<Mismatch>) -> List<Undo> {
   proved require not replay.is_blocked
   proved require are_mismatches(replay.upgrade, replay.instance, replay.dropped, mismatches)
 
-  spec issued = result.catch_up.map(each => each.action)
-  claim issued == result.settled.map(each => each.undo)
-  claim settle_the_rest(replay.upgrade, replay.instance, replay.dropped, result.settled, mismatches)
+  // Each mismatch is either undone in full, or left for a reason.
+  spec settled = all_settled_by(result)
+  claim settle_the_rest(replay.upgrade, replay.instance, replay.dropped, settled, mismatches)
   claim every each in mismatches {
     may_be_left(replay.upgrade, replay.instance, replay.dropped, replay.state, missed, each)
   }
 
-  claim are_safe(replay.upgrade, replay.instance, replay.dropped, result.settled)
-  claim every each in result.settled {
+  // Nothing is given back twice.
+  claim are_safe(replay.upgrade, replay.instance, replay.dropped, settled)
+
+  // No undo is on record, or is an ordinary catch-up.
+  claim every each in settled {
     not replay.upgrade.renamed(replay.instance.performed).has(each.undo)
       and not missed.has(each.undo)
   }
 
-  claim every each in result.catch_up {
-    not replay.performed().has(each.action) and not missed.has(each.action)
-  }
-
-  claim every action: Text {
-    times(issued, action) == 0
-      or times(replay.upgrade.renamed(replay.instance.performed), action) == 0
-  }
-
+  // No undo becomes early.
   claim every action: Text {
     if replay.upgrade.target.can_perform(replay.state, action) {
-      times(issued, action) <= times(entries.waived_actions(replay.entries), action)
+      times(settled.map(each => each.undo), action)
+        <= times(entries.waived_actions(replay.entries), action)
     }
   }
 
   Replay { upgrade, instance, state, .. } = replay
   spec var undone = List<Mismatch>()
-  listed =
-    mismatches.filter(each => upgrade.undo_of(each.action) is not none).map(each => each.action)
+  listed = mismatches.filter(each => upgrade.undo_of(each.action) is not none)
   if listed.is_empty() {
     prove are_those_of(upgrade, undone, [])
-    return Undos {}
+    return []
   }
 
   proof drops_only_detours(replay)
-  causes = replay.last_causes(listed)
-  in_doubt = accounts.in_doubt(replay)
-  performed = Set.of(replay.performed() + missed)
+  var facts = Facts {
+    causes: replay.last_causes(listed.map(each => each.action)),
+    in_doubt: accounts.in_doubt(replay),
+    performed: Set.of(replay.performed()),
+    missed: Set.of(missed),
+    room: Counts(replay.waived_actions()),
+  }
 
-  // How many more times each action that's new to the record could be issued without being early.
-  var room = Counts(replay.waived_actions())
-  var undos = List<CatchUp>(), settled = List<Settlement>(), reported = List<Mismatch>()
+  var undos = List<Undo>(), reported = List<Mismatch>()
   for at, mismatch in mismatches {
     invariant is_permutation(reported + undone, mismatches[..at])
-    invariant are_those_of(upgrade, undone, settled)
-    invariant every each in undone { not in_doubt.has(each.action) }
-    invariant undos.map(each => each.action) == settled.map(each => each.undo)
+    invariant are_those_of(upgrade, undone, all_settled_by(undos))
+    invariant every each in undone { not facts.in_doubt.has(each.action) }
     invariant every each in reported {
       may_be_left(upgrade, instance, replay.dropped, state, missed, each)
     }
 
-    invariant every each in undos { not performed.has(each.action) }
-    invariant every each in settled { not performed.has(each.undo) }
-    invariant every action: Text {
-      room.of(action)
-          == times(entries.waived_actions(replay.entries), action)
-            - times(undos.map(each => each.action), action)
-        and if upgrade.target.can_perform(state, action) { room.of(action) >= 0 }
+    invariant every each in all_settled_by(undos) {
+      not facts.performed.has(each.undo) and not missed.has(each.undo)
     }
 
-    extra = max(mismatch.performed, mismatch.required) - mismatch.required
-    if extra > 0
-        and upgrade.undo_of(mismatch.action) is some(undo)
-        and causes.get(mismatch.action) is some(cause)
-        and not in_doubt.has(mismatch.action)
-        // Like any catch-up, it mustn't repeat an action, or be repeated after the move.
-        and not performed.has(undo)
-        and (extra <= room.of(undo) or not upgrade.target_outlook.may_perform(state, undo)) {
-      undos.grow_by(extra, CatchUp { action: undo, cause })
-      settled.grow_by(extra, Settlement { action: mismatch.action, undo })
-      room.subtract(List.filled(extra, undo))
+    invariant every action: Text {
+      if upgrade.target.can_perform(state, action) {
+        facts.room.of(action) >= 0
+          and facts.room.of(action)
+            == times(entries.waived_actions(replay.entries), action)
+              - times(all_settled_by(undos).map(each => each.undo), action)
+      }
+    }
+
+    if undo_for(replay, facts, mismatch) is some(undo) {
+      if lies_ahead(replay, undo.settles.undo) {
+        facts.room.subtract(List.filled(undo.extra, undo.settles.undo))
+      }
+
+      proof is_issued_each_extra_time(undos, undo)
+      undos.push(undo)
       spec undone += [mismatch]
     } else {
       reported.push(mismatch)
@@ -103,9 +135,45 @@ internal fn issue(replay: Replay, missed: [Text], edit mismatches: List<Mismatch
 
   proof permutation_distinct(reported + undone, mismatches, each => each.action)
   prove are_mismatches(upgrade, instance, replay.dropped, reported + undone)
-  proof are_undone_safely(upgrade, instance, replay.dropped, undone, settled)
+  proof are_undone_safely(upgrade, instance, replay.dropped, undone, all_settled_by(undos))
   mismatches = reported
-  Undos { catch_up: undos, settled }
+  undos
+}
+
+internal fn catch_ups_of(undos: [Undo]) -> List<CatchUp> {
+  claim result.map(each => each.action) == all_settled_by(undos).map(each => each.undo)
+
+  var issued = List<CatchUp>()
+  for undo in undos {
+    issued.grow_by(undo.extra, CatchUp { action: undo.settles.undo, cause: undo.cause })
+  }
+
+  issued
+}
+
+internal fn settlements_of(undos: [Undo]) -> List<Settlement> {
+  claim result == all_settled_by(undos)
+
+  var settled = List<Settlement>()
+  for undo in undos { settled.grow_by(undo.extra, undo.settles) }
+
+  settled
+}
+
+spec fn all_settled_by(undos: [Undo]) -> [Settlement] {
+  undos.flat_map(undo => range_list(0, undo.extra).map(_ => undo.settles))
+}
+
+proof fn is_issued_each_extra_time(earlier: [Undo], undo: Undo) {
+  claim every action: Text {
+    times(all_settled_by(earlier + [undo]).map(each => each.undo), action)
+      == times(all_settled_by(earlier).map(each => each.undo), action)
+        + if action == undo.settles.undo { undo.extra } else { 0 }
+  }
+
+  added = range_list(0, undo.extra).map(_ => undo.settles)
+  prove all_settled_by(earlier + [undo]) == all_settled_by(earlier) + added
+  prove every name in added.map(each => each.undo) { name == undo.settles.undo }
 }
 
 // Whether these settle just those mismatches that aren't reported.
