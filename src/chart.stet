@@ -3,7 +3,7 @@
 
 import ./definition { Definition, Transition }
 import ./outlook { Outlook, has_arrivals_of, index_of, leading_to }
-import ./upgrade { Changes }
+import ./renames { Renames }
 
 pub data Exit {
   row: Transition,
@@ -37,11 +37,15 @@ pub type Chart {
     every state in list { 0 <= state < @states.size }
   }
 
-pub fn Chart.new(source: Definition, changes: Changes, target: Outlook) -> Chart {
+pub fn Chart.new(
+  source: Definition,
+  safe_points: Set<Text>,
+  renamed_actions: Renames,
+  target: Outlook,
+) -> Chart {
   claim result.describes(source)
 
   states = source.states()
-  safe_points = Set.of(changes.safe_points)
   var exits = List<Exit>(), events = Set<Text>()
   var leaving = List.filled(states.size, List<Size>())
   var predecessors = List.filled(states.size, List<Int>())
@@ -51,10 +55,7 @@ pub fn Chart.new(source: Definition, changes: Changes, target: Outlook) -> Chart
     leaving[from].push(exits.size)
     predecessors[to].push(from)
     events.add(row.event)
-    performed = row.actions.filter_map(action => {
-      target.action_number(changes.renamed_actions.get(action) else action)
-    })
-
+    performed = row.actions.filter_map(action => target.action_number(renamed_actions.of(action)))
     exits.push(Exit {
       row,
       from,

@@ -5,6 +5,7 @@ import ./assumptions { AssumedStep, Assumption }
 import ./chart { Chart }
 import ./definition { Definition }
 import ./outlook { Outlook, has_arrivals_of }
+import ./renames { Renames }
 
 // What the two tables can't say for themselves. Renames go from an old name to a new one, and lists
 // of names hold old ones. A name that isn't mentioned stays as it is.
@@ -30,9 +31,9 @@ pub type Upgrade {
   pub readonly target: Definition,
   internal readonly target_outlook: Outlook,
   internal readonly chart: Chart,
-  renamed_events: Map<Text, Text>,
+  renamed_events: Renames,
   ignored_events: Set<Text>,
-  renamed_actions: Map<Text, Text>,
+  renamed_actions: Renames,
   safe_points: Set<Text>,
   // The assumed steps, by their states.
   assumptions: Map<Text, Assumption>,
@@ -116,24 +117,26 @@ pub fn Upgrade.new(
   }
 
   steps_by_state = index_steps(target, changes.assumed_steps)
-  inherited = source.actions().keys().map(name => changes.renamed_actions.get(name) else name)
+  renamed_actions = Renames(changes.renamed_actions)
+  inherited: List<Text> = source.actions().keys().map(name => renamed_actions.of(name))
   inherited_actions = Set.of(inherited)
   for action, _ in changes.undos {
     if not inherited_actions.has(action) { fail :nothing_to_undo(action) }
   }
 
   target_outlook = Outlook(target)
-  chart = Chart(source, changes, target_outlook)
+  safe_points = Set.of(changes.safe_points)
+  chart = Chart(source, safe_points, renamed_actions, target_outlook)
   numbers = inherited.filter_map(action => target_outlook.action_number(action))
   Upgrade {
     source,
     target,
     target_outlook,
     chart,
-    renamed_events: changes.renamed_events,
+    renamed_events: Renames(changes.renamed_events),
     ignored_events: Set.of(changes.ignored_events),
-    renamed_actions: changes.renamed_actions,
-    safe_points: Set.of(changes.safe_points),
+    renamed_actions,
+    safe_points,
     assumptions: steps_by_state,
     inherited_actions: BitSet.of(numbers),
     undos: changes.undos,
@@ -173,11 +176,8 @@ pub spec fn is_listed_as(found: Assumption?, listed: AssumedStep) -> Bool {
 internal fn Upgrade.is_safe_point(self, state: Str) -> Bool { @safe_points.has(state) }
 internal fn Upgrade.inherits(self, action: Size) -> Bool { @inherited_actions.has(action) }
 internal fn Upgrade.ignores(self, event: Str) -> Bool { @ignored_events.has(event) }
-internal fn Upgrade.event_name(self, event: Str) -> Str { @renamed_events.get(event) else event }
-
-internal fn Upgrade.action_name(self, action: Str) -> Str {
-  @renamed_actions.get(action) else action
-}
+internal fn Upgrade.event_name(self, event: Str) -> Str { @renamed_events.of(event) }
+internal fn Upgrade.action_name(self, action: Str) -> Str { @renamed_actions.of(action) }
 
 internal fn Upgrade.action_names(self, actions: [Text]) -> List<Text> {
   actions.map(action => @action_name(action))
