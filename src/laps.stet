@@ -138,7 +138,7 @@ fn Search.leap(
   // last does in all of them. If one doesn't, a way out may have been open for just the middle
   // laps.
   if trial.trail != @trail {
-    if not @shortcuts.skips_uneven_laps { return false }
+    if @shortcuts.laps is not :skip_uneven { return false }
     trial.has_skipped_uneven_laps = true
   }
 

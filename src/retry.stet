@@ -40,7 +40,7 @@ fn smallest_search(replay: Replay, survey: Survey, width: Size) -> Search {
   proved require survey.is_of(replay)
 
   early = BitSet.of(survey.load.surplus.early_actions())
-  var shortcuts = Shortcuts { focus: early, skips_uneven_laps: true }
+  var shortcuts = Shortcuts { focus: early, laps: :skip_uneven }
   if not survey.may_rewind { shortcuts.width = width }
 
   // A wider search may have to do without the focus, and could then miss one of these.
@@ -65,7 +65,7 @@ fn smallest_search(replay: Replay, survey: Survey, width: Size) -> Search {
     }
   }
 
-  Search(replay, survey, Shortcuts { skips_uneven_laps: true }).including(known)
+  Search(replay, survey, Shortcuts { laps: :skip_uneven }).including(known)
 }
 
 // Once a route has been left out, a state may be nearer than it was found to be, though not nearer

@@ -11,7 +11,7 @@ fn check_shortcuts(generated: (World, Instance)) -> Bool {
   :deferred(deferral) = plan(upgrade, instance, now) else return false
   searched = cautious(instance)
   replay = Replay(upgrade, searched)
-  plain = Search(replay, thorough_survey(replay), Shortcuts { skips_laps: false }).found.keys()
+  plain = Search(replay, thorough_survey(replay), Shortcuts { laps: :skip_none }).found.keys()
   expect deferral.retry_at == plain
 
   narrow = ordered_search(replay, width: 1)

@@ -93,10 +93,17 @@ pub data Shortcuts {
   focus: BitSet? = none,
   // If this is set, each old state is paired with no more new states than this.
   width: Size? = none,
-  skips_laps: Bool = true,
-  // Whether laps may be skipped although they aren't all alike, if they end up as if they were.
-  skips_uneven_laps: Bool = false,
+  laps: Laps = :skip_even,
 }
+
+// Which laps of a loop a search may skip.
+pub type Laps =
+  // It takes every one, as the tests' plain search does.
+  | skip_none
+  // Those that all go alike, which changes no answer.
+  | skip_even
+  // Also those that don't, if they end up as if they did.
+  | skip_uneven
 
 // Why a search with a focus gave up, since it might otherwise have missed a state.
 pub type Setback =
@@ -207,7 +214,7 @@ internal fn Search.new(replay: Replay, survey: Survey, take shortcuts: Shortcuts
       min(search.frontier.size, 1),
     )
 
-    if search.shortcuts.skips_laps { search.look_back(replay, survey, edit lookback) }
+    if search.shortcuts.laps is not :skip_none { search.look_back(replay, survey, edit lookback) }
     search.advance(replay, survey)
   }
 

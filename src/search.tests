@@ -9,7 +9,7 @@ fn check_routes(generated: (World, Instance)) {
   replay = Replay(upgrade, searched)
   survey = thorough_survey(replay)
   narrow = Shortcuts { focus: BitSet.of(survey.load.surplus.early_actions()), width: 1 }
-  for shortcuts in [Shortcuts { skips_laps: false }, narrow] {
+  for shortcuts in [Shortcuts { laps: :skip_none }, narrow] {
     search = Search(replay, survey, shortcuts)
     expect search.found.values().map(finding => finding.distance).is_sorted()
     for state, finding in search.found {
@@ -58,7 +58,7 @@ fn check_leaps(generated: (World, Instance)) -> Bool {
   upgrade = world.upgrade()
   replay = Replay(upgrade, instance)
   leaping = Search(replay, thorough_survey(replay), Shortcuts {})
-  plodding = Search(replay, thorough_survey(replay), Shortcuts { skips_laps: false })
+  plodding = Search(replay, thorough_survey(replay), Shortcuts { laps: :skip_none })
   expect leaping.distances() == plodding.distances() and leaping.stands_as(plodding)
   leaping.legs.size < plodding.legs.size
 }
