@@ -23,8 +23,8 @@ fn Search.snapshot(self) -> Snapshot {
 
 // Leaps if the search is repeating itself. Call it once for each event.
 fn Search.look_back(edit self, replay: Replay, survey: Survey, edit lookback: Lookback) {
-  proved require @is_sound(replay), survey.is_of(replay), @keeps_legs == survey.may_rewind
-  claim @is_sound(replay) and @keeps_legs == survey.may_rewind
+  proved require @is_sound(replay, survey)
+  claim @is_sound(replay, survey)
   claim is_no_further_from_the_end(old @best, @best)
   claim never panics except [count_overflowed]
 
@@ -118,8 +118,8 @@ fn Search.leap(
   laps: Int,
 ) -> Bool {
   proved require gains.size == @frontier.size, laps >= 2
-  proved require @is_sound(replay), survey.is_of(replay), @keeps_legs == survey.may_rewind
-  claim @is_sound(replay) and @keeps_legs == survey.may_rewind
+  proved require @is_sound(replay, survey)
+  claim @is_sound(replay, survey)
   claim is_no_further_from_the_end(old @best, @best)
   claim never panics except [count_overflowed]
 

@@ -113,13 +113,13 @@ pub type Setback =
 
 pub type Search {
   shortcuts: Shortcuts,
-  // They're only needed to rewind a route, and would otherwise take most of the memory.
-  keeps_legs: Bool,
   atlas: Atlas = Atlas(),
   // The routes that are still to be extended.
   frontier: List<Route> = [],
   // How many events each of those has taken.
   distance: Int = 0,
+  // They're only kept if the survey says that a route may be rewound, since nothing else needs them
+  // and they would take most of the memory.
   legs: List<Leg> = [],
   // These are in the order of the atlas's places.
   best: List<Best?> = [],
@@ -203,9 +203,9 @@ internal fn Search.new(replay: Replay, survey: Survey, take shortcuts: Shortcuts
   claim never panics except [count_overflowed]
   claim terminates
 
-  var search = Search { shortcuts, keeps_legs: survey.may_rewind }, lookback = Lookback {}
+  var search = Search { shortcuts }, lookback = Lookback {}
   start = search.atlas.number_of(survey.start)
-  search.offer(replay, Route { place: start, load: survey.load, last_leg: none }, none)
+  search.offer(replay, survey, Route { place: start, load: survey.load, last_leg: none }, none)
   proof is_finite(search.atlas, replay.upgrade)
   while not search.frontier.is_empty() and search.setback is none {
     decreases (
@@ -232,8 +232,8 @@ pub fn Search.including(take self, others: Map<Text, Finding>) -> Search {
 
 // Replaces the frontier by the routes that are one event longer.
 fn Search.advance(edit self, replay: Replay, survey: Survey) {
-  proved require @is_sound(replay), survey.is_of(replay), @keeps_legs == survey.may_rewind
-  claim @is_sound(replay) and @keeps_legs == survey.may_rewind
+  proved require @is_sound(replay, survey)
+  claim @is_sound(replay, survey)
   claim is_no_further_from_the_end(old @best, @best)
   claim @frontier.is_empty() or is_nearer_the_end(old @best, @best)
   claim never panics except [count_overflowed]
@@ -243,12 +243,12 @@ fn Search.advance(edit self, replay: Replay, survey: Survey) {
   @distance = @distance.checked_add(1) else count_overflowed()
   spec emptied = self
   for route in routes {
-    invariant @is_sound(replay) and @extends(emptied) and has_progressed(emptied, self)
+    invariant @is_sound(replay, survey) and @extends(emptied) and has_progressed(emptied, self)
 
     links = @atlas.explore(replay.upgrade, route.place)
     spec explored = self
     for link in links.value {
-      invariant @is_sound(replay) and @extends(emptied) and has_progressed(emptied, self)
+      invariant @is_sound(replay, survey) and @extends(emptied) and has_progressed(emptied, self)
       invariant @extends(explored)
 
       is_repeat = (link.is_balanced or @shortcuts.overlooks(replay.upgrade, link))
@@ -273,10 +273,10 @@ fn Search.has_just_had(self, place: Size, load: Load) -> Bool {
 
 // Extends a route by an event that's legal.
 fn Search.go_on(edit self, replay: Replay, survey: Survey, route: Route, link: Link, move: Move) {
-  proved require @is_sound(replay), survey.is_of(replay)
-  proved require @has_route(replay, route.place, route.last_leg)
+  proved require @is_sound(replay, survey)
+  proved require @has_route(replay, survey, route.place, route.last_leg)
   proved require @atlas.has_link(replay.upgrade, route.place, link)
-  claim @is_sound(replay) and @extends(old self) and has_progressed(old self, self)
+  claim @is_sound(replay, survey) and @extends(old self) and has_progressed(old self, self)
   claim never panics except [count_overflowed]
 
   upgrade = replay.upgrade
@@ -301,7 +301,7 @@ fn Search.go_on(edit self, replay: Replay, survey: Survey, route: Route, link: L
   }
 
   longer = Route { place: link.to, load, last_leg: route.last_leg, ancestor: route.ancestor }
-  @offer(replay, longer, link.exit)
+  @offer(replay, survey, longer, link.exit)
 }
 
 fn make_up(upgrade: Upgrade, survey: Survey, exit: Exit, edit load: Frozen<Load>) {
@@ -315,11 +315,10 @@ fn make_up(upgrade: Upgrade, survey: Survey, exit: Exit, edit load: Frozen<Load>
 
 // Extends a route by an event that leaves its history illegal, unless that ends a detour.
 fn Search.go_astray(edit self, replay: Replay, survey: Survey, route: Route, link: Link) {
-  proved require @keeps_legs == survey.may_rewind
-  proved require @is_sound(replay), survey.is_of(replay)
-  proved require @has_route(replay, route.place, route.last_leg)
+  proved require @is_sound(replay, survey)
+  proved require @has_route(replay, survey, route.place, route.last_leg)
   proved require @atlas.has_link(replay.upgrade, route.place, link)
-  claim @is_sound(replay) and @extends(old self) and has_progressed(old self, self)
+  claim @is_sound(replay, survey) and @extends(old self) and has_progressed(old self, self)
   claim never panics except [count_overflowed]
 
   upgrade = replay.upgrade
@@ -333,7 +332,12 @@ fn Search.go_astray(edit self, replay: Replay, survey: Survey, route: Route, lin
   make_up(upgrade, survey, exit, edit load)
   ends_detour = survey.first_visits.get(exit.row.to) is some(step) and step < load.past.kept
   if not ends_detour {
-    return @offer(replay, Route { place: link.to, load, last_leg: route.last_leg }, link.exit)
+    return @offer(
+      replay,
+      survey,
+      Route { place: link.to, load, last_leg: route.last_leg },
+      link.exit,
+    )
   }
 
   edit tried = @rewinds.get_or_insert(exit.to, [])
@@ -348,7 +352,12 @@ fn Search.go_astray(edit self, replay: Replay, survey: Survey, route: Route, lin
   replayed = Replay(upgrade, future) catch _ { panic("a route follows the old definition") }
   (place, rewound) = end_of(replayed, copy load.past.made_up)
   number = @atlas.number_of(place)
-  @offer(replay, Route { place: number, load: rewound, last_leg: route.last_leg }, link.exit)
+  @offer(
+    replay,
+    survey,
+    Route { place: number, load: rewound, last_leg: route.last_leg },
+    link.exit,
+  )
 }
 
 fn Search.give_up_any_focus(edit self) {
@@ -384,13 +393,13 @@ fn Past.rewinds_as_well_as(self, other: Past) -> Bool {
 
 // Keeps a route if it's worth following. Its legs are still without the exit that it has just
 // taken.
-fn Search.offer(edit self, replay: Replay, take route: Route, exit: Size?) {
-  proved require @is_sound(replay), @can_keep(replay, route, exit)
-  claim @is_sound(replay) and @extends(old self) and has_progressed(old self, self)
+fn Search.offer(edit self, replay: Replay, survey: Survey, take route: Route, exit: Size?) {
+  proved require @is_sound(replay, survey), @can_keep(replay, survey, route, exit)
+  claim @is_sound(replay, survey) and @extends(old self) and has_progressed(old self, self)
   claim never panics except [count_overflowed]
 
   if not @admit(route.place, route.load) { return }
-  if @keeps_legs and exit is some(taken) {
+  if survey.may_rewind and exit is some(taken) {
     @legs.push(Leg { previous: route.last_leg, exit: taken })
     route.last_leg = @legs.size - 1
   }
@@ -415,9 +424,7 @@ fn Search.offer(edit self, replay: Replay, take route: Route, exit: Size?) {
 fn Search.admit(edit self, place: Size, load: Frozen<Load>) -> Bool {
   proved require place < @atlas.size(), @best.size <= @atlas.size()
   claim identical(@atlas, old @atlas) and @best.size == @atlas.size()
-  claim identical(@frontier, old @frontier)
-    and @legs == old @legs
-    and @keeps_legs == old @keeps_legs
+  claim identical(@frontier, old @frontier) and @legs == old @legs
   claim is_no_further_from_the_end(old @best, @best)
   claim if result { is_nearer_the_end(old @best, @best) }
   claim never panics except [count_overflowed]

@@ -12,18 +12,25 @@ spec fn is_start_of(replay: Replay, place: Place) -> Bool {
     and replay.upgrade.chart.states.key_at(place.old_state) == replay.instance.state
 }
 
-spec fn Search.is_sound(self, replay: Replay) -> Bool {
-  @atlas.fits(replay.upgrade)
+spec fn Search.is_sound(self, replay: Replay, survey: Survey) -> Bool {
+  survey.is_of(replay)
+    and @atlas.fits(replay.upgrade)
     and @best.size <= @atlas.size()
     and are_legal(replay, @legs)
-    and every route in @frontier { @has_route(replay, route.place, route.last_leg) }
+    and every route in @frontier { @has_route(replay, survey, route.place, route.last_leg) }
 }
 
 // Whether that's one of its places, and any legs that it keeps lead there.
-spec fn Search.has_route(self, replay: Replay, place: Size, last_leg: Size?) -> Bool {
+spec fn Search.has_route(
+  self,
+  replay: Replay,
+  survey: Survey,
+  place: Size,
+  last_leg: Size?,
+) -> Bool {
   place < @atlas.size()
     and @atlas.place(place).is_real(replay.upgrade)
-    and if @keeps_legs {
+    and if survey.may_rewind {
       ends_in(
         replay,
         @legs,
@@ -34,12 +41,12 @@ spec fn Search.has_route(self, replay: Replay, place: Size, last_leg: Size?) -> 
 }
 
 // Whether a route ends in its place once it has taken the exit, if there is one.
-spec fn Search.can_keep(self, replay: Replay, route: Route, exit: Size?) -> Bool {
-  position = exit else return @has_route(replay, route.place, route.last_leg)
+spec fn Search.can_keep(self, replay: Replay, survey: Survey, route: Route, exit: Size?) -> Bool {
+  position = exit else return @has_route(replay, survey, route.place, route.last_leg)
   route.place < @atlas.size()
     and replay.upgrade.chart.exits.get(position) is some(taken)
     and taken.to == @atlas.place(route.place).old_state
-    and if @keeps_legs { ends_in(replay, @legs, route.last_leg, taken.row.from) }
+    and if survey.may_rewind { ends_in(replay, @legs, route.last_leg, taken.row.from) }
 }
 
 spec fn ends_in(replay: Replay, legs: [Leg], last_leg: Size?, state: Str) -> Bool {
@@ -82,7 +89,6 @@ proof fn path_is_legal(replay: Replay, legs: [Leg], at: Int) {
 // Whether it still has the places and the legs that it had.
 spec fn Search.extends(self, earlier: Search) -> Bool {
   @atlas.extends(earlier.atlas)
-    and @keeps_legs == earlier.keeps_legs
     and earlier.legs.size <= @legs.size
     and every at, leg in earlier.legs { @legs[at] == leg }
 }
