@@ -6,7 +6,7 @@
 // ones only if they arrive with less performed early. All that it finds is real, but it can miss a
 // state.
 
-part laps, proofs/search
+part survey, rewinds, laps, proofs/search
 
 import bitset { BitSet }
 import ./accounts
@@ -27,9 +27,6 @@ const max_rivals = 16
 // A search with a focus is only worth finishing while it's much smaller than one without.
 const max_focused_rivals = 4
 
-// Each costs a replay of the whole history, and a long one may offer as many as it has events.
-const max_rewinds_per_safe_point = 16
-
 // What decides where a route could be rewound to, and how it would then stand.
 pub data Past {
   // How many steps of the instance's history it keeps. It's rewound to fewer by ending a detour
@@ -48,9 +45,6 @@ pub data Load {
   surplus: Surplus,
   past: Frozen<Past>,
 }
-
-// An exit that a route took, after an earlier leg or at its start.
-data Leg { previous: Size?, exit: Size }
 
 pub data Route {
   place: Size,
@@ -72,20 +66,6 @@ data Best {
 
 // The first route on which an instance could migrate in some old state.
 pub data Finding { distance: Int, last_leg: Size? }
-
-// What's known of an instance before any route is followed.
-pub data Survey {
-  start: Place,
-  load: Frozen<Load>,
-  // The first step of the history that leaves each safe point.
-  first_visits: Map<Text, Size>,
-  // For each old state, whether it has a path to one of those. No route is rewound unless it has.
-  leads_back: List<Bool>,
-  // Whether the instance's own state has.
-  may_rewind: Bool,
-  // The actions that the old definition called for more often than the record has them.
-  lacking: Set<Text>,
-}
 
 // Ways to make a search smaller.
 pub data Shortcuts {
@@ -136,66 +116,6 @@ pub type Search {
   // How many states had been found when the limit on its width first left out a route, if it has.
   pub readonly found_in_full: Size? = none,
   pub readonly has_skipped_uneven_laps: Bool = false,
-}
-
-pub fn Survey.new(replay: Replay) -> Survey {
-  claim result.is_of(replay)
-  claim never panics except [count_overflowed]
-
-  var first_visits = Map<Text, Size>()
-  for at, step in replay.steps {
-    state = replay.old_states[step.position]
-    if replay.upgrade.is_safe_point(state) and not first_visits.has(state) {
-      first_visits[state] = at
-    }
-  }
-
-  (start, load) = end_of(replay, Map())
-  leads_back = replay.upgrade.chart.leading_to(first_visits.keys())
-  may_rewind = leads_back[start.old_state]
-  Survey { start, load, first_visits, leads_back, may_rewind, lacking: lacking_actions(replay) }
-}
-
-// Returns the actions that were performed less often than the old definition called for on the
-// replay's steps.
-fn lacking_actions(replay: Replay) -> Set<Text> {
-  performed = accounts.unsettled(replay)
-  called_for = Counts(replay.steps.flat_map(step => replay.old_actions(step.position)))
-  Set.of(called_for.by_action.filter((action, count) => count > performed.of(action)).keys())
-}
-
-// Says how a route stands if its history is this replay's.
-fn end_of(replay: Replay, take made_up: Map<Text, Int>) -> (Place, Frozen<Load>) {
-  claim is_start_of(replay, result.0)
-  claim never panics except [count_overflowed]
-
-  proof ends_in_real_states(replay)
-  upgrade = replay.upgrade
-  ahead = upgrade.target_outlook
-  var place = Place {
-    old_state: index_of(upgrade.chart.states, replay.instance.state),
-    new_state: none,
-  }
-
-  var surplus = Surplus(), past = Past { kept: replay.steps.size, made_up }
-  if not replay.is_blocked {
-    state = index_of(ahead.states, replay.state)
-    place.new_state = state
-    for action, times in accounts.balance(replay) {
-      if ahead.action_number(action) is some(number) { surplus.add(number, times) }
-    }
-
-    surplus.retain(count => matters(upgrade, state, count))
-    if upgrade.is_safe_point(replay.instance.state) { past.passed.add(place.old_state) }
-  }
-
-  (place, Frozen.of(Load { surplus, past: Frozen.of(past) }))
-}
-
-// Whether an action is early in this state of the new definition, or could become so.
-fn matters(upgrade: Upgrade, state: Size, count: Count) -> Bool {
-  (count.times > 0 or upgrade.inherits(count.action))
-    and upgrade.target_outlook.lies_ahead_of(state, count.action)
 }
 
 internal fn Search.new(replay: Replay, survey: Survey, take shortcuts: Shortcuts) -> Search {
@@ -332,32 +252,11 @@ fn Search.go_astray(edit self, replay: Replay, survey: Survey, route: Route, lin
   make_up(upgrade, survey, exit, edit load)
   ends_detour = survey.first_visits.get(exit.row.to) is some(step) and step < load.past.kept
   if not ends_detour {
-    return @offer(
-      replay,
-      survey,
-      Route { place: link.to, load, last_leg: route.last_leg },
-      link.exit,
-    )
+    longer = Route { place: link.to, load, last_leg: route.last_leg }
+    @offer(replay, survey, longer, link.exit)
+  } else if @admit_rewind(exit.to, load.past) {
+    @rewind(replay, survey, route, link, load.past.value)
   }
-
-  edit tried = @rewinds.get_or_insert(exit.to, [])
-  if tried.any(each => each.rewinds_as_well_as(load.past.value)) { return }
-  if tried.size >= max_rewinds_per_safe_point { return @give_up_any_focus() }
-  tried.push(load.past)
-
-  // How it then stands depends on the whole history, so that's replayed.
-  events = @events_of(replay, route.last_leg) + [exit.row.event]
-  proof if route.last_leg is some(at) { path_is_legal(replay, @legs, at) }
-  future = run_on(upgrade.source, replay.instance, events)
-  replayed = Replay(upgrade, future) catch _ { panic("a route follows the old definition") }
-  (place, rewound) = end_of(replayed, copy load.past.made_up)
-  number = @atlas.number_of(place)
-  @offer(
-    replay,
-    survey,
-    Route { place: number, load: rewound, last_leg: route.last_leg },
-    link.exit,
-  )
 }
 
 fn Search.give_up_any_focus(edit self) {
@@ -465,44 +364,4 @@ fn Search.admit(edit self, place: Size, load: Frozen<Load>) -> Bool {
   }
 
   true
-}
-
-// Returns an instance as it would be after some more events, apart from its timers.
-fn run_on(source: Definition, instance: Instance, events: [Text]) -> Instance {
-  proved require instance.has_run_under(source)
-  proved require source.state_after(instance.history + events) is not none
-  claim result.has_run_under(source) and result.history == instance.history + events
-  claim never panics
-
-  var future = copy instance
-  for at, event in events {
-    invariant future.has_run_under(source) and future.history == instance.history + events[..at]
-
-    proof starts_legally(source, instance.history + events, instance.history.size + at + 1)
-    taken = source.legal_transition(future.state, event)
-    future.state = taken.to
-    future.history.push(event)
-    future.performed.extend(taken.actions)
-  }
-
-  future
-}
-
-fn Search.events_of(self, replay: Replay, last_leg: Size?) -> List<Text> {
-  proved require are_legal(replay, @legs), if last_leg is some(at) { at < @legs.size }
-  claim result == path(replay, @legs, number_of(last_leg))
-  claim never panics
-
-  var events = List<Text>(), next = last_leg
-  while next is some(at) {
-    decreases number_of(next) + 1
-    invariant path(replay, @legs, number_of(last_leg))
-      == path(replay, @legs, number_of(next)) + events.reversed()
-
-    events.push(replay.upgrade.chart.exits[@legs[at].exit].row.event)
-    next = @legs[at].previous
-  }
-
-  events.reverse()
-  events
 }
