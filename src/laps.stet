@@ -134,9 +134,8 @@ fn Search.leap(
     return false
   }
 
-  // Each count changes steadily, so a comparison that comes out the same in the first lap and the
-  // last does in all of them. If one doesn't, a way out may have been open for just the middle
-  // laps.
+  // If a comparison came out otherwise in the last lap than in the first, a way out may have been
+  // open for just the middle laps.
   if trial.trail != @trail {
     if @shortcuts.laps is not :skip_uneven { return false }
     trial.has_skipped_uneven_laps = true

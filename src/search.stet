@@ -104,7 +104,8 @@ pub type Search {
   // These are in the order of the atlas's places.
   best: List<Best?> = [],
   has_new_rivals: Bool = false,
-  // How the routes' counts have compared since the last snapshot or leap.
+  // How the routes' counts have compared since the last snapshot or leap. A leap relies on every
+  // such comparison's being noted here, as trail.stet explains.
   trail: Trail = Trail(),
   // How many places have been reached in each old state.
   widths: Map<Size, Size> = Map(),
@@ -174,6 +175,7 @@ fn Search.advance(edit self, replay: Replay, survey: Survey) {
       is_repeat = (link.is_balanced or @shortcuts.overlooks(replay.upgrade, link))
         and @has_just_had(link.to, route.load.value)
 
+      // That compared counts, so a leap has to know how it came out.
       if @trail.noted(is_repeat) { continue }
       match link.move {
         some(move) => @go_on(replay, survey, route, link, move.value)
@@ -319,7 +321,9 @@ fn Search.offer(edit self, replay: Replay, survey: Survey, take route: Route, ex
   @frontier.push(route)
 }
 
-// Returns whether a route is worth following, and if so notes how it arrived.
+// Returns whether a route is worth following, and if so records how it arrived. Each comparison of
+// its counts has to be noted on the trail, or a leap could skip laps in which that came out
+// otherwise.
 fn Search.admit(edit self, place: Size, load: Frozen<Load>) -> Bool {
   proved require place < @atlas.size(), @best.size <= @atlas.size()
   claim identical(@atlas, old @atlas) and @best.size == @atlas.size()
@@ -351,6 +355,7 @@ fn Search.admit(edit self, place: Size, load: Frozen<Load>) -> Bool {
       and not is_better
       and best.rivals.find_last_where(rival => rival.is_as_good_as(load.value, @shortcuts))
         is some(at) {
+    // It matters which rival, since one may stop being as good some laps before another starts.
     @trail.note(at)
     is_rival = false
   }

@@ -74,9 +74,12 @@ pub fn Least.new(first: Surplus) -> Least {
 }
 
 // Returns whether anything was lowered. Nothing goes below zero, which is why the search ends.
+// Each comparison has to be noted on the trail, which is how a search tells that two laps went
+// alike.
 pub fn Least.improve(edit self, surplus: Surplus, edit trail: Trail) -> Bool {
   claim @room() <= (old self).room() - if result { 1 } else { 0 }
 
+  // Which counts are above zero decides what's early.
   for each in surplus.counts {
     if each.times > 0 { trail.note(each.action) }
   }
