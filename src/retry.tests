@@ -14,9 +14,9 @@ fn check_shortcuts(generated: (World, Instance)) -> Bool {
   plain = Search(replay, thorough_survey(replay), Shortcuts { laps: :skip_none }).found.keys()
   expect deferral.retry_at == plain
 
-  narrow = ordered_search(replay, width: 1)
-  expect Set.of(narrow.found.keys()) == Set.of(plain)
-  narrow.found_in_full is not none
+  narrow = answer_for(replay, width: 1)
+  expect Set.of(narrow.names()) == Set.of(plain)
+  narrow.is_narrow
 }
 
 test "the shortcuts give the retry states that a plain search does" {
@@ -58,7 +58,7 @@ test "however narrow the first search is, the states come nearest first" {
   set_time_limit(120s)
   for seed in 0..1000 {
     (world, instance) = worlds.generate_form(u32(seed))
-    narrow = ordered_search(Replay(world.upgrade(), instance), width: 1 + seed % 12)
-    expect distances.of(world, instance, narrow.found.keys()).is_sorted()
+    narrow = answer_for(Replay(world.upgrade(), instance), width: 1 + seed % 12)
+    expect distances.of(world, instance, narrow.names()).is_sorted()
   }
 }

@@ -4,7 +4,7 @@
 // That depends on the route as well as the state, and there may be endlessly many routes. So the
 // search follows the first few different routes to each pair of an old and a new state, and later
 // ones only if they arrive with less performed early. All that it finds is real, but it can miss a
-// state.
+// state. retry.stet decides which searches run, and explains the words that are used here.
 
 part survey, rewinds, laps, proofs/search
 
@@ -140,15 +140,6 @@ internal fn Search.new(replay: Replay, survey: Survey, take shortcuts: Shortcuts
   }
 
   search
-}
-
-// Adds any states that it missed and another search found, each by its distance there. Their legs
-// stay with that search.
-pub fn Search.including(take self, others: Map<Text, Finding>) -> Search {
-  if others.all((state, _) => @found.has(state)) { return self }
-  for state, finding in others { _ = @found.get_or_insert(state, finding) }
-  @found = Map.of_pairs(@found.into_list().sorted_by(((_, finding)) => finding.distance))
-  self
 }
 
 // Replaces the frontier by the routes that are one event longer.
