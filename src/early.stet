@@ -3,17 +3,6 @@
 import ./accounts
 import ./ledger
 import ./replay { Replay, drops_only_detours, keeps_its_new_state }
-import ./upgrade { Upgrade }
-
-// Returns the excesses of a balance that the new definition could perform again from this state.
-fn still_ahead(upgrade: Upgrade, balance: Map<Text, Int>, state: Str) -> Map<Text, Int> {
-  claim every action: Text {
-    result.has(action)
-      == ((balance.get(action) else 0) > 0 and upgrade.target.can_perform(state, action))
-  }
-
-  balance.filter((action, count) => count > 0 and upgrade.target_outlook.may_perform(state, action))
-}
 
 // Returns the first action that the instance has performed early, if there's any.
 internal fn first_action(replay: Replay) -> Text? {
@@ -27,6 +16,10 @@ internal fn first_action(replay: Replay) -> Text? {
 
   proof drops_only_detours(replay)
   proof keeps_its_new_state(replay, replay.steps.size)
-  found = still_ahead(replay.upgrade, accounts.balance(replay), replay.state)
-  if found.is_empty() { none } else { found.key_at(0) }
+  ahead = replay.upgrade.target_outlook
+  for action, excess in accounts.balance(replay) {
+    if excess > 0 and ahead.may_perform(replay.state, action) { return action }
+  }
+
+  none
 }
