@@ -99,7 +99,7 @@ fn answer_for(replay: Replay, width: Size = narrow_width) -> Answer {
 
   for attempt in 1..=max_searches {
     if attempt > max_small_searches { shortcuts = Shortcuts { laps: shortcuts.laps } }
-    search = Search(replay, survey, shortcuts)
+    search = Search(replay, survey, copy shortcuts)
     flaw = flaw_in(search, replay, survey)
     if keeps_its_states(flaw) { answer.update(search) }
     correct(edit shortcuts, flaw else break)

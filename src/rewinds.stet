@@ -36,7 +36,7 @@ fn Search.rewind(edit self, replay: Replay, survey: Survey, route: Route, link: 
   proof if route.last_leg is some(at) { path_is_legal(replay, @legs, at) }
   future = run_on(upgrade.source, replay.instance, events)
   replayed = Replay(upgrade, future) catch _ { panic("a route follows the old definition") }
-  (place, load) = end_of(replayed, past.made_up)
+  (place, load) = end_of(replayed, copy past.made_up)
   rewound = Route { place: @atlas.number_of(place), load, last_leg: route.last_leg }
   @offer(replay, survey, rewound, link.exit)
 }
