@@ -98,13 +98,15 @@ fn migration(replay: Replay, now: Moment) -> Migration {
   undone = undos.issue(replay, missed.map(each => each.action), edit reported)
   catch_up = missed + undos.catch_ups_of(undone)
 
-  // The undos fit in what the other catch-ups leave, so nothing that's issued becomes early.
+  // Nothing that's issued is on record. The undos fit in what the other catch-ups leave, so none of
+  // it becomes early either.
+  spec record = upgrade.renamed(instance.performed)
+  spec issued = catch_up.map(each => each.action)
+  prove every action in issued { not record.has(action) }
   prove every action: Text {
-    record = upgrade.renamed(instance.performed)
-    issued = times(catch_up.map(each => each.action), action)
-    (issued == 0 or times(record, action) == 0)
+    (times(issued, action) == 0 or times(record, action) == 0)
       and if upgrade.target.can_perform(state, action) {
-        issued <= times(replay.required(replay.steps.size), action)
+        times(issued, action) <= times(replay.required(replay.steps.size), action)
       }
   }
 
