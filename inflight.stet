@@ -48,7 +48,12 @@ pub type Deferral = outcomes.Deferral
 pub type Reason = outcomes.Reason
 
 // Says what `migrate` would do, and changes nothing.
+//
+// Its claims are under the same headings as the rules in README.md's "What's proved", in the same
+// order.
 pub fn plan(upgrade: Upgrade, instance: Instance, now: Moment) -> Outcome {
+  // ---- Who moves ----
+
   // A migrated instance gets the new version, so a second run leaves it alone.
   claim (result is :already_current) == (instance.version == upgrade.target.version)
   claim if result is :migrated(done) { done.instance.version == upgrade.target.version }
@@ -57,13 +62,21 @@ pub fn plan(upgrade: Upgrade, instance: Instance, now: Moment) -> Outcome {
   claim result is :already_current
     or (result is :invalid(_)) == not instance.is_valid_under(upgrade.source)
 
+  // A legal history is never refused as an illegal one. The other reason to defer an instance is
+  // under "Early actions".
+  claim if result is :deferred(deferral) and deferral.reason is :illegal_in(_) {
+    not upgrade.allows(instance.history)
+  }
+
+  // ---- Histories ----
+
+  // The new history is legal, and ends in the new state.
   claim if result is :migrated(done) {
     upgrade.target.state_after(done.instance.history) == done.instance.state
   }
 
-  // Its history is the translation of the events that weren't dropped, with the steps that they
-  // need. Only detours are dropped, so the old definition would have taken what's left to the same
-  // state.
+  // It's the translation of the events that weren't dropped, with the steps that they need. Only
+  // detours are dropped, so the old definition would have taken what's left to the same state.
   claim if result is :migrated(done) {
     kept = detours.without(instance.history, done.dropped)
     done.instance.history == upgrade.translated(kept)
@@ -77,22 +90,28 @@ pub fn plan(upgrade: Upgrade, instance: Instance, now: Moment) -> Outcome {
     done.instance.history == upgrade.translated(instance.history)
   }
 
+  // ---- Assumed steps ----
+
   // Nobody skips a step that's still ahead of them. Each event of the new history is an old one,
   // with its own waiver and no other, or else a listed step on the way to an old event that needed
-  // it. The migration lists just those steps, and the instance stores just those waivers.
+  // it. The migration lists just those steps.
   claim if result is :migrated(done) {
     taken = entries.before(upgrade, instance, done.dropped, instance.history.size)
     done.instance.history == entries.events_of(taken)
       and entries.are_a_run_of(upgrade.target, taken)
       and entries.are_justified(upgrade, instance, taken)
       and entries.are_the_assumed(done.assumed, instance, taken)
-      and entries.are_the_waived(done.instance.waived, taken)
   }
 
-  // A legal history is never refused as an illegal one.
-  claim if result is :deferred(deferral) and deferral.reason is :illegal_in(_) {
-    not upgrade.allows(instance.history)
+  // ---- Waivers ----
+
+  // The instance stores the waivers of those same events, and no others.
+  claim if result is :migrated(done) {
+    taken = entries.before(upgrade, instance, done.dropped, instance.history.size)
+    entries.are_the_waived(done.instance.waived, taken)
   }
+
+  // ---- Blocking events ----
 
   // The event that blocks is one of its own, which the named state refuses. Without safe points,
   // that's the state where the events before it lead, so it's the first illegal one.
@@ -101,6 +120,8 @@ pub fn plan(upgrade: Upgrade, instance: Instance, now: Moment) -> Outcome {
       and upgrade.is_stuck_at(instance.history, event.position, state)
       and instance.history.get(event.position) == event.name
   }
+
+  // ---- Catch-ups ----
 
   // No performed action is issued again, and each one stays on record.
   claim if result is :migrated(done) {
@@ -111,41 +132,35 @@ pub fn plan(upgrade: Upgrade, instance: Instance, now: Moment) -> Outcome {
 
   // The catch-ups are just what its new history calls for, other than on waived events, and it
   // never performed, in order, and then the undos. They're added to its record, and nothing else
-  // is. The mismatches are just the performed actions whose counts differ from what's required,
-  // apart from those whose listed undo is issued once for each extra time. Each undo is stored as
-  // settled, after the earlier ones that the record still has.
+  // is.
   claim if result is :migrated(done) {
     performed = upgrade.renamed(instance.performed)
     owed = upgrade.target.owed_actions(done.instance.history, done.instance.waived)
-    issued = done.catch_up.map(each => each.action)
     missed = owed.filter(action => not performed.has(action))
-    earlier = ledger.settled(instance)
-    ledger.halves(done.instance.settled.first_items(earlier.size))
-        == upgrade.renamed(ledger.halves(earlier))
-      and issued == missed + done.instance.settled[earlier.size..].map(each => each.undo)
-      and undos.settle_the_rest(
-        upgrade,
-        instance,
-        done.dropped,
-        done.instance.settled[earlier.size..],
-        done.mismatches,
-      )
+    undone = done.instance.settled[ledger.settled(instance).size..]
+    issued = done.catch_up.map(each => each.action)
+    issued == missed + undone.map(each => each.undo)
       and done.instance.performed == performed + issued
   }
 
-  // Nobody is moved to where an action that they performed early could be repeated. Only what was
-  // settled or spent on detours is let off, and that's stored for the next upgrade.
+  // ---- Early actions ----
+
+  // Nobody is moved to where an action that they performed early could be repeated.
   claim if result is :migrated(done) {
-    every action: Text {
-      not ledger.is_early(upgrade, instance, done.dropped, action)
-        and ledger.times(done.instance.spent_on_detours, action)
-          == ledger.spent(upgrade, instance, done.dropped, action)
+    every action: Text { not ledger.is_early(upgrade, instance, done.dropped, action) }
+  }
+
+  // Nobody is deferred for an action that isn't early. For a legal history, `dropped` is empty.
+  claim if result is :deferred(deferral) and deferral.reason is :would_repeat(action) {
+    any dropped: List<PastEvent> {
+      detours.may_drop(upgrade, instance.history, dropped)
+        and ledger.is_early(upgrade, instance, dropped, action)
     }
   }
 
-  // The harm, read off the stored instance alone: if it can still be charged, it hasn't been
-  // charged more often than its history calls for, even with the catch-ups, except for what was
-  // spent on detours or is settled.
+  // Nobody is charged twice, going by the stored instance alone. If it can still be charged, it
+  // hasn't been charged more often than its history calls for, even with the catch-ups, except for
+  // what was spent on detours or is settled.
   claim if result is :migrated(done) {
     Instance { state, history, performed, spent_on_detours, settled, .. } = done.instance
     every action: Text {
@@ -157,8 +172,8 @@ pub fn plan(upgrade: Upgrade, instance: Instance, now: Moment) -> Outcome {
     }
   }
 
-  // The harm again, whatever is said to be spent: a charge that the old definition made on an event
-  // which was kept is a real one, so unless it was undone, it's never still to come.
+  // That holds whatever is said to be spent on detours. A charge that the old definition made on an
+  // event which was kept is a real one, so unless it was undone, it's never still to come.
   claim if result is :migrated(done) {
     kept = detours.without(instance.history, done.dropped)
     every action: Text {
@@ -170,26 +185,18 @@ pub fn plan(upgrade: Upgrade, instance: Instance, now: Moment) -> Outcome {
     }
   }
 
-  // Nor is a real charge written off on account of a step that never happened. Nothing counts as
-  // given back unless it did before, or a dropped event that wasn't waived called for it.
+  // ---- Mismatches ----
+
+  // The mismatches are just the performed actions whose counts differ from what's required, apart
+  // from those whose listed undo is issued once for each extra time. Nothing else is undone.
   claim if result is :migrated(done) {
-    happened = done.dropped.filter(event => not instance.waived.has(event.position))
-    earlier = upgrade.renamed(ledger.spent_earlier(instance))
-    every action: Text {
-      ledger.times(done.instance.spent_on_detours, action)
-        <= ledger.times(earlier + ledger.called_for(upgrade, instance.history, happened), action)
-    }
+    undone = done.instance.settled[ledger.settled(instance).size..]
+    undos.settle_the_rest(upgrade, instance, done.dropped, undone, done.mismatches)
   }
 
-  // And nobody is deferred for an action that isn't early. For a legal history, `dropped` is empty.
-  claim if result is :deferred(deferral) and deferral.reason is :would_repeat(action) {
-    any dropped: List<PastEvent> {
-      detours.may_drop(upgrade, instance.history, dropped)
-        and ledger.is_early(upgrade, instance, dropped, action)
-    }
-  }
+  // ---- Undos ----
 
-  // No listed undo is held back without a reason.
+  // The claim above says which undos may be issued. None of those is held back without a reason.
   claim if result is :migrated(done) {
     owed = upgrade.target.owed_actions(done.instance.history, done.instance.waived)
     missed = owed.filter(action => not upgrade.renamed(instance.performed).has(action))
@@ -198,11 +205,49 @@ pub fn plan(upgrade: Upgrade, instance: Instance, now: Moment) -> Outcome {
     }
   }
 
-  // It stores each doubt, new or old, and no others.
+  // Nothing is given back twice. What's undone now isn't in doubt, its undo isn't owed anyway, and
+  // the record has enough of it besides all that was settled or given back.
+  claim if result is :migrated(done) {
+    Instance { history, waived, spent_on_detours, in_doubt, settled, .. } = done.instance
+    earlier = ledger.settled(instance)
+    undone = settled[earlier.size..]
+    every each in undone {
+      not in_doubt.has(each.action)
+        and not upgrade.target.owed_actions(history, waived).has(each.undo)
+        and undone.count(other => other.action == each.action)
+            + ledger.times(spent_on_detours, each.action)
+          <= ledger.unsettled(upgrade, instance, each.action)
+    }
+  }
+
+  // ---- Settlements ----
+
+  // It first stores the earlier settlements that the record still has. The rest are this
+  // migration's undos, as "Catch-ups" and "Mismatches" say.
+  claim if result is :migrated(done) {
+    earlier = ledger.settled(instance)
+    ledger.halves(done.instance.settled.first_items(earlier.size))
+      == upgrade.renamed(ledger.halves(earlier))
+  }
+
+  // ---- Detours and doubts ----
+
+  // It stores just what was spent on dropped detours, for the next upgrade.
   claim if result is :migrated(done) {
     every action: Text {
-      done.instance.in_doubt.has(action)
-        == ledger.is_in_doubt(upgrade, instance, done.dropped, action)
+      ledger.times(done.instance.spent_on_detours, action)
+        == ledger.spent(upgrade, instance, done.dropped, action)
+    }
+  }
+
+  // No real charge is written off on account of a step that never happened. Nothing counts as
+  // given back unless it did before, or a dropped event that wasn't waived called for it.
+  claim if result is :migrated(done) {
+    happened = done.dropped.filter(event => not instance.waived.has(event.position))
+    earlier = upgrade.renamed(ledger.spent_earlier(instance))
+    every action: Text {
+      ledger.times(done.instance.spent_on_detours, action)
+        <= ledger.times(earlier + ledger.called_for(upgrade, instance.history, happened), action)
     }
   }
 
@@ -216,20 +261,15 @@ pub fn plan(upgrade: Upgrade, instance: Instance, now: Moment) -> Outcome {
     }
   }
 
-  // The harm: nothing comes back twice. What's undone now isn't in doubt, its undo isn't owed
-  // anyway, and the record has enough of it besides all that was settled or given back.
+  // It stores each doubt, new or old, and no others.
   claim if result is :migrated(done) {
-    Instance { history, waived, spent_on_detours, in_doubt, settled, .. } = done.instance
-    earlier = ledger.settled(instance)
-    undone = settled[earlier.size..]
-    every each in undone {
-      not in_doubt.has(each.action)
-        and not upgrade.target.owed_actions(history, waived).has(each.undo)
-        and undone.count(other => other.action == each.action)
-            + ledger.times(spent_on_detours, each.action)
-          <= ledger.unsettled(upgrade, instance, each.action)
+    every action: Text {
+      done.instance.in_doubt.has(action)
+        == ledger.is_in_doubt(upgrade, instance, done.dropped, action)
     }
   }
+
+  // ---- Timers ----
 
   // It has one timer for each timed event of its new state, and each survivor keeps its start.
   claim if result is :migrated(done) {
@@ -244,6 +284,8 @@ pub fn plan(upgrade: Upgrade, instance: Instance, now: Moment) -> Outcome {
       and timers.are_truthful(upgrade, instance, done.instance, done.timer_changes)
   }
 
+  // ---- No call hangs or panics ----
+
   // One instance can't stop a batch. The exception is a count of actions that passes 2^63.
   claim never panics except [surplus.count_overflowed]
   claim terminates
@@ -254,7 +296,7 @@ pub fn plan(upgrade: Upgrade, instance: Instance, now: Moment) -> Outcome {
 // Moves an instance onto the new definition if it can, and otherwise leaves it as it is. Timers
 // that are new to it start at `now`.
 pub fn migrate(upgrade: Upgrade, edit instance: Instance, now: Moment) -> Outcome {
-  // So every claim of `plan` holds here too.
+  // So every claim of `plan` holds here too, and an instance that doesn't migrate is unchanged.
   claim result == plan(upgrade, old instance, now)
   claim instance == if result is :migrated(migration) { migration.instance } else { old instance }
   claim never panics except [surplus.count_overflowed]
