@@ -1,6 +1,9 @@
 // Answers that could surprise a user, and that README.md therefore warns of.
 import inflight { Changes, Deadline, Definition, Instance, Mismatch, Timer, Upgrade }
-import ./helpers { caught_up, machine, migration_of, names, now, renames, row, run, waived }
+import ./bookings { expect_nothing_to_do, expect_only_a_report, repaying }
+import ./helpers {
+  caught_up, machine, migration_of, names, now, renames, retry_states, row, run, waived,
+}
 
 // `repay` is renamed to `refund`, and one of those names is listed as the undo of `deposit`.
 fn renaming_the_undo(undo: Str) -> Upgrade {
@@ -21,9 +24,7 @@ test "an undo that's listed by its name before a rename is issued again" {
 
 test "an undo that's listed by its name after a rename is found on record" {
   upgrade = renaming_the_undo("refund")
-  migration = migration_of(upgrade, run(upgrade, "book cancel"))
-  expect migration.catch_up.is_empty()
-  expect migration.mismatches == [Mismatch { action: "deposit", performed: 1, required: 0 }]
+  expect_only_a_report(migration_of(upgrade, run(upgrade, "book cancel")), "deposit", 1, 0)
 }
 
 fn trials(version: Str, on_try: Str = "") -> Definition {
@@ -31,8 +32,7 @@ fn trials(version: Str, on_try: Str = "") -> Definition {
 }
 
 test "a detour that's still legal is kept, so a deposit that it loses is repaid" {
-  changes = Changes { safe_points: ["open"], undos: renames("deposit=repay") }
-  upgrade = Upgrade(trials("v1", "deposit"), trials("v2"), changes)
+  upgrade = repaying(trials("v1", "deposit"), trials("v2"), safe_points: "open")
   migration = migration_of(upgrade, run(upgrade, "try quit book"))
   expect migration.dropped.is_empty() and migration.mismatches.is_empty()
   expect migration.catch_up == [caught_up("repay", "try", 0)]
@@ -43,6 +43,44 @@ test "a detour that's still legal is kept, so a deposit that it gains is taken" 
   migration = migration_of(upgrade, run(upgrade, "try quit book"))
   expect migration.dropped.is_empty() and migration.mismatches.is_empty()
   expect migration.catch_up == [caught_up("deposit", "try", 0)]
+}
+
+test "a catch-up for a finished detour counts as given back if a later upgrade drops the detour" {
+  first = Upgrade(trials("v1"), trials("v2", "deposit"), Changes { safe_points: ["open"] })
+  second = repaying(first.target, machine("v3", ["open book booked"]), safe_points: "open")
+  migration = migration_of(second, migration_of(first, run(first, "try quit book")).instance)
+  expect_nothing_to_do(migration)
+  expect migration.instance.spent_on_detours == ["deposit"]
+}
+
+test "a charge that a detour refunded, and that's still owed, is reported only once" {
+  source = machine("v1", ["cart place placed", "placed pay paid charge", "paid refund cart"])
+  rows = ["cart place placed charge"]
+  first = Upgrade(source, machine("v2", rows), Changes { safe_points: ["cart"] })
+  migration = migration_of(first, run(first, "place pay refund place"))
+  expect_only_a_report(migration, "charge", 0, 1)
+  expect_nothing_to_do(migration_of(Upgrade(first.target, machine("v3", rows)), migration.instance))
+}
+
+test "a waived step's charge excuses an early one, so the instance can be charged again" {
+  source = machine("v1", ["paid pack packed charge", "packed ship shipped"])
+  target = machine("v2", [
+    "paid screen cleared charge",
+    "cleared pack packed",
+    "packed ship shipped charge",
+  ])
+  upgrade = Upgrade(source, target, Changes { assumed_steps: [waived("paid", "screen")] })
+  migration = migration_of(upgrade, run(upgrade, "pack"))
+  expect_nothing_to_do(migration)
+  expect migration.instance.state == "packed" and migration.instance.performed == ["charge"]
+}
+
+test "an action's rename that wasn't listed looks like a new action" {
+  source = machine("v1", ["open pay paid charge"])
+  upgrade = Upgrade(source, machine("v2", ["open pay paid take_payment"]))
+  migration = migration_of(upgrade, run(upgrade, "pay"))
+  expect migration.catch_up == [caught_up("take_payment", "pay", 0)]
+  expect migration.mismatches == [Mismatch { action: "charge", performed: 1, required: 0 }]
 }
 
 test "a finished order still catches up" {
@@ -61,7 +99,7 @@ test "an event's rename that wasn't listed looks like a detour" {
   upgrade = Upgrade(source, target, Changes { safe_points: ["open"] })
   migration = migration_of(upgrade, run(upgrade, "pay pay"))
   expect migration.instance.history.is_empty()
-  expect migration.catch_up.is_empty() and migration.mismatches.is_empty()
+  expect_nothing_to_do(migration)
   expect migration.dropped.map(event => event.position) == [0, 1]
   expect migration.instance.spent_on_detours == names("charge charge")
 }
@@ -118,4 +156,38 @@ test "an ignored event's timer still survives, and lends its start to one that's
   deadline = Deadline { event: "remind", started_at, due_at: now + 28h, continues: "remind" }
   expect migration.timer_changes == [:cancel("lapse"), :schedule(deadline)]
   expect migration.mismatches.is_empty()
+}
+
+test "ten rows with many routes are enough for a retry state to be missed" {
+  cash = ["cart cash one", "one cash two", "two cash three"]
+  source = machine(
+    "v1",
+    [
+      "new open cart greet notify log",
+      "cart save cart",
+      "cart share cart",
+      "cart invoice paid bill",
+      "cart card paid charge",
+      "three cash paid receipt",
+      "paid ship shipped",
+    ] + cash,
+  )
+
+  target = machine(
+    "v2",
+    [
+      "new open cart notify log",
+      "cart save cart log",
+      "cart share cart notify",
+      "cart invoice paid greet",
+      "cart card paid greet",
+      "three cash paid greet",
+      "paid ship shipped receipt",
+      "shipped close closed bill charge notify log",
+    ] + cash,
+  )
+
+  upgrade = Upgrade(source, target)
+  _ = migration_of(upgrade, run(upgrade, "open cash cash cash cash ship"))
+  expect retry_states(upgrade, "open").is_empty()
 }
