@@ -1,6 +1,7 @@
 #!/bin/sh
-# Adds the package to a new project, and proves and runs the README's examples there. A `must` line,
-# or a `proved require` on a `pub` function, would make each importer redo the package's proofs.
+# Adds the package to a new project, and proves and runs the README's examples there. Each has to
+# print just what's shown below it. A `must` line, or a `proved require` on a `pub` function, would
+# make each importer redo the package's proofs.
 set -eu
 
 package=$PWD
@@ -12,20 +13,19 @@ stet new . tool empty
 stet add "$package" local/inflight
 rm -f src/*.tests
 
-run_example() {
-  awk -v wanted="$1" '/^```/ { fences++; next } fences == 2 * wanted - 1' "$package/README.md" \
-    > src/main.stet
-  stet prove
-  stet run src/main.stet > output
+# Prints the README's nth block in some language.
+block() {
+  awk -v fence="\`\`\`$1" -v wanted="$2" '
+    /^```/ { is_inside = ($0 == fence && ++seen == wanted); next }
+    is_inside
+  ' "$package/README.md"
 }
 
-run_example 1
-grep -qx 'perform receipt' output
-
-run_example 2
-grep -qx 'screen pack' output
-grep -qx 'fraud_check for pack' output
-
-run_example 3
-grep -qx 'deposit repay' output
-grep -qx 'repay for book' output
+for example in 1 2; do
+  block stet $example > src/main.stet
+  block text $example > expected
+  test -s expected
+  stet prove
+  stet run src/main.stet > output
+  diff expected output
+done
