@@ -170,10 +170,6 @@ proof fn is_issued_each_extra_time(earlier: [Undo], undo: Undo) {
       == times(all_settled_by(earlier).map(each => each.undo), action)
         + if action == undo.settles.undo { undo.extra } else { 0 }
   }
-
-  added = range_list(0, undo.extra).map(_ => undo.settles)
-  prove all_settled_by(earlier + [undo]) == all_settled_by(earlier) + added
-  prove every name in added.map(each => each.undo) { name == undo.settles.undo }
 }
 
 // Whether these settle just those mismatches that aren't reported.
